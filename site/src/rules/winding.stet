@@ -1,0 +1,60 @@
+// How wire fills the channel of a coil's former. Turns lie side by side, and each layer sits
+// squarely on the last. Real layers may nest a little, so this never promises too much room.
+import json { Json }
+import ./lengths { Length, microns }
+import ./wire { Wire }
+
+// The width runs along the axis, and the depth away from it.
+pub data Channel { width: Length, depth: Length }
+pub Channel is Json
+
+pub fn Channel.turns_per_layer(self, wire: Wire) -> Int { microns(@width) / wire.outer }
+
+pub fn Channel.max_layers(self, wire: Wire) -> Int { microns(@depth) / wire.outer }
+
+pub fn Channel.capacity(self, wire: Wire) -> Int { @turns_per_layer(wire) * @max_layers(wire) }
+
+pub type Winding { pub readonly wire: Wire, pub readonly channel: Channel, pub readonly turns: Int }
+  claim 1 <= @turns <= @channel.capacity(@wire)
+
+pub Winding is Json
+
+pub fn Winding.of(wire: Wire, channel: Channel, turns: Int) -> Winding? {
+  claim (result is none) == (turns < 1 or turns > channel.capacity(wire))
+  claim if result is some(it) {
+    it.wire == wire and it.channel == channel and it.turns == turns
+  }
+
+  if turns < 1 or turns > channel.capacity(wire) { return none }
+  Winding { wire, channel, turns }
+}
+
+// Keeps as many of the turns as fit the new wire and channel. It's none if not even one does.
+pub fn Winding.rewound(self, wire: Wire, channel: Channel) -> Winding? {
+  claim (result is none) == (channel.capacity(wire) < 1)
+  claim if result is some(it) { it.turns == min(@turns, channel.capacity(wire)) }
+  claim if result is some(it) { it.wire == wire and it.channel == channel }
+
+  Winding.of(wire, channel, min(@turns, channel.capacity(wire)))
+}
+
+pub fn Winding.capacity(self) -> Int { @channel.capacity(@wire) }
+
+// Some full layers, and then the turns that are left over, in the middle of one more.
+pub data Layers { full: Int, turns_each: Int, left_over: Int }
+
+pub fn Layers.count(self) -> Int {
+  if @left_over > 0 { @full + 1 } else { @full }
+}
+
+pub fn Winding.layers(self) -> Layers {
+  claim result.full * result.turns_each + result.left_over == @turns
+  claim result.full >= 0 and 0 <= result.left_over < result.turns_each
+
+  // Whoever winds it never runs out of room, either across the channel or out of its top.
+  claim result.turns_each * @wire.outer <= microns(@channel.width)
+  claim result.count() * @wire.outer <= microns(@channel.depth)
+
+  turns_each = @channel.turns_per_layer(@wire)
+  Layers { full: @turns / turns_each, turns_each, left_over: @turns % turns_each }
+}
