@@ -1,0 +1,73 @@
+// Everything that's given before any coil is placed.
+import json { Json }
+import ./lengths { Allowance, Distance, Length, Position }
+
+pub type Fine = Decimal(4)
+pub type Rating = Decimal(2)
+
+pub type Millitesla = Fine where 0.0001 <= it <= 2000, "Enter 0.0001 to 2000 mT."
+pub type Percent = Fine where 0.001 <= it <= 20, "Enter 0.001 to 20%."
+pub type Limit = Rating where 0.01 <= it <= 100_000, "Enter 0.01 to 100000."
+pub type Celsius = Int where 25 <= it <= 200, "Enter a whole number from 25 to 200 °C."
+pub type Name = Text where 1 <= it.size <= 80 and not it.is_blank(), "Enter a short name."
+
+pub table Shape | label: Str {
+  cylinder      | "Cylinder"
+  sphere        | "Sphere"
+}
+
+// The sample is centered on the axis, at position 0. A sphere ignores the length.
+pub data Sample { shape: Shape, diameter: Length, length: Length }
+
+pub fn Sample.axial_length(self) -> Length {
+  if @shape == :sphere { @diameter } else { @length }
+}
+
+// A coil goes all the way round the axis, so the side matters only to the drawing.
+pub table Side | label: Str {
+  around       | "Around the axis"
+  above        | "Above the axis"
+  below        | "Below the axis"
+}
+
+// Anything that a coil has to stay out of. It begins at `offset` from the axis, and goes on outward
+// for its `thickness`.
+pub data Support {
+  name: Name,
+  side: Side,
+  position: Position,
+  length: Length,
+  offset: Distance,
+  thickness: Length,
+}
+
+pub data Supply { amps: Limit, volts: Limit, watts: Limit }
+
+// The number is the watts that a square meter of coil sheds for each kelvin above the room.
+pub table Cooling | label: Str  | transfer: F64 {
+  still_air       | "Still air" | 10.0
+  fan             | "Fan"       | 30.0
+  water           | "Water"     | 300.0
+}
+
+pub data Experiment {
+  field: Millitesla,
+  tolerance: Percent,
+  sample: Sample,
+  supports: List<Support>,
+  axis_height: Length,       // This is measured from the top of the bench.
+  spacing_error: Allowance,  // Each coil may end up this far to either side of its position.
+  former_wall: Allowance,    // The floor and the two cheeks of each channel are this thick.
+  supply: Supply,
+  cooling: Cooling,
+  hottest: Celsius,  // No winding may get hotter than this.
+}
+
+pub Experiment is Json
+
+pub fn Experiment.tesla(self) -> F64 { F64(@field.units) / 1e7 }
+
+// The tolerance as a fraction of the field.
+pub fn Experiment.allowed_deviation(self) -> F64 { F64(@tolerance.units) / 1e6 }
+
+pub fn float(limit: Rating) -> F64 { F64(limit.units) / 100.0 }
