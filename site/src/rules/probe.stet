@@ -1,0 +1,73 @@
+// How far the field at a point is from the field at the center of the sample. A change of direction
+// counts as much as a change of strength.
+import ./coil { Coil }
+import ./field { Source }
+import ./sheet { Field }
+
+// One coil's field where it's drawn, and with the coil misplaced to each side.
+data Placed { drawn: Field, left: Field, right: Field }
+
+fn placed(source: Source, error: F64, z: F64, r: F64) -> Placed {
+  drawn = source.field_at(z, r)
+  if error == 0.0 { return Placed { drawn, left: drawn, right: drawn } }
+  Placed { drawn, left: source.field_at(z + error, r), right: source.field_at(z - error, r) }
+}
+
+fn Placed.minus(self, other: Placed) -> Placed {
+  Placed {
+    drawn: @drawn.minus(other.drawn),
+    left: @left.minus(other.left),
+    right: @right.minus(other.right),
+  }
+}
+
+// The most that misplacing the coil changes it.
+fn Placed.swing(self) -> F64 {
+  max(@left.minus(@drawn).strength(), @right.minus(@drawn).strength())
+}
+
+// Fields are in tesla per ampere.
+pub type Probe {
+  pub readonly sources: List<Source>,
+  error: F64,
+  at_center: List<Placed>,
+  pub readonly center: F64,          // It's negative if the field points to the left.
+  pub readonly weakest_center: F64,  // The least strength that spacing errors could leave.
+}
+
+// It's none if there could be no field at the center, as when there are no coils or they cancel.
+pub fn Probe.of(coils: [Coil], spacing_error: F64) -> Probe? {
+  sources = coils.map(coil => Source(coil))
+  at_center = sources.map(source => placed(source, spacing_error, 0.0, 0.0))
+  center = at_center.sum(it => it.drawn.axial)
+  weakest_center = center.abs() - at_center.sum(it => it.swing())
+
+  // Coils that cancel exactly can still leave a little from rounding.
+  rounding = 1e-9 * at_center.sum(it => it.drawn.strength())
+  if weakest_center <= rounding { return none }
+  Probe { sources, error: spacing_error, at_center, center, weakest_center }
+}
+
+// Deviations are fractions of the field at the center.
+pub data Reading {
+  change: F64,  // The part along the axis, as drawn. It's positive where the field is stronger.
+  as_drawn: F64,
+  at_worst: F64,
+}
+
+// The worst case adds the most that each coil's own error could do, so it covers every combination
+// of errors without trying each one.
+pub fn Probe.read(self, z: F64, r: F64) -> Reading {
+  var difference = Field {}, swing = 0.0
+  for index, source in @sources {
+    own = placed(source, @error, z, r).minus(@at_center[index])
+    difference = difference.plus(own.drawn)
+    swing += own.swing()
+  }
+
+  Reading {
+    change: difference.axial / @center,
+    as_drawn: difference.strength() / @center.abs(),
+    at_worst: (difference.strength() + swing) / @weakest_center,
+  }
+}

@@ -1,0 +1,73 @@
+import ./field { total_field }
+import ./fixtures { coil_at }
+import ./lengths { Mm }
+
+// One turn of AWG 16 on this floor is a thin loop of radius 99.992 mm.
+fn thin_loop(position: Mm) -> Coil { coil_at(position, 99.3, turns: 1, wire: :awg16) }
+
+fn probe_of(coils: [Coil], error: F64) -> Probe {
+  Probe.of(coils, error) else panic("these have a field")
+}
+
+// Moves each coil by some tenths of a millimeter, and measures that one build.
+fn deviation_as_built(coils: [Coil], shifts: [Int], z: F64, r: F64) -> F64 {
+  var sources = List<Source>()
+  for index, coil in coils {
+    sources.push(Source(Coil { ..coil, position: coil.position + Mm.units(shifts[index]) }))
+  }
+
+  center = total_field(sources, 0.0, 0.0)
+  total_field(sources, z, r).minus(center).strength() / center.strength()
+}
+
+test "a Helmholtz pair falls off by the textbook's fourth powers" {
+  probe = probe_of([thin_loop(-50), thin_loop(50)], 0.0)
+  expect probe.read(0.0, 0.0).at_worst == 0.0
+
+  // After the fourth power come the sixth, and a square because the loops are 8 µm too small.
+  expect probe.read(10.0, 0.0).change.is_near(-1.152e-4 + 1.262e-6 + 1.54e-6, 1e-7)
+  expect probe.read(0.0, 10.0).change.is_near(-0.432e-4 - 0.394e-6 - 0.77e-6, 1e-7)
+  expect probe.read(10.0, 0.0).at_worst == probe.read(10.0, 0.0).as_drawn
+}
+
+test "reversing every coil changes nothing but the field's direction" {
+  coils = [thin_loop(-50), thin_loop(50)]
+  backward = probe_of(coils.map(coil => Coil { ..coil, is_reversed: true }), 0.5)
+  expect backward.center < 0.0
+  expect backward.read(10.0, 5.0) == probe_of(coils, 0.5).read(10.0, 5.0)
+}
+
+test "there's nothing to measure against without a field at the center" {
+  expect Probe.of([], 0.5) is none
+  opposed = [thin_loop(-50), Coil { ..thin_loop(50), is_reversed: true }]
+  expect Probe.of(opposed, each(0.0, 0.5)) is none
+}
+
+type Shift = Int where -10 <= it <= 10
+type Offset = Int where -30 <= it <= 30
+
+test "no build within the spacing error is worse than the worst case" (
+  shifts: [Shift; 4],
+  z: Offset,
+  r: Offset,
+) {
+  coils = [
+    coil_at(-75, 80, turns: 90),
+    coil_at(-19, 80, turns: 40),
+    coil_at(21, 70, turns: 35),
+    Coil { ..coil_at(60, 110, turns: 15), is_reversed: true },
+  ]
+
+  built = deviation_as_built(coils, shifts.map(it => Int(it)), F64(z), F64(r.abs()))
+  expect built <= probe_of(coils, 1.0).read(F64(z), F64(r.abs())).at_worst + 1e-12
+}
+
+test "the worst case is close to one that could really be built" {
+  coils = [coil_at(-43, 80), coil_at(43, 80)]
+  var worst_built = 0.0
+  for shifts in [[-5, -5], [-5, 5], [5, -5], [5, 5]] {
+    worst_built = max(worst_built, deviation_as_built(coils, shifts, 15.0, 0.0))
+  }
+
+  expect worst_built <= probe_of(coils, 0.5).read(15.0, 0.0).at_worst <= 1.1 * worst_built
+}
