@@ -1,0 +1,45 @@
+// The field's evenness over the whole sample.
+import ./experiment { Experiment }
+import ./points { Point, sample_points }
+import ./probe { Probe, Reading }
+
+pub data Checked { point: Point, reading: Reading }
+
+pub type Survey { pub readonly checked: List<Checked>, pub readonly tolerance: F64 }
+
+pub fn Survey.new(probe: Probe, experiment: Experiment) -> Survey {
+  claim result.is_even() == is_even_everywhere(probe, experiment)
+
+  Survey {
+    checked: sample_points(experiment.sample)
+      .map(point => Checked { point, reading: probe.read(point.z, point.r) }),
+    tolerance: experiment.allowed_deviation(),
+  }
+}
+
+pub spec fn is_even_everywhere(probe: Probe, experiment: Experiment) -> Bool {
+  every point in sample_points(experiment.sample) {
+    probe.read(point.z, point.r).at_worst <= experiment.allowed_deviation()
+  }
+}
+
+// A reading that isn't a number is never within tolerance.
+pub fn Survey.accepts(self, checked: Checked) -> Bool { checked.reading.at_worst <= @tolerance }
+
+pub fn Survey.is_even(self) -> Bool { @checked.all(it => @accepts(it)) }
+
+pub fn Survey.misses(self) -> Int { @checked.count(it => not @accepts(it)) }
+
+pub fn Survey.worst(self) -> F64 { @checked.map(it => it.reading.at_worst).max() else 0.0 }
+
+pub fn Survey.worst_as_drawn(self) -> F64 { @checked.map(it => it.reading.as_drawn).max() else 0.0 }
+
+// How much of the sample's volume is even. A miss is never rounded up to 100.
+pub fn Survey.even_percent(self) -> Int {
+  claim 0 <= result <= 100
+  claim (result == 100) == @is_even()
+
+  if @is_even() { return 100 }
+  even = @checked.filter(it => @accepts(it)).sum(it => it.point.volume)
+  (100.0 * even / @checked.sum(it => it.point.volume)).to_int_clamped(0, 99)
+}

@@ -1,0 +1,40 @@
+import ./coil { Coil }
+import ./experiment { Percent, Sample }
+import ./fixtures { bare, coil_at }
+import ./lengths { mm }
+
+fn survey_of(coils: [Coil], experiment: Experiment) -> Survey {
+  Survey(Probe.of(coils, mm(experiment.spacing_error)) else panic("no field"), experiment)
+}
+
+const helmholtz = [coil_at(-42.8, 80), coil_at(42.8, 80)]
+
+test "a small sample between Helmholtz coils is even, and a long one isn't" {
+  expect survey_of(helmholtz, bare).is_even()
+  rod = Sample { shape: :cylinder, diameter: 1, length: 60 }
+  survey = survey_of(helmholtz, Experiment { ..bare, sample: rod })
+
+  // The field is 0.1% down at 14.7 mm, so 11 of the 25 slices pass, which are 11/24 of the rod.
+  expect survey.misses() == 14 * 9
+  expect survey.even_percent() == 45
+}
+
+test "spacing errors can fail a layout that's even as drawn" {
+  survey = survey_of(helmholtz, Experiment { ..bare, spacing_error: 3 })
+  expect survey.worst_as_drawn() < 0.001 < survey.worst()
+  expect not survey.is_even()
+}
+
+test "missing at the two rims alone is a failure" {
+  worst = survey_of(helmholtz, bare).worst()
+  tolerance = Percent.units((worst * 1e6).to_int_clamped(100, 200_000))
+  survey = survey_of(helmholtz, Experiment { ..bare, tolerance })
+  expect survey.misses() == 2 and survey.even_percent() == 99
+}
+
+test "the share is of the volume, and not of the points" {
+  disc = Sample { shape: :cylinder, diameter: 64, length: 0.1 }
+
+  // Across the axis it's 0.1% down at 18.5 mm, so the rings pass out to 18 mm of the 32.
+  expect survey_of(helmholtz, Experiment { ..bare, sample: disc }).even_percent() == 31
+}
