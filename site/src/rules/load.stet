@@ -1,0 +1,50 @@
+// What the coils ask of the power supply, and how warm they get.
+import math { tau }
+import ./coil { Coil }
+import ./experiment { Cooling, Experiment, Supply, float }
+import ./probe { Probe }
+import ./wire { resistance_rise, room_celsius }
+
+pub data Load { amps: F64, ohms: F64 }
+
+pub fn Load.volts(self) -> F64 { @amps * @ohms }
+
+pub fn Load.watts(self) -> F64 { @amps * @amps * @ohms }
+
+// The coils as drawn, at room temperature, giving the experiment's field at the center.
+pub fn usual_load(coils: [Coil], probe: Probe, experiment: Experiment) -> Load {
+  Load { amps: experiment.tesla() / probe.center.abs(), ohms: coils.sum(coil => coil.ohms()) }
+}
+
+// The supply has to manage more than that. Misplaced coils may need more current for the same
+// field, and copper resists more when it's as hot as it's allowed to get.
+pub fn peak_load(coils: [Coil], probe: Probe, experiment: Experiment) -> Load {
+  warming = 1.0 + resistance_rise * (F64(experiment.hottest) - room_celsius)
+  Load {
+    amps: experiment.tesla() / probe.weakest_center,
+    ohms: coils.sum(coil => coil.ohms()) * warming,
+  }
+}
+
+pub fn Load.is_within(self, supply: Supply) -> Bool {
+  @amps <= float(supply.amps)
+    and @volts() <= float(supply.volts)
+    and @watts() <= float(supply.watts)
+}
+
+// Estimates the temperature at which a winding sheds heat from its surface as fast as it makes it.
+// That's infinite if the copper's rising resistance outruns the cooling.
+pub fn steady_celsius(coil: Coil, amps: F64, cooling: Cooling) -> F64 {
+  layers = coil.winding.layers()
+  wires_round_edge = 2 * (min(coil.winding.turns, layers.turns_each) + layers.count())
+  edge = F64(wires_round_edge) * coil.winding.wire.outer_mm()
+  square_meters = tau * coil.mean_radius() * edge / 1e6
+  watts = Load { amps, ohms: coil.ohms() }.watts()
+  watts_per_kelvin = cooling.transfer * square_meters - watts * resistance_rise
+  if watts_per_kelvin <= 0.0 { return F64.infinity() }
+  room_celsius + watts / watts_per_kelvin
+}
+
+pub fn stays_cool(coils: [Coil], amps: F64, experiment: Experiment) -> Bool {
+  coils.all(coil => steady_celsius(coil, amps, experiment.cooling) <= F64(experiment.hottest))
+}

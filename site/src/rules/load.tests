@@ -1,0 +1,40 @@
+import ./fixtures { bare, coil_at }
+
+const helmholtz = [coil_at(-42.8, 80), coil_at(42.8, 80)]
+
+fn probe_of(error: F64) -> Probe { Probe.of(helmholtz, error) else panic("these have a field") }
+
+// For thin coils, 1 mT takes 1e-3 × 0.08555 / (0.8992e-6 × 100) = 0.9514 A. These are thick
+// and a little far apart, and each of those costs another 0.03%.
+test "the usual load follows from the field that's asked for" {
+  load = usual_load(helmholtz, probe_of(0.0), bare)
+  expect load.amps.is_near(0.952, 0.0001)
+  expect load.volts().is_near(0.952 * 2.250, 0.004)
+  expect load.watts().is_near(0.952 * 0.952 * 2.250, 0.006)
+}
+
+// Moving each coil out by 1 mm weakens the field by 1.2 × 1 / 85.55, which is 1.4%.
+test "the peak load allows for misplaced coils and hot copper" {
+  load = peak_load(helmholtz, probe_of(1.0), bare)
+  expect load.amps.is_near(0.952 * 1.014, 0.002)
+  expect load.ohms.is_near(2.250 * 1.1572, 0.002)
+}
+
+test "each of the supply's three limits is enough to refuse a load" {
+  load = Load { amps: 2.0, ohms: 3.0 }
+  expect load.is_within(Supply { amps: 2, volts: 6, watts: 12 })
+  expect not load.is_within(Supply { amps: 1.99, volts: 6, watts: 12 })
+  expect not load.is_within(Supply { amps: 2, volts: 5.99, watts: 12 })
+  expect not load.is_within(Supply { amps: 2, volts: 6, watts: 11.99 })
+  expect not Load { amps: F64.nan(), ohms: 3.0 }.is_within(bare.supply)
+}
+
+// The coil has 1.125 ohms, and a surface of 2π × 85.55 × 44.4 mm, or 0.02387 m².
+test "a coil settles where it sheds what it makes, unless it runs away" {
+  celsius = steady_celsius(helmholtz[0], 3.0, :still_air)
+  made = 9.0 * 1.125 * (1.0 + 0.00393 * (celsius - 20.0))
+  expect made.is_near(10.0 * 0.02387 * (celsius - 20.0), 0.02)
+  expect steady_celsius(helmholtz[0], 8.0, :still_air) == F64.infinity()
+  expect not stays_cool(helmholtz, 3.0, bare)
+  expect stays_cool(helmholtz, 3.0, Experiment { ..bare, cooling: :fan })
+}

@@ -1,0 +1,80 @@
+// Everything that's worked out about a layout, and whether it passes.
+import ./clearance { Obstacle, is_clear, obstacle_for }
+import ./coil { Coil }
+import ./experiment { Experiment }
+import ./lengths { mm }
+import ./load { Load, peak_load, stays_cool, steady_celsius, usual_load }
+import ./probe { Probe }
+import ./survey { Survey, is_even_everywhere }
+
+// How the coils behave once they're switched on.
+pub data Running {
+  probe: Probe,
+  survey: Survey,
+  usual: Load,
+  peak: Load,
+  celsius: F64,  // This is the hottest coil's.
+  is_within_supply: Bool,
+  is_cool: Bool,
+}
+
+pub type Review {
+  pub readonly obstacles: List<Obstacle?>,  // There's one for each coil.
+  pub readonly is_clear: Bool,
+  pub readonly running: Running?,  // It's none if the coils make no field at the center.
+}
+
+pub fn Review.new(coils: [Coil], experiment: Experiment) -> Review {
+  claim result.is_buildable() == can_be_built(coils, experiment)
+  claim result.passes() == (can_be_built(coils, experiment) and is_even(coils, experiment))
+
+  Review {
+    obstacles: List.filled_by(coils.size, index => obstacle_for(coils, index, experiment)),
+    is_clear: is_clear(coils, experiment),
+    running: probe_for(coils, experiment).map(probe => run(coils, probe, experiment)),
+  }
+}
+
+pub fn Review.is_buildable(self) -> Bool {
+  running = @running else return false
+  @is_clear and running.is_within_supply and running.is_cool
+}
+
+pub fn Review.passes(self) -> Bool {
+  running = @running else return false
+  @is_buildable() and running.survey.is_even()
+}
+
+pub fn probe_for(coils: [Coil], experiment: Experiment) -> Probe? {
+  Probe.of(coils, mm(experiment.spacing_error))
+}
+
+fn run(coils: [Coil], probe: Probe, experiment: Experiment) -> Running {
+  peak = peak_load(coils, probe, experiment)
+  Running {
+    survey: Survey(probe, experiment),
+    usual: usual_load(coils, probe, experiment),
+    celsius: coils.map(coil => steady_celsius(coil, peak.amps, experiment.cooling)).max() else 0.0,
+    is_within_supply: peak.is_within(experiment.supply),
+    is_cool: stays_cool(coils, peak.amps, experiment),
+    probe,
+    peak,
+  }
+}
+
+// Nothing is in the way, no limit of the supply is exceeded, and no coil overheats.
+pub spec fn can_be_built(coils: [Coil], experiment: Experiment) -> Bool {
+  probe = probe_for(coils, experiment) else return false
+  peak = peak_load(coils, probe, experiment)
+  supply = experiment.supply
+  is_clear(coils, experiment)
+    and peak.amps <= F64(supply.amps.units) / 100.0
+    and peak.amps * peak.ohms <= F64(supply.volts.units) / 100.0
+    and peak.amps * peak.amps * peak.ohms <= F64(supply.watts.units) / 100.0
+    and stays_cool(coils, peak.amps, experiment)
+}
+
+pub spec fn is_even(coils: [Coil], experiment: Experiment) -> Bool {
+  probe = probe_for(coils, experiment) else return false
+  is_even_everywhere(probe, experiment)
+}
