@@ -1,0 +1,48 @@
+/* The drawing is a dark sheet in both themes, and turns white on paper. */
+.drawing {
+  --sheet: #0e1b2c;
+  --ink: #dce7f5;
+  --faint-ink: #8ea3bd;
+  --steel: #33465f;
+  --copper: #f0a060;
+
+  position: relative;
+  margin: 0;
+  overflow: hidden;
+  border-radius: 12px;
+  background: var(--sheet);
+  color: var(--ink);
+
+  > svg { display: block; width: 100%; user-select: none }
+  text { font-size: 11px; fill: var(--faint-ink); pointer-events: none }
+}
+
+.to-scale :not(.turns) { vector-effect: non-scaling-stroke }
+
+.grid { stroke: var(--ink); stroke-opacity: 0.06 }
+.axis { stroke: var(--faint-ink); stroke-opacity: 0.6; stroke-dasharray: 14 4 2 4 }
+.bench { fill: var(--steel); fill-opacity: 0.55; stroke: var(--faint-ink) }
+
+.ruler-along {
+  rect { fill: var(--sheet); fill-opacity: 0.85 }
+  text { text-anchor: middle }
+}
+
+.drawing .part-name { text-anchor: middle; fill: var(--ink) }
+.drawing .coil-name { text-anchor: middle; fill: var(--copper); font-size: 13px; font-weight: 650 }
+
+.sample { fill: var(--ink); fill-opacity: 0.08; stroke: var(--ink); stroke-width: 1.5 }
+
+.support {
+  fill: var(--steel);
+  stroke: var(--faint-ink);
+
+  .far-side { fill-opacity: 0.35; stroke-opacity: 0.4 }
+}
+
+.coil {
+  .far-side { fill: var(--copper); fill-opacity: 0.1; stroke: var(--copper); stroke-opacity: 0.3 }
+  .former { fill: #71839b }
+  .channel { fill: #3a2412 }
+  .turns { fill: none; stroke: var(--copper); stroke-linecap: round }
+}
