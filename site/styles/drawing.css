@@ -5,6 +5,9 @@
   --faint-ink: #8ea3bd;
   --steel: #33465f;
   --copper: #f0a060;
+  --even: #3ddc97;
+  --halo: #3c9df0;
+  --missed: #ff6b81;
 
   position: relative;
   margin: 0;
@@ -45,4 +48,32 @@
   .former { fill: #71839b }
   .channel { fill: #3a2412 }
   .turns { fill: none; stroke: var(--copper); stroke-linecap: round }
+}
+
+.halo, .even, .even-as-drawn { fill: var(--even); fill-rule: evenodd; stroke-linejoin: round }
+.halo { fill: var(--halo); fill-opacity: 0.1 }
+.even { fill-opacity: 0.3; stroke: var(--even); stroke-width: 2 }
+.even-as-drawn { fill-opacity: 0.08; stroke: var(--even); stroke-dasharray: 4 4 }
+
+.points {
+  stroke-linecap: round;
+
+  &.within { stroke: var(--even); stroke-width: 1.6 }
+  &.missed { stroke: var(--missed); stroke-width: 2.8 }
+}
+
+.legend {
+  display: flex;
+  flex-wrap: wrap;
+  gap: 4px 20px;
+  padding: 9px 14px;
+  border-top: 1px solid var(--steel);
+  color: var(--faint-ink);
+  font-size: 12px;
+
+  span { display: inline-flex; align-items: center; gap: 7px }
+  [class^="key-"]::before { content: ""; width: 16px; height: 10px; border-radius: 5px }
+  .key-even::before { border: 2px solid var(--even); background: rgb(from var(--even) r g b / 0.3) }
+  .key-as-drawn::before { border: 1px dashed var(--even) }
+  .key-missed::before { width: 6px; height: 6px; background: var(--missed) }
 }

@@ -3,6 +3,7 @@ import ../bench
 import ../rules/lengths { mm }
 import ./camera { Camera, Frame }
 import ./marks { BenchTop, Grid, Names, Rulers }
+import ./overlay { CheckedPoints, EvenRegion, Legend }
 import ./parts { CoilShape, SampleShape, SupportShape }
 
 live frame = Frame { width: 1000.0, height: 580.0 }
@@ -17,8 +18,12 @@ pub view Drawing() {
         class="to-scale"
         transform="translate({@camera.x} {@camera.y}) scale({@camera.scale} {-@camera.scale})"
       >
+        if bench.review.running is some(running) {
+          <EvenRegion plan={bench.plan} probe={running.probe}/>
+        }
         for i, support in bench.experiment.supports key i { <SupportShape support={support}/> }
         <SampleShape sample={bench.experiment.sample}/>
+        if bench.review.running is some(running) { <CheckedPoints survey={running.survey}/> }
         for named in bench.coils {
           <g class="coil" aria-label="Coil {named.name}">
             <CoilShape coil={named.coil} experiment={bench.experiment}/>
@@ -28,5 +33,6 @@ pub view Drawing() {
       <Names plan={bench.plan} camera={@camera}/>
       <Rulers camera={@camera} frame={@frame}/>
     </svg>
+    <Legend/>
   </figure>
 }

@@ -1,0 +1,51 @@
+// The regions of the bench where the field is even.
+import ../rules/lengths { mm }
+import ../rules/plan { Plan }
+import ../rules/probe { Probe }
+import ./camera { reach }
+import ./contours { Lattice, line_through }
+
+// Each is an SVG path in millimeters.
+pub data Regions {
+  even: Text,           // It's within tolerance, whatever the spacing errors.
+  even_as_drawn: Text,  // It's within tolerance if every coil is placed exactly.
+  halos: List<Text>,    // These are looser and looser, and show how the field falls away.
+}
+
+const halo_levels = [3.0, 10.0, 30.0]
+
+// The lattice has this many steps from the center to each edge.
+const steps = 40
+
+pub fn Regions.new(plan: Plan, probe: Probe) -> Regions {
+  (along, out) = reach(plan)
+  sample = plan.experiment.sample
+  zs = spread(mm(sample.axial_length()) / 2.0, 1.2 * max(along, out))
+  ys = spread(mm(sample.diameter) / 2.0, 1.2 * out)
+
+  // The field is the same above the axis and below it, so only one half is worked out.
+  rows = ys[steps..].map(r => zs.map(z => probe.read(z, r)))
+  readings = (rows[1..].reversed() + rows).flat_map(row => row)
+
+  at_worst = Lattice { xs: zs, ys, values: readings.map(reading => reading.at_worst) }
+  as_drawn = Lattice { xs: zs, ys, values: readings.map(reading => reading.as_drawn) }
+  tolerance = plan.experiment.allowed_deviation()
+
+  // Beyond a fifth of the field, an outline would only trace the coils.
+  looser = halo_levels.map(it => it * tolerance).filter(level => level < 0.2)
+  Regions {
+    even: outline(at_worst, tolerance, (z, y) => probe.read(z, y.abs()).at_worst),
+    even_as_drawn: outline(as_drawn, tolerance, (z, y) => probe.read(z, y.abs()).as_drawn),
+    halos: looser.map(level => outline(at_worst, level, (z, y) => probe.read(z, y.abs()).at_worst)),
+  }
+}
+
+// Steps from -far to far, which are finest within `near` of the middle, where the sample is.
+fn spread(near: F64, far: F64) -> List<F64> {
+  last = (far / near).asinh()
+  List.filled_by(2 * steps + 1, step => near * (last * F64(step - steps) / F64(steps)).sinh())
+}
+
+fn outline(lattice: Lattice, level: F64, value_at: fn(F64, F64) -> F64) -> Text {
+  lattice.outlines(level, value_at).map(points => line_through(points) + "Z").join("")
+}
