@@ -1,11 +1,14 @@
 @import "stet/look";
 @import "./styles/drawing.css";
+@import "./styles/verdict.css";
 
 @palette { color: #b4571c; gray: cool }
 
 :root {
   --font-size: 14px;
   --radius: 8px;
+  --good: light-dark(#0b7a4b, #4fe0a2);
+  --bad: light-dark(#c2263f, #ff8797);
 }
 
 .app {

@@ -1,0 +1,24 @@
+// Helpers for the tests that open the page.
+import json
+import test_tabs { BrowserTab, css, open_blank_tab }
+import ./rules/plan { Plan }
+
+pub fn open_with(plan: Plan) -> BrowserTab {
+  tab = open_blank_tab()
+  tab.store(:local, "plan", json.encode(plan))
+  tab.visit("/")
+  tab
+}
+
+pub fn outcome(tab: BrowserTab) -> Text { tab.texts(css(".outcome")).join("") }
+
+// The titles of the checks that fail.
+pub fn unmet(tab: BrowserTab) -> List<Text> {
+  tab.texts(css(".finding.unmet h2")).map(title => title.replace(" fails", ""))
+}
+
+// A check's figure and then its detail.
+pub fn finding(tab: BrowserTab, title: Str) -> List<Text> {
+  at = tab.texts(css(".finding h2")).find_where(it => it.starts_with(title)) else return []
+  [tab.texts(css(".finding b"))[at], tab.texts(css(".finding p"))[at]]
+}

@@ -1,0 +1,63 @@
+// The expected figures come from a separate program, which summed the turns by Biot and Savart.
+import test_tabs { css, open_tab }
+import ../examples
+import ../pages { finding, open_with, outcome, unmet }
+import ../rules/lengths { Position }
+import ../rules/plan { Plan }
+
+with test_tabs
+
+fn spaced(position: Position) -> Plan {
+  var plan = examples.vapor_cell()
+  plan.sets[0].coil.position = position
+  plan
+}
+
+test "the first screen says how much of the sample is even, and what the coils need" {
+  tab = open_tab("/")
+  expect outcome(tab) == "Doesn't pass" and unmet(tab) == ["Evenness"]
+  expect tab.texts(css(".share b")) == ["61%"]
+  expect finding(tab, "Evenness")
+    == ["1.18% at worst", "Over 0.5% at 92 of 225 points. It's 1.07% if placed exactly."]
+  expect finding(tab, "Clearance") == ["Clear", "No coil hits anything, even 0.5 mm out of place."]
+  expect finding(tab, "Supply")
+    == ["1.451 A at 6.52 V", "Needs up to 1.47 of 3 A, 7.60 of 30 V, 11.1 of 90 W."]
+  expect finding(tab, "Heat") == ["9.46 W", "Warms to about 34 °C, and the limit is 60 °C."]
+
+  // Each failing ring is drawn above the axis and below it.
+  expect (tab.attribute(css(".points.missed"), "d") else "").split('M').list().size == 1 + 2 * 92
+}
+
+test "at the right spacing it passes" {
+  tab = open_with(spaced(51))
+  expect outcome(tab) == "Passes" and unmet(tab).is_empty()
+  expect tab.texts(css(".share b")) == ["100%"]
+  expect finding(tab, "Evenness")
+    == ["0.499% at worst", "All 225 points are within 0.5%. It's 0.383% if placed exactly."]
+}
+
+test "an even field doesn't pass if the supply is too weak" {
+  var plan = spaced(51)
+  plan.experiment.supply.volts = 7
+  tab = open_with(plan)
+  expect outcome(tab) == "Doesn't pass" and unmet(tab) == ["Supply"]
+  expect finding(tab, "Supply")[1] == "Could need 7.06 of 7 V."
+}
+
+test "nor if a coil overheats" {
+  var plan = spaced(51)
+  plan.experiment.hottest = 31
+  tab = open_with(plan)
+  expect outcome(tab) == "Doesn't pass" and unmet(tab) == ["Heat"]
+}
+
+test "a clash names what's in the way" {
+  expect finding(open_with(spaced(16)), "Clearance")
+    == ["2 coils blocked", "A1 could hit “Post”. A2 could hit “Post”."]
+}
+
+test "an empty bench says what to do" {
+  tab = open_with(Plan { ..examples.vapor_cell(), sets: [] })
+  expect outcome(tab) == "Doesn't pass" and tab.texts(css(".share b")) == ["0%"]
+  expect finding(tab, "Evenness") == ["No field", "Add a coil, or ask for a suggestion."]
+}
