@@ -1,5 +1,6 @@
 @import "stet/look";
 @import "./styles/drawing.css";
+@import "./styles/sidebar.css";
 @import "./styles/verdict.css";
 
 @palette { color: #b4571c; gray: cool }
@@ -23,5 +24,14 @@
   gap: 6px;
   min-height: 60px;
 
-  h1 { font-size: 1.25rem; margin: 0 }
+  h1 { margin: 0 auto 0 4px; font-size: 18px }
+}
+
+main {
+  display: grid;
+  grid-template-columns: 330px minmax(0, 1fr);
+  gap: 12px 16px;
+
+  > * { grid-column: 2 }
+  > .sidebar { grid-area: 1 / 1 / span 4 }
 }

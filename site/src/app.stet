@@ -1,13 +1,39 @@
 // A planner for the coils that put an experiment in an even magnetic field.
+import widgets/shortcuts { Command }
+import widgets/toasts
+import widgets/tooltips
+import ./bench
 import ./drawing/drawing { Drawing }
+import ./panels/coils { CoilsPanel }
 import ./panels/verdict { Verdict }
+import ./toolbar { Toolbar }
+
+type Shortcut = undo | redo
+
+const commands = [
+  Command { id: Shortcut.undo, label: "Undo", keys: "mod+z" },
+  Command { id: Shortcut.redo, label: "Redo", keys: "mod+shift+z" },
+]
 
 view Page() {
-  <div class="app">
-    <header class="top"><h1>"Magnet Coil Bench Planner"</h1></header>
+  var listener = shortcuts.Listener()
+
+  fn press(key: KeyEvent) {
+    match @listener.press(key, commands) {
+      some(:undo) => bench.step_back()
+      some(:redo) => bench.step_forward()
+      none => {}
+    }
+  }
+
+  <div class="app" on.keydown={press(event)}>
+    <Toolbar/>
     <main>
       <Verdict/>
       <Drawing/>
+      <aside class="sidebar" aria-label="Settings"><CoilsPanel/></aside>
     </main>
+    <toasts.ToastList/>
+    <tooltips.Tooltips/>
   </div>
 }

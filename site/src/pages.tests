@@ -22,3 +22,10 @@ pub fn finding(tab: BrowserTab, title: Str) -> List<Text> {
   at = tab.texts(css(".finding h2")).find_where(it => it.starts_with(title)) else return []
   [tab.texts(css(".finding b"))[at], tab.texts(css(".finding p"))[at]]
 }
+
+pub fn enter(tab: BrowserTab, label: Str, text: Str) {
+  tab.type(label, text)
+  tab.press_in(label, "enter")
+}
+
+pub fn notices(tab: BrowserTab) -> Text { tab.texts(css(".toast")).join(" ") }

@@ -5,13 +5,13 @@ import ./lengths { Allowance, Distance, Length, Position }
 pub type Fine = Decimal(4)
 pub type Rating = Decimal(2)
 
-pub type Millitesla = Fine where 0.0001 <= it <= 2000, "Enter 0.0001 to 2000 mT."
-pub type Limit = Rating where 0.01 <= it <= 100_000, "Enter 0.01 to 100000."
-pub type Celsius = Int where 25 <= it <= 200, "Enter a whole number from 25 to 200 °C."
-pub type Name = Text where 1 <= it.size <= 80 and not it.is_blank(), "Enter a short name."
+pub type Millitesla = Fine where 0.0001 <= it <= 2000
+pub type Limit = Rating where 0.01 <= it <= 100_000
+pub type Celsius = Int where 25 <= it <= 200
+pub type Name = Text where 1 <= it.size <= 80 and not it.is_blank()
 
 // The field is good to about 0.002%, so it couldn't honestly be held to a finer tolerance.
-pub type Percent = Fine where 0.01 <= it <= 20, "Enter 0.01 to 20%."
+pub type Percent = Fine where 0.01 <= it <= 20
 
 pub table Shape | label: Str {
   cylinder      | "Cylinder"

@@ -4,10 +4,10 @@
 pub type Mm = Decimal(1)
 
 // A place along the axis, measured from the center of the sample.
-pub type Position = Mm where -2000 <= it <= 2000, "Enter -2000 to 2000 mm."
-pub type Length = Mm where 0.1 <= it <= 2000, "Enter 0.1 to 2000 mm."
-pub type Distance = Mm where 0 <= it <= 2000, "Enter 0 to 2000 mm."
-pub type Allowance = Mm where 0 <= it <= 20, "Enter 0 to 20 mm."
+pub type Position = Mm where -2000 <= it <= 2000
+pub type Length = Mm where 0.1 <= it <= 2000
+pub type Distance = Mm where 0 <= it <= 2000
+pub type Allowance = Mm where 0 <= it <= 20
 
 // Wire is measured in microns, and half of any length is a whole number of them.
 pub fn microns(length: Mm) -> Int { length.units * 100 }

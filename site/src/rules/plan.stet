@@ -1,7 +1,10 @@
 // The document that the person edits and saves.
 import json { Json }
 import ./coil { Coil, CoilSet, coils_of }
+import ./clearance { obstacle_for }
 import ./experiment { Experiment }
+import ./lengths { mm, nearest_length, nearest_position }
+import ./winding { Channel, Winding }
 
 // The page redraws the field at every move, which gets slow with more coils than this.
 pub const max_sets = 8
@@ -29,4 +32,42 @@ pub fn Plan.named_coils(self) -> List<Named> {
   }
 
   named
+}
+
+pub fn Plan.has_room_for_a_set(self) -> Bool { @sets.size < max_sets }
+
+// The new set is like the last one, and goes in the nearest free place to the right of the center.
+pub fn Plan.add_set(edit self, is_pair: Bool) {
+  if not @has_room_for_a_set() { return }
+  var set = CoilSet { coil: @sets.last()?.coil else first_coil(@experiment), is_pair }
+  start = if is_pair { mm(set.coil.radius) / 2.0 } else { 0.0 }
+  for step in 0..400 {
+    set.coil.position = nearest_position(start.round() + 5.0 * F64(step))
+    if @is_free(set) { break }
+  }
+
+  if not @is_free(set) { set.coil.position = nearest_position(start) }
+  @sets.push(set)
+}
+
+fn Plan.is_free(self, set: CoilSet) -> Bool {
+  coils = set.coils() + @coils()
+  for index in 0..set.coils().size {
+    if obstacle_for(coils, index, @experiment) is not none { return false }
+  }
+
+  true
+}
+
+fn first_coil(experiment: Experiment) -> Coil {
+  winding = Winding.of(:awg20, Channel { width: 10, depth: 10 }, 100) else panic("121 turns fit")
+  Coil { position: 0, radius: nearest_length(0.6 * mm(experiment.axis_height)), winding }
+}
+
+// Turns a pair into two single coils, which can then be moved apart from each other.
+pub fn Plan.split_pair(edit self, index: Int) {
+  if not @has_room_for_a_set() { return }
+  [left, right] = @sets[index].coils() else return
+  @sets[index] = CoilSet { coil: left, is_pair: false }
+  @sets.insert(index + 1, CoilSet { coil: right, is_pair: false })
 }

@@ -1,3 +1,4 @@
+import ./clearance { is_clear }
 import ./fixtures { bare, coil_at }
 
 const mixed = Plan {
@@ -15,3 +16,21 @@ test "coils are named by their set, and from left to right" {
 }
 
 expect json.try_decode<Plan>(json.encode(mixed)) == mixed
+
+test "new coils go where there's room, until there are eight sets" {
+  var plan = Plan { experiment: bare, sets: [] }
+  for count in 1..=9 {
+    plan.add_set(is_pair: count % 2 == 0)
+    expect plan.sets.size == min(count, 8)
+    expect is_clear(plan.coils(), bare)
+  }
+}
+
+test "splitting a pair leaves its coils where they were" {
+  var plan = mixed
+  plan.split_pair(0)
+  expect plan == mixed
+  plan.split_pair(1)
+  expect plan.coils() == mixed.coils()
+  expect plan.named_coils().map(it => it.name) == ["A", "B", "C"]
+}

@@ -1,0 +1,151 @@
+// The list of coils, with the selected set open for editing.
+import icons { Icon }
+import widgets/toasts
+import ../bench
+import ../rules/coil { CoilSet }
+import ../rules/plan { letter, max_sets }
+import ../rules/winding { Channel, Winding }
+import ../rules/wire { Wire }
+import ./inputs { NumberField }
+
+pub view CoilsPanel() {
+  if bench.plan.sets.is_empty() { <p class="note">"There are no coils on the bench yet."</p> }
+  <ul class="cards" tabindex="-1">
+    for index, set in bench.plan.sets key index { <SetCard index={index} set={set}/> }
+  </ul>
+  <div class="row">
+    for is_pair in [true, false] {
+      <button disabled={not bench.plan.has_room_for_a_set()} on.click={add_set(is_pair)}>
+        <Icon name={icons.plus}/>
+        if is_pair { "Add a pair" } else { "Add a single coil" }
+      </button>
+    }
+  </div>
+  if not bench.plan.has_room_for_a_set() {
+    <p class="note">"The bench holds up to {max_sets} pairs or single coils."</p>
+  }
+}
+
+fn add_set(is_pair: Bool) {
+  bench.change(plan => plan.add_set(is_pair))
+  bench.select(bench.plan.sets.size - 1)
+}
+
+view SetCard(index: Int, set: CoilSet) {
+  is_open = index == bench.selected
+  title = "{if set.is_pair { "Pair" } else { "Coil" }} {letter(index)}"
+  place = if set.is_pair { "±{set.coil.position.abs()}" } else { "{set.coil.position}" }
+
+  <li class.open={is_open}>
+    <button class="plain" aria-label={title} aria-expanded={is_open} on.click={bench.select(index)}>
+      <b>{title}</b>
+      <small>"{set.coil.winding.turns.with_noun("turn")} at {place} mm"</small>
+    </button>
+    if is_open { <SetEditor index={index} set={set}/> }
+  </li>
+}
+
+view SetEditor(index: Int, set: CoilSet) {
+  (coil, winding) = (set.coil, set.coil.winding)
+
+  <div class="fields">
+    <NumberField
+      label="Position"
+      kind={inputs.position}
+      number={coil.position}
+      on.set={bench.change_set(index, it => it.coil.position = value)}
+    />
+    <NumberField
+      label="Inner radius"
+      kind={inputs.length}
+      number={coil.radius}
+      on.set={bench.change_set(index, it => it.coil.radius = value)}
+    />
+    <NumberField
+      label="Channel width"
+      kind={inputs.length}
+      number={winding.channel.width}
+      on.set={rewind(index, winding.wire, Channel { ..winding.channel, width: value })}
+    />
+    <NumberField
+      label="Channel depth"
+      kind={inputs.length}
+      number={winding.channel.depth}
+      on.set={rewind(index, winding.wire, Channel { ..winding.channel, depth: value })}
+    />
+    <label>
+      "Wire"
+      <select
+        aria-label="Wire"
+        value={winding.wire}
+        on.change={rewind(index, value, winding.channel)}
+      >
+        for wire in Wire.all { <option value={wire.name}>{wire.label()}</option> }
+      </select>
+    </label>
+    <NumberField
+      label="Turns"
+      kind={inputs.turns(winding.capacity())}
+      number={winding.turns}
+      on.set={set_turns(index, value)}
+    />
+    <label class="whole">
+      <input
+        type="checkbox"
+        checked={coil.is_reversed}
+        on.change={bench.change_set(index, it => it.coil.is_reversed = checked)}
+      />
+      "Reverse the current"
+    </label>
+    <SetButtons index={index} set={set}/>
+  </div>
+}
+
+view SetButtons(index: Int, set: CoilSet) {
+  winding = set.coil.winding
+
+  <div class="row whole">
+    <button
+      class="small"
+      disabled={winding.turns == winding.capacity()}
+      on.click={set_turns(index, winding.capacity())}
+    >
+      "Fill channel"
+    </button>
+    if set.is_pair {
+      <button
+        class="small"
+        disabled={not bench.plan.has_room_for_a_set()}
+        on.click={bench.change(plan => plan.split_pair(index))}
+      >
+        "Split pair"
+      </button>
+    }
+    <button class="small ghost end" on.click={bench.change(plan => _ = plan.sets.remove(index))}>
+      "Remove"
+    </button>
+  </div>
+}
+
+fn set_turns(index: Int, turns: Int) {
+  before = bench.plan.sets[index].coil.winding
+  if Winding.of(before.wire, before.channel, turns) is some(winding) {
+    bench.change_set(index, it => it.coil.winding = winding)
+  } else {
+    toasts.show("This channel holds from 1 to {before.capacity()} turns.", kind: :warning)
+  }
+}
+
+fn rewind(index: Int, wire: Wire, channel: Channel) {
+  before = bench.plan.sets[index].coil.winding
+  winding = before.rewound(wire, channel) else {
+    toasts.show("Not even one turn of {wire.label()} would fit.", kind: :warning)
+    return
+  }
+
+  if winding.turns < before.turns {
+    toasts.show("There's only room for {winding.turns} of the {before.turns} turns now.")
+  }
+
+  bench.change_set(index, it => it.coil.winding = winding)
+}

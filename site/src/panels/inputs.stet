@@ -1,0 +1,56 @@
+// The fields that the panels are made of.
+import widgets/toasts
+import ../rules/lengths { Length, Mm, Position }
+
+// How to read one kind of number, and what to say to an entry that isn't one.
+pub data Quantity<T> { unit: Text, read: fn(Str) -> T?, expected: Text }
+
+pub const position = Quantity { unit: "mm", read: read_position, expected: "from -2000 to 2000" }
+pub const length = Quantity { unit: "mm", read: read_length, expected: "from 0.1 to 2000" }
+
+pub fn turns(capacity: Int) -> Quantity<Int> {
+  Quantity { unit: "of {capacity}", read: read_whole, expected: "a whole number" }
+}
+
+fn read_position(text: Str) -> Position? { Position.of(try read_decimal<Mm>(text)) }
+fn read_length(text: Str) -> Length? { Length.of(try read_decimal<Mm>(text)) }
+fn read_whole(text: Str) -> Int? { text.to_int() }
+
+// Extra decimal places are rounded away.
+fn read_decimal<D: Decimal>(text: Str) -> D? { D.from_float(try text.to_float(), :half_up) }
+
+fn without_end_zeros(number: Str) -> Text {
+  if not number.has('.') { return number }
+  var digits: Text = number
+  while digits.ends_with("0") { digits.truncate(digits.size - 1) }
+
+  digits.strip_suffix(".") else digits
+}
+
+expect ["50.0", "0.0100", "100"].map(it => without_end_zeros(it)) == ["50", "0.01", "100"]
+
+// An entry that's turned down gives way to the number that was there.
+pub view NumberField<T: Shown + Equal + Copy + Owned>(
+  label: Str,
+  kind: Quantity<T>,
+  number: T,
+  on.set: T,
+  hint: Str = "",
+) {
+  fn submit(text: Str) {
+    if kind.read(text.trim()) is some(entered) {
+      on.set(entered)
+    } else {
+      toasts.show("{label} has to be {kind.expected}.", kind: :warning)
+    }
+  }
+
+  <label>
+    {label}
+    <span class="input">
+      <input aria-label={label} value={without_end_zeros("{number}")} on.change={submit(value)}/>
+      <span>{kind.unit}</span>
+    </span>
+    if not hint.is_empty() { <small>{hint}</small> }
+  </label>
+}

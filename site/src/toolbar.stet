@@ -1,0 +1,28 @@
+// The bar along the top of the page.
+import icons { Icon }
+import ./bench
+
+pub view Toolbar() {
+  <header class="top">
+    <img src="/icon.svg" alt="" width="30" height="30"/>
+    <h1>"Magnet Coil Bench Planner"</h1>
+    <button
+      class="ghost icon"
+      aria-label="Undo"
+      data-tip="Undo"
+      disabled={not bench.can_undo}
+      on.click={bench.step_back()}
+    >
+      <Icon name={icons.undo_2}/>
+    </button>
+    <button
+      class="ghost icon"
+      aria-label="Redo"
+      data-tip="Redo"
+      disabled={not bench.can_redo}
+      on.click={bench.step_forward()}
+    >
+      <Icon name={icons.redo_2}/>
+    </button>
+  </header>
+}
