@@ -8,11 +8,12 @@ import ./panels/coils { CoilsPanel }
 import ./panels/verdict { Verdict }
 import ./toolbar { Toolbar }
 
-type Shortcut = undo | redo
+type Shortcut = undo | redo | cancel_drag
 
 const commands = [
   Command { id: Shortcut.undo, label: "Undo", keys: "mod+z" },
   Command { id: Shortcut.redo, label: "Redo", keys: "mod+shift+z" },
+  Command { id: Shortcut.cancel_drag, label: "Put the coil back", keys: "escape" },
 ]
 
 view Page() {
@@ -22,6 +23,7 @@ view Page() {
     match @listener.press(key, commands) {
       some(:undo) => bench.step_back()
       some(:redo) => bench.step_forward()
+      some(:cancel_drag) => bench.cancel_drag()
       none => {}
     }
   }

@@ -2,16 +2,22 @@
 // one is saved and can be undone.
 import storage
 import extra/undo { History }
+import ./drag { Drag, Spot }
 import ./examples
 import ./rules/coil { CoilSet }
-import ./rules/plan { Plan }
+import ./rules/plan { Named, Plan }
 import ./rules/review { Review }
 
 live store = storage.slot("plan", examples.vapor_cell(), on.outside_change: start_afresh())
 var history = History<Plan>.new(200)
 var chosen_set = 0
 
-pub live plan = @store.value
+// A drag changes what's shown at every move, and is saved as one step when it ends.
+var drag: Drag? = none
+
+pub live is_dragging = @drag is not none
+pub live saved_plan = @store.value
+pub live plan = @drag.map(it => it.applied_to(@saved_plan)) else @saved_plan
 pub live experiment = @plan.experiment
 pub live coils = @plan.named_coils()
 pub live review = Review(@plan.coils(), @experiment)
@@ -25,6 +31,7 @@ pub live can_redo = @history.can_redo()
 pub fn select(set: Int) { @chosen_set = set }
 
 pub fn change(make_change: fn(edit Plan)) {
+  @drag = none
   var changed = copy @store.value
   @history.change(edit changed, it => make_change(edit it))
   @store.set(changed)
@@ -35,14 +42,35 @@ pub fn change_set(index: Int, make_change: fn(edit CoilSet)) {
 }
 
 pub fn step_back() {
+  @drag = none
   var earlier = copy @store.value
   if @history.undo(edit earlier) { @store.set(earlier) }
 }
 
 pub fn step_forward() {
+  @drag = none
   var later = copy @store.value
   if @history.redo(edit later) { @store.set(later) }
 }
 
 // Another tab has changed the plan, and Undo mustn't erase its work.
-fn start_afresh() { @history.clear() }
+fn start_afresh() {
+  @drag = none
+  @history.clear()
+}
+
+pub fn begin_drag(named: Named, from: Spot) {
+  select(named.set)
+  @drag = Drag(named, from)
+}
+
+pub fn continue_drag(to: Spot, slack: F64) {
+  if edit @drag is some(held) { held.follow(to, slack) }
+}
+
+pub fn finish_drag() {
+  moved = copy @plan
+  change(it => it = copy moved)
+}
+
+pub fn cancel_drag() { @drag = none }

@@ -16,7 +16,9 @@
   background: var(--sheet);
   color: var(--ink);
 
-  > svg { display: block; width: 100%; user-select: none }
+  .frame { position: relative }
+  .zoom { position: absolute; inset: auto 0 26px; height: 0 }
+  .frame > svg { display: block; width: 100%; cursor: grab; touch-action: none; user-select: none }
   text { font-size: 11px; fill: var(--faint-ink); pointer-events: none }
 }
 
@@ -44,10 +46,25 @@
 }
 
 .coil {
+  cursor: move;
+  outline: none;
+
   .far-side { fill: var(--copper); fill-opacity: 0.1; stroke: var(--copper); stroke-opacity: 0.3 }
   .former { fill: #71839b }
   .channel { fill: #3a2412 }
   .turns { fill: none; stroke: var(--copper); stroke-linecap: round }
+
+  &.selected .far-side { fill-opacity: 0.16; stroke-opacity: 0.7 }
+  &:hover .far-side { fill-opacity: 0.26 }
+  &:focus-visible .far-side { stroke: var(--ink); stroke-opacity: 1; stroke-width: 2 }
+  &.blocked { --copper: var(--missed) }
+}
+
+.dimension {
+  pointer-events: none;
+
+  path { fill: none; stroke: var(--copper) }
+  text { text-anchor: middle; fill: var(--copper); font-size: 12px }
 }
 
 .halo, .even, .even-as-drawn { fill: var(--even); fill-rule: evenodd; stroke-linejoin: round }
@@ -73,6 +90,7 @@
 
   span { display: inline-flex; align-items: center; gap: 7px }
   [class^="key-"]::before { content: ""; width: 16px; height: 10px; border-radius: 5px }
+  .hint { margin-left: auto; color: var(--ink) }
   .key-even::before { border: 2px solid var(--even); background: rgb(from var(--even) r g b / 0.3) }
   .key-as-drawn::before { border: 1px dashed var(--even) }
   .key-missed::before { width: 6px; height: 6px; background: var(--missed) }

@@ -16,6 +16,9 @@ pub fn Camera.z_at(self, across: F64) -> F64 { (across - @x) / @scale }
 
 pub fn Camera.height_at(self, down: F64) -> F64 { (@y - down) / @scale }
 
+// As an SVG transform, for drawing in millimeters.
+pub fn Camera.transform(self) -> Text { "translate({@x} {@y}) scale({@scale} {-@scale})" }
+
 // A box from the rules, in millimeters.
 pub data Extent { left: F64, right: F64, inner: F64, outer: F64 }
 

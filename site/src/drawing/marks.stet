@@ -1,6 +1,7 @@
 // The grid, the ruler and the names. These draw in the frame's units, so that text keeps its size.
 import ../figures
 import ../rules/clearance { former_box, support_box }
+import ../rules/coil { CoilSet }
 import ../rules/lengths { mm }
 import ../rules/plan { Plan }
 import ./camera { Camera, Extent, Frame, ticks }
@@ -75,4 +76,20 @@ pub view Names(plan: Plan, camera: Camera) {
       if named.coil.is_reversed { " ↺" }
     </text>
   }
+}
+
+// How far apart a pair's coils are, or how far a single coil is from the center.
+pub view Dimension(set: CoilSet, camera: Camera) {
+  to = mm(set.coil.position)
+  from = if set.is_pair { -to } else { 0.0 }
+
+  if from == to { return }
+
+  (left, right) = (camera.across(from), camera.across(to))
+  y = camera.down(0.8 * mm(set.coil.radius))
+
+  <g class="dimension">
+    <path d="M{left} {y - 5.0}v10m0 -5H{right}m0 -5v10"/>
+    <text x={(left + right) / 2.0} y={y - 6.0}>"{figures.plain((to - from).abs())} mm"</text>
+  </g>
 }

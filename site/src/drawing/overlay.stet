@@ -34,5 +34,6 @@ pub view Legend() {
     <span class="key-even">"Even, with spacing errors"</span>
     <span class="key-as-drawn">"Even if placed exactly"</span>
     <span class="key-missed">"Checked point that fails"</span>
+    <span class="hint">"Drag a coil sideways to move it, or up and down to resize it."</span>
   </figcaption>
 }

@@ -3,7 +3,7 @@ import json { Json }
 import ./coil { Coil, CoilSet, coils_of }
 import ./clearance { obstacle_for }
 import ./experiment { Experiment }
-import ./lengths { mm, nearest_length, nearest_position }
+import ./lengths { Length, Position, mm, nearest_length, nearest_position }
 import ./winding { Channel, Winding }
 
 // The page redraws the field at every move, which gets slow with more coils than this.
@@ -32,6 +32,13 @@ pub fn Plan.named_coils(self) -> List<Named> {
   }
 
   named
+}
+
+// Moves one coil of a set, and its twin follows.
+pub fn Plan.place(edit self, index: Int, position: Position, radius: Length) {
+  edit set = @sets[index]
+  set.coil.position = if set.is_pair { position.abs() } else { position }
+  set.coil.radius = radius
 }
 
 pub fn Plan.has_room_for_a_set(self) -> Bool { @sets.size < max_sets }
