@@ -4,7 +4,7 @@ import widgets/toasts
 import widgets/tooltips
 import ./bench
 import ./drawing/drawing { Drawing }
-import ./panels/coils { CoilsPanel }
+import ./panels/sidebar { Sidebar }
 import ./panels/verdict { Verdict }
 import ./toolbar { Toolbar }
 
@@ -33,7 +33,7 @@ view Page() {
     <main>
       <Verdict/>
       <Drawing/>
-      <aside class="sidebar" aria-label="Settings"><CoilsPanel/></aside>
+      <Sidebar/>
     </main>
     <toasts.ToastList/>
     <tooltips.Tooltips/>

@@ -5,12 +5,23 @@ import extra/undo { History }
 import ./drag { Drag, Spot }
 import ./examples
 import ./rules/coil { CoilSet }
+import ./rules/experiment { Experiment }
 import ./rules/plan { Named, Plan }
 import ./rules/review { Review }
 
 live store = storage.slot("plan", examples.vapor_cell(), on.outside_change: start_afresh())
 var history = History<Plan>.new(200)
 var chosen_set = 0
+
+// The sidebar shows one of these.
+pub table Topic | label: Str {
+  coils         | "Coils"
+  sample        | "Sample"
+  supports      | "Supports"
+  power         | "Power"
+}
+
+pub var topic = Topic.coils
 
 // A drag changes what's shown at every move, and is saved as one step when it ends.
 var drag: Drag? = none
@@ -28,7 +39,12 @@ pub live selected = min(@chosen_set, @plan.sets.size - 1)
 pub live can_undo = @history.can_undo()
 pub live can_redo = @history.can_redo()
 
-pub fn select(set: Int) { @chosen_set = set }
+pub fn show(chosen: Topic) { @topic = chosen }
+
+pub fn select(set: Int) {
+  @chosen_set = set
+  @topic = :coils
+}
 
 pub fn change(make_change: fn(edit Plan)) {
   @drag = none
@@ -39,6 +55,10 @@ pub fn change(make_change: fn(edit Plan)) {
 
 pub fn change_set(index: Int, make_change: fn(edit CoilSet)) {
   change(it => make_change(edit it.sets[index]))
+}
+
+pub fn change_experiment(make_change: fn(edit Experiment)) {
+  change(it => make_change(edit it.experiment))
 }
 
 pub fn step_back() {

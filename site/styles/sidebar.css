@@ -8,6 +8,9 @@
   padding: 2px 4px 4px 2px;
   overflow-y: auto;
 
+  [role="tab"] { flex: 1; justify-content: center }
+  [role="tabpanel"] { display: grid; gap: 12px; margin: 0; padding: 0 }
+  h2 { margin: 8px 0 -4px; font-size: 14px }
   .row { --gap: 6px }
 }
 

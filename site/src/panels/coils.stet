@@ -24,6 +24,27 @@ pub view CoilsPanel() {
   if not bench.plan.has_room_for_a_set() {
     <p class="note">"The bench holds up to {max_sets} pairs or single coils."</p>
   }
+  <Building/>
+}
+
+view Building() {
+  <h2>"For every coil"</h2>
+  <div class="fields">
+    <NumberField
+      label="Spacing error"
+      kind={inputs.allowance}
+      number={bench.experiment.spacing_error}
+      on.set={bench.change_experiment(it => it.spacing_error = value)}
+      hint="How far each may end up to either side"
+    />
+    <NumberField
+      label="Former wall"
+      kind={inputs.allowance}
+      number={bench.experiment.former_wall}
+      on.set={bench.change_experiment(it => it.former_wall = value)}
+      hint="The spool's thickness round its channel"
+    />
+  </div>
 }
 
 fn add_set(is_pair: Bool) {

@@ -1,12 +1,27 @@
 // The fields that the panels are made of.
 import widgets/toasts
-import ../rules/lengths { Length, Mm, Position }
+import ../rules/experiment { Celsius, Fine, Limit, Millitesla, Percent, Rating }
+import ../rules/lengths { Allowance, Distance, Length, Mm, Position }
 
 // How to read one kind of number, and what to say to an entry that isn't one.
 pub data Quantity<T> { unit: Text, read: fn(Str) -> T?, expected: Text }
 
 pub const position = Quantity { unit: "mm", read: read_position, expected: "from -2000 to 2000" }
 pub const length = Quantity { unit: "mm", read: read_length, expected: "from 0.1 to 2000" }
+pub const distance = Quantity { unit: "mm", read: read_distance, expected: "from 0 to 2000" }
+pub const allowance = Quantity { unit: "mm", read: read_allowance, expected: "from 0 to 20" }
+pub const field = Quantity { unit: "mT", read: read_field, expected: "from 0.0001 to 2000" }
+pub const percent = Quantity { unit: "%", read: read_percent, expected: "from 0.01 to 20" }
+
+pub const celsius = Quantity {
+  unit: "°C",
+  read: read_celsius,
+  expected: "a whole number from 25 to 200",
+}
+
+pub fn limit(unit: Str) -> Quantity<Limit> {
+  Quantity { unit, read: read_limit, expected: "from 0.01 to 100000" }
+}
 
 pub fn turns(capacity: Int) -> Quantity<Int> {
   Quantity { unit: "of {capacity}", read: read_whole, expected: "a whole number" }
@@ -14,6 +29,12 @@ pub fn turns(capacity: Int) -> Quantity<Int> {
 
 fn read_position(text: Str) -> Position? { Position.of(try read_decimal<Mm>(text)) }
 fn read_length(text: Str) -> Length? { Length.of(try read_decimal<Mm>(text)) }
+fn read_distance(text: Str) -> Distance? { Distance.of(try read_decimal<Mm>(text)) }
+fn read_allowance(text: Str) -> Allowance? { Allowance.of(try read_decimal<Mm>(text)) }
+fn read_field(text: Str) -> Millitesla? { Millitesla.of(try read_decimal<Fine>(text)) }
+fn read_percent(text: Str) -> Percent? { Percent.of(try read_decimal<Fine>(text)) }
+fn read_limit(text: Str) -> Limit? { Limit.of(try read_decimal<Rating>(text)) }
+fn read_celsius(text: Str) -> Celsius? { Celsius.of(try text.to_int()) }
 fn read_whole(text: Str) -> Int? { text.to_int() }
 
 // Extra decimal places are rounded away.

@@ -27,9 +27,9 @@ pub fn Sample.axial_length(self) -> Length {
 
 // A coil goes all the way round the axis, so the side matters only to the drawing.
 pub table Side | label: Str {
-  around       | "Around the axis"
-  above        | "Above the axis"
-  below        | "Below the axis"
+  around       | "All round"
+  above        | "Above"
+  below        | "Below"
 }
 
 // Anything that a coil has to stay out of. It begins at `offset` from the axis, and goes on outward

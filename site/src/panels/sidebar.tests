@@ -1,0 +1,85 @@
+import test_tabs { css, open_tab }
+import ../pages { enter, finding, notices, outcome, unmet }
+
+with test_tabs
+
+test "twice the field takes twice the current and four times the heat" {
+  tab = open_tab("/")
+  tab.click("Sample")
+  enter(tab, "Field", "4")
+  expect tab.is_visible("That's 40 gauss") and tab.is_visible("That's 5000 ppm")
+  expect finding(tab, "Supply")[0] == "2.903 A at 13.0 V" and finding(tab, "Heat")[0] == "37.9 W"
+  expect unmet(tab) == ["Evenness", "Heat"]
+}
+
+test "the tolerance decides right at the worst point, which is 1.1734% off" {
+  tab = open_tab("/")
+  tab.click("Sample")
+  enter(tab, "Tolerance", "1.173")
+  expect outcome(tab) == "Doesn't pass" and tab.texts(css(".share b")) == ["99%"]
+  enter(tab, "Tolerance", "1.174")
+  expect outcome(tab) == "Passes"
+  enter(tab, "Tolerance", "0")
+  expect tab.value("Tolerance") == "1.174"
+  expect notices(tab).contains("Tolerance has to be from 0.01 to 20.")
+}
+
+test "a smaller sample passes, whichever its shape" {
+  tab = open_tab("/")
+  tab.click("Sample")
+  enter(tab, "Length", "20")
+  expect outcome(tab) == "Passes"
+  enter(tab, "Length", "50")
+  tab.type("Shape", "Sphere")
+  expect outcome(tab) == "Passes" and not tab.is_visible("Length")
+  enter(tab, "Diameter", "60")
+  expect outcome(tab) == "Doesn't pass"
+}
+
+test "with no spacing error, the worst case is the drawing itself" {
+  tab = open_tab("/")
+  enter(tab, "Spacing error", "0")
+  expect finding(tab, "Evenness")[0] == "1.07% at worst"
+}
+
+test "each of the supply's limits is checked, and so is the cooling" {
+  tab = open_tab("/")
+  tab.click("Power")
+  enter(tab, "Current limit", "1.46")
+  expect finding(tab, "Supply")[1] == "Could need 1.47 of 1.46 A."
+  enter(tab, "Voltage limit", "7.5")
+  enter(tab, "Power limit", "11")
+  expect finding(tab, "Supply")[1] == "Could need 1.47 of 1.46 A, 7.60 of 7.5 V, 11.1 of 11 W."
+  enter(tab, "Hottest allowed", "30")
+  expect unmet(tab).has("Heat")
+  tab.type("Cooling", "Fan")
+  expect finding(tab, "Heat")[1] == "Warms to about 25 °C, and the limit is 30 °C."
+}
+
+test "a new support blocks the coil that it reaches, until it's removed" {
+  tab = open_tab("/")
+  tab.click("Supports")
+  tab.click("Add a support")
+  enter(tab, "Name", "Cable")
+  enter(tab, "Name", "  ")
+  tab.type("Side of the axis", "Above")
+  enter(tab, "Position", "40")
+  enter(tab, "Length along axis", "14")
+  enter(tab, "Gap from axis", "50")
+  enter(tab, "Reach outward", "43")
+  expect finding(tab, "Clearance")[0] == "Clear"
+  enter(tab, "Reach outward", "43.1")
+  expect finding(tab, "Clearance") == ["1 coil blocked", "A2 could hit “Cable”."]
+  tab.click("Remove")
+  expect finding(tab, "Clearance")[0] == "Clear" and tab.count(css(".support")) == 3
+}
+
+test "a thicker former hits the post, and a lower axis puts the coils through the bench" {
+  tab = open_tab("/")
+  enter(tab, "Position", "30")
+  enter(tab, "Former wall", "16")
+  expect finding(tab, "Clearance")[1] == "A1 could hit “Post”. A2 could hit “Post”."
+  tab.click("Supports")
+  enter(tab, "Axis height", "108.9")
+  expect finding(tab, "Clearance")[1] == "A1 could hit the bench. A2 could hit the bench."
+}

@@ -1,0 +1,118 @@
+// The things that coils have to stay clear of.
+import icons { Icon }
+import widgets/toasts
+import ../bench
+import ../rules/experiment { Name, Side, Support }
+import ../rules/lengths { mm, nearest_distance }
+import ./inputs { NumberField }
+
+pub view SupportsPanel() {
+  var open = 0
+
+  fn add() {
+    offset = nearest_distance(mm(bench.experiment.sample.diameter) / 2.0)
+    holder = Support {
+      name: "Holder",
+      side: :around,
+      position: 0,
+      length: 10,
+      offset,
+      thickness: 10,
+    }
+
+    bench.change_experiment(it => it.supports.push(holder))
+    @open = bench.experiment.supports.size - 1
+  }
+
+  <div class="fields">
+    <NumberField
+      label="Axis height"
+      kind={inputs.length}
+      number={bench.experiment.axis_height}
+      on.set={bench.change_experiment(it => it.axis_height = value)}
+    />
+  </div>
+  <p class="note">
+    "That's from the top of the bench, and no coil can reach further from the axis."
+  </p>
+  if bench.experiment.supports.is_empty() {
+    <p class="note">"Add any posts, mounts, tubes or beams that a coil mustn't go through."</p>
+  }
+  <ul class="cards" tabindex="-1">
+    for index, support in bench.experiment.supports key index {
+      <li class.open={index == @open}>
+        <button
+          class="plain"
+          aria-label={support.name}
+          aria-expanded={index == @open}
+          on.click={@open = index}
+        >
+          <b>{support.name}</b>
+          <small>"at {support.position} mm"</small>
+        </button>
+        if index == @open { <SupportEditor index={index} support={support}/> }
+      </li>
+    }
+  </ul>
+  <div class="row"><button on.click={add()}><Icon name={icons.plus}/>"Add a support"</button></div>
+}
+
+view SupportEditor(index: Int, support: Support) {
+  <div class="fields">
+    <label>"Name" <input value={support.name[..]} on.change={rename(index, value)}/></label>
+    <label>
+      "Side of the axis"
+      <select
+        aria-label="Side of the axis"
+        value={support.side}
+        on.change={change(index, it => it.side = value)}
+      >
+        for side in Side.all { <option value={side.name}>{side.label}</option> }
+      </select>
+    </label>
+    <NumberField
+      label="Position"
+      kind={inputs.position}
+      number={support.position}
+      on.set={change(index, it => it.position = value)}
+    />
+    <NumberField
+      label="Length along axis"
+      kind={inputs.length}
+      number={support.length}
+      on.set={change(index, it => it.length = value)}
+    />
+    <NumberField
+      label="Gap from axis"
+      kind={inputs.distance}
+      number={support.offset}
+      on.set={change(index, it => it.offset = value)}
+    />
+    <NumberField
+      label="Reach outward"
+      kind={inputs.length}
+      number={support.thickness}
+      on.set={change(index, it => it.thickness = value)}
+    />
+    <div class="row whole">
+      <button
+        class="small ghost end"
+        on.click={bench.change_experiment(it => _ = it.supports.remove(index))}
+      >
+        "Remove"
+      </button>
+    </div>
+  </div>
+}
+
+fn change(index: Int, make_change: fn(edit Support)) {
+  bench.change_experiment(it => make_change(edit it.supports[index]))
+}
+
+fn rename(index: Int, text: Str) {
+  if Name.of(text.trim()) is some(name) {
+    change(index, it => it.name = copy name)
+  } else {
+    toasts.show("A support needs a short name.", kind: :warning)
+  }
+}
