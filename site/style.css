@@ -1,5 +1,6 @@
 @import "stet/look";
 @import "./styles/drawing.css";
+@import "./styles/results.css";
 @import "./styles/sidebar.css";
 @import "./styles/verdict.css";
 

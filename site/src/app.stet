@@ -4,6 +4,7 @@ import widgets/toasts
 import widgets/tooltips
 import ./bench
 import ./drawing/drawing { Drawing }
+import ./panels/build_sheet { BuildSheet }
 import ./panels/sidebar { Sidebar }
 import ./panels/verdict { Verdict }
 import ./toolbar { Toolbar }
@@ -34,6 +35,7 @@ view Page() {
       <Verdict/>
       <Drawing/>
       <Sidebar/>
+      <BuildSheet/>
     </main>
     <toasts.ToastList/>
     <tooltips.Tooltips/>

@@ -30,8 +30,9 @@ test "a smaller sample passes, whichever its shape" {
   enter(tab, "Length", "20")
   expect outcome(tab) == "Passes"
   enter(tab, "Length", "50")
+  expect tab.count(css("input[aria-label=Length]")) == 1
   tab.type("Shape", "Sphere")
-  expect outcome(tab) == "Passes" and not tab.is_visible("Length")
+  expect outcome(tab) == "Passes" and tab.count(css("input[aria-label=Length]")) == 0
   enter(tab, "Diameter", "60")
   expect outcome(tab) == "Doesn't pass"
 }

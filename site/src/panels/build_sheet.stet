@@ -1,0 +1,53 @@
+// The table to take to the workshop.
+import browser
+import icons { Icon }
+import extra/data_table
+import ../bench
+import ../figures { entered, rounded, rounded_up }
+import ../rules/review { Running }
+import ./build_lines { as_csv, build_lines, headings }
+
+pub view BuildSheet() {
+  live amps = bench.review.running?.usual.amps
+  live lines = build_lines(bench.coils, @amps)
+  live columns = headings.map(((field, label)) => {
+    data_table.column(field, label, sortable: false, numeric: field != "coil")
+  })
+
+  live table = data_table.table(@lines, line => line.coil, @columns, is_paged: false)
+
+  <section class="build-sheet" aria-label="Build sheet">
+    <header class="row">
+      <h2>"Build sheet"</h2>
+      <button
+        class="small end"
+        disabled={@lines.is_empty()}
+        on.click={Files.download(File([as_csv(@lines, @amps)], "coils.csv"))}
+      >
+        <Icon name={icons.download}/>
+        "Download CSV"
+      </button>
+      <button class="small" on.click={Window.print()}><Icon name={icons.printer}/>"Print"</button>
+    </header>
+    if bench.review.running is some(running) { <Setting running={running}/> }
+    <data_table.Table table={@table} label="Coils to wind" empty="There are no coils to wind yet."/>
+    <p class="note">
+      "Positions are to the middle of each channel. Wind the turns side by side, and keep each layer "
+      "centered in its channel. Lengths leave out the leads, and resistance and heat are at 20 °C."
+    </p>
+  </section>
+}
+
+view Setting(running: Running) {
+  trim = running.peak.amps / running.usual.amps - 1.0
+
+  <p class="setting">
+    "Wire the coils in series, and set the supply to "
+    <b>"{rounded(running.usual.amps, 4)} A"</b>
+    " for {entered(bench.experiment.field)} mT at the center."
+    if trim > 0.0 {
+      " Spacing errors could change that current by {rounded_up(100.0 * trim)}%, so trim it once they're mounted."
+    }
+    if not bench.review.passes() { <b class="danger">" This layout doesn't pass yet."</b> }
+  </p>
+}

@@ -1,0 +1,92 @@
+// Small changes to a layout that make its field more even.
+import ../rules/clearance { is_clear }
+import ../rules/coil { Coil, CoilSet }
+import ../rules/experiment { Experiment }
+import ../rules/lengths { mm, nearest_position }
+import ../rules/load { peak_load, stays_cool }
+import ../rules/plan { Plan }
+import ../rules/points { point_at, steps_along, steps_out }
+import ../rules/probe { Probe }
+import ../rules/review { probe_for }
+import ../rules/winding { Winding }
+import ./simplex { minimize }
+
+// Something that may be changed, with the place of its set in the plan.
+pub type Knob = position(Int) | turns(Int)
+
+// A single coil at the center stays there, unless there's another single coil to balance.
+pub fn position_knobs(sets: [CoilSet]) -> List<Knob> {
+  is_symmetric = sets.all(set => set.is_pair or set.coil.position == 0)
+  var knobs = List<Knob>()
+  for index, set in sets {
+    if set.is_pair or not is_symmetric { knobs.push(:position(index)) }
+  }
+
+  knobs
+}
+
+// A search can stall, so a second one starts with smaller steps from where the first ended.
+pub fn tuned(plan: Plan, knobs: [Knob]) -> Plan {
+  var values = knobs.map(knob => value_of(plan, knob))
+  for share in [0.06, 0.015] {
+    steps = knobs.map(knob => share * size_of(plan, knob))
+    values = minimize(values, steps, 15 * knobs.size, it => unevenness(turned(plan, knobs, it)))
+  }
+
+  turned(plan, knobs, values)
+}
+
+fn value_of(plan: Plan, knob: Knob) -> F64 {
+  match knob {
+    :position(set) => mm(plan.sets[set].coil.position)
+    :turns(set) => F64(plan.sets[set].coil.winding.turns)
+  }
+}
+
+fn size_of(plan: Plan, knob: Knob) -> F64 {
+  match knob {
+    :position(set) => mm(plan.sets[set].coil.radius)
+    :turns(_) => value_of(plan, knob)
+  }
+}
+
+// Every value is rounded to one that can be built, so what's judged is what would be made.
+fn turned(take plan: Plan, knobs: [Knob], values: [F64]) -> Plan {
+  for index, knob in knobs {
+    match knob {
+      :position(set) => plan.sets[set].coil.position = nearest_position(values[index])
+      :turns(set) => {
+        edit winding = plan.sets[set].coil.winding
+        turns = values[index].round().to_int_clamped(1, winding.capacity())
+        winding = Winding.of(winding.wire, winding.channel, turns) else panic("it's been clamped")
+      }
+    }
+  }
+
+  plan
+}
+
+// A quick stand-in for the full survey. A field is least even on the sample's surface, so this
+// looks only there. It's infinite if the layout can't be built.
+pub fn unevenness(plan: Plan) -> F64 {
+  (coils, experiment) = (plan.coils(), plan.experiment)
+  if not is_clear(coils, experiment) { return F64.infinity() }
+  probe = probe_for(coils, experiment) else return F64.infinity()
+  if not can_run(coils, probe, experiment) { return F64.infinity() }
+
+  var worst = 0.0
+  for along in 0..=steps_along by 2 {
+    first = if along == 0 or along == steps_along { 0 } else { steps_out }
+    for out in first..=steps_out by 2 {
+      point = point_at(experiment.sample, along, out)
+      worst = max(worst, probe.read(point.z, point.r).at_worst)
+    }
+  }
+
+  worst
+}
+
+pub fn can_run(coils: [Coil], probe: Probe, experiment: Experiment) -> Bool {
+  peak = peak_load(coils, probe, experiment)
+  peak.is_within(experiment.supply) and stays_cool(coils, peak.amps, experiment)
+}
