@@ -2,6 +2,7 @@
 @import "./styles/drawing.css";
 @import "./styles/results.css";
 @import "./styles/sidebar.css";
+@import "./styles/suggestions.css";
 @import "./styles/verdict.css";
 
 @palette { color: #b4571c; gray: cool }

@@ -3,6 +3,7 @@ import widgets/shortcuts { Command }
 import widgets/toasts
 import widgets/tooltips
 import ./bench
+import ./drawing/charts { Charts }
 import ./drawing/drawing { Drawing }
 import ./panels/build_sheet { BuildSheet }
 import ./panels/sidebar { Sidebar }
@@ -35,6 +36,7 @@ view Page() {
       <Verdict/>
       <Drawing/>
       <Sidebar/>
+      if bench.review.running is some(running) { <Charts plan={bench.plan} probe={running.probe}/> }
       <BuildSheet/>
     </main>
     <toasts.ToastList/>

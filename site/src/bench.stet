@@ -53,6 +53,11 @@ pub fn change(make_change: fn(edit Plan)) {
   @store.set(changed)
 }
 
+pub fn open(take other: Plan) {
+  change(it => it = copy other)
+  select(0)
+}
+
 pub fn change_set(index: Int, make_change: fn(edit CoilSet)) {
   change(it => make_change(edit it.sets[index]))
 }

@@ -29,3 +29,15 @@ pub fn enter(tab: BrowserTab, label: Str, text: Str) {
 }
 
 pub fn notices(tab: BrowserTab) -> Text { tab.texts(css(".toast")).join(" ") }
+
+// The points of an SVG path that's made of straight lines.
+pub fn points_of(path: Str) -> List<(F64, F64)> {
+  numbers = path
+    .replace("M", " ")
+    .replace("L", " ")
+    .replace("Z", " ")
+    .words()
+    .list()
+    .map(word => word.to_float() else panic("{word} isn't a number"))
+  numbers.chunks(2).map(pair => (pair[0], pair[1]))
+}

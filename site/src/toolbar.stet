@@ -1,8 +1,11 @@
 // The bar along the top of the page.
 import icons { Icon }
 import ./bench
+import ./panels/suggestions { Suggestions }
 
 pub view Toolbar() {
+  var is_suggesting = false
+
   <header class="top">
     <img src="/icon.svg" alt="" width="30" height="30"/>
     <h1>"Magnet Coil Bench Planner"</h1>
@@ -24,5 +27,10 @@ pub view Toolbar() {
     >
       <Icon name={icons.redo_2}/>
     </button>
+    <button class="primary" on.click={@is_suggesting = true}>
+      <Icon name={icons.sparkles}/>
+      "Suggest coils"
+    </button>
   </header>
+  if @is_suggesting { <Suggestions on.close={@is_suggesting = false}/> }
 }

@@ -3,7 +3,8 @@
 import ../rules/clearance { Box, former_box, sample_box }
 import ../rules/plan { Plan }
 
-pub data Frame { width: F64, height: F64 }
+// The margin is kept free on each side, for the labels and the ruler.
+pub data Frame { width: F64, height: F64, margin: F64 }
 
 // The sample's center is drawn at (x, y), and a millimeter is `scale` units of the frame.
 pub data Camera { x: F64, y: F64, scale: F64 }
@@ -48,15 +49,16 @@ pub fn reach(plan: Plan) -> (F64, F64) {
   (along, out)
 }
 
-// The frame keeps this much free on each side, for the labels and the ruler.
-const margin = 56.0
-
-// The scale goes in steps, so that the picture holds still through small changes.
 pub fn Camera.fitting(plan: Plan, frame: Frame) -> Camera {
   (along, out) = reach(plan)
-  largest = min((frame.width / 2.0 - margin) / along, (frame.height / 2.0 - margin) / out)
-  scale = ((largest.log2() * 5.0).floor() / 5.0).exp2()
-  Camera { x: frame.width / 2.0, y: frame.height / 2.0, scale }
+  (x, y) = (frame.width / 2.0, frame.height / 2.0)
+  Camera { x, y, scale: min((x - frame.margin) / along, (y - frame.margin) / out) }
+}
+
+// The picture holds still through small changes, until the coils outgrow it or are lost in it.
+pub fn Camera.refitted(self, plan: Plan, frame: Frame) -> Camera {
+  ideal = Camera.fitting(plan, frame)
+  if 0.65 <= @scale / ideal.scale <= 1.12 { Camera { ..ideal, scale: @scale } } else { ideal }
 }
 
 // The round numbers from low to high, in the smallest step of 1, 2 or 5 that's at least `gap`.

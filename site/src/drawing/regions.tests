@@ -1,16 +1,6 @@
 import ../examples
+import ../pages { points_of }
 import ../rules/review { probe_for }
-
-fn points_of(path: Str) -> List<(F64, F64)> {
-  numbers = path
-    .replace("M", " ")
-    .replace("L", " ")
-    .replace("Z", " ")
-    .words()
-    .list()
-    .map(word => word.to_float() else panic("{word} isn't a number"))
-  numbers.chunks(2).map(pair => (pair[0], pair[1]))
-}
 
 test "each outline runs where its deviation equals the tolerance" {
   plan = examples.vapor_cell()

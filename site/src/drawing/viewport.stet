@@ -5,13 +5,21 @@ import ../drag { Spot }
 import ../rules/plan { Named }
 import ./camera { Camera, Frame }
 
-pub live frame = Frame { width: 1000.0, height: 600.0 }
+pub live frame = Frame { width: 1000.0, height: 600.0, margin: 56.0 }
 
 // It's none until the person pans or zooms.
 var chosen_camera: Camera? = none
 
 // The camera is fitted to the saved plan, so it doesn't move under a coil that's being dragged.
-pub live camera = @chosen_camera else Camera.fitting(bench.saved_plan, @frame)
+var last_fit = Camera.fitting(bench.saved_plan, @frame)
+live fitted = @last_fit.refitted(bench.saved_plan, @frame)
+pub live camera = @chosen_camera else @fitted
+
+task remember_fit {
+  restart on @fitted
+
+  @last_fit = @fitted
+}
 
 var pointers = Pointers.new()
 
@@ -61,7 +69,10 @@ pub fn zoom(factor: F64) {
   follow(Motion { x: @frame.width / 2.0, y: @frame.height / 2.0, scale: factor }, 1.0)
 }
 
-pub fn fit() { @chosen_camera = none }
+pub fn fit() {
+  @chosen_camera = none
+  @last_fit = Camera.fitting(bench.saved_plan, @frame)
+}
 
 fn is_holding_a_coil(event: PointerEvent) -> Bool {
   bench.is_dragging and event.id == @dragging_pointer

@@ -96,14 +96,23 @@ test "the arrow keys move the coil that has the focus" {
 
 test "the view pans and zooms without changing the plan, and can be fitted again" {
   tab = open_tab("/")
-  fitted = transform(tab)
+  before = transform(tab)
   tab.point_at(css("#drawing"), 100.0, 100.0)
   tab.pointer_down()
   tab.point_at(css("#drawing"), 140.0, 100.0)
   tab.pointer_up()
-  expect transform(tab)[0].is_near(fitted[0] + 40.0, 0.1)
+  expect transform(tab)[0].is_near(before[0] + 40.0, 0.1)
   tab.click("Zoom in")
-  expect transform(tab)[2] == 2.0 * fitted[2] and tab.is_disabled("Undo")
+  expect transform(tab)[2] == 2.0 * before[2] and tab.is_disabled("Undo")
   tab.click("Show all")
-  expect transform(tab) == fitted
+  expect transform(tab) == before
+}
+
+test "the picture holds still through a small change, and makes room for a large one" {
+  tab = open_tab("/")
+  before = transform(tab)
+  enter(tab, "Inner radius", "100")
+  expect transform(tab) == before
+  enter(tab, "Inner radius", "204")
+  expect transform(tab)[2].is_near(before[2] / 2.0, 1e-9)
 }

@@ -14,7 +14,7 @@ pub view BuildSheet() {
     data_table.column(field, label, sortable: false, numeric: field != "coil")
   })
 
-  live table = data_table.table(@lines, line => line.coil, @columns, is_paged: false)
+  live table = data_table.table(@lines, line => line.coil, @columns)
 
   <section class="build-sheet" aria-label="Build sheet">
     <header class="row">

@@ -1,0 +1,44 @@
+import test_tabs { BrowserTab, css, open_tab }
+import ../pages { points_of }
+
+with test_tabs
+
+fn number(tab: BrowserTab, target: Str, name: Str) -> F64 {
+  tab.attribute(target, name)?.to_float() else panic("{name} isn't a number")
+}
+
+// Reads a curve's value as a person would, against the chart's own labels for 0 and 1.
+fn value_at(tab: BrowserTab, chart: Str, curve: Str, z: F64) -> F64 {
+  zero = number(tab, css("{chart} .up", text: "0"), "y") - 4.0
+  one = number(tab, css("{chart} .up", text: "1"), "y") - 4.0
+  middle = number(tab, css("{chart} .along", text: "Sample"), "x")
+  x = middle + z / 25.0 * (middle - number(tab, css("{chart} .span"), "x"))
+  points = points_of(tab.attribute(css("{chart} {curve}"), "d") else "")
+  after = points.find_where(point => point.0 >= x) else panic("it's off the chart")
+  ((x0, y0), (x1, y1)) = (points[after - 1], points[after])
+  (zero - y0 - (y1 - y0) * (x - x0) / (x1 - x0)) / (zero - one)
+}
+
+// A thin loop of radius 101.66 mm is 1.507 times as strong at its middle as it is 57 mm away.
+test "each coil gives half of the 2 mT at the center, and more at its own middle" {
+  tab = open_tab("/")
+  expect value_at(tab, ".sum", ".total", 0.0).is_near(2.0, 0.005)
+  expect value_at(tab, ".sum", ".part:first-of-type", 0.0).is_near(1.0, 0.005)
+  expect value_at(tab, ".sum", ".part:first-of-type", -57.0).is_near(1.507, 0.01)
+}
+
+// Summing the turns gives 0.887% more field at each end of the sample's axis.
+test "the close-up shows the ends of the sample rising out of the tolerance" {
+  tab = open_tab("/")
+  expect value_at(tab, ".close-up", ".total", 25.0).is_near(0.887, 0.005)
+  band = css(".close-up .tolerance")
+  half = number(tab, css(".close-up .up", text: "0.5"), "y") - 4.0
+  expect number(tab, band, "y").is_near(half, 0.01)
+}
+
+test "with no field there are no charts" {
+  tab = open_tab("/")
+  expect tab.count(css(".chart")) == 2
+  tab.click("Remove")
+  expect tab.count(css(".chart")) == 0
+}

@@ -1,0 +1,43 @@
+// The field along the axis, as curves for the two charts.
+import ../rules/experiment { Experiment }
+import ../rules/lengths { mm }
+import ../rules/probe { Probe }
+
+pub type Curve = List<(F64, F64)>
+
+const steps = 120
+
+fn curve(reach: F64, height: fn(F64) -> F64) -> Curve {
+  List.filled_by(steps + 1, step => {
+    z = reach * (2.0 * F64(step) / F64(steps) - 1.0)
+    (z, height(z))
+  })
+}
+
+// In millitesla, at the current that gives the experiment's field.
+pub data Sum { parts: List<Curve>, total: Curve }
+
+pub fn Sum.new(probe: Probe, experiment: Experiment, reach: F64) -> Sum {
+  scale = 1000.0 * experiment.tesla() / probe.center
+  parts = probe.sources.map(source => curve(reach, z => scale * source.field_at(z, 0.0).axial))
+  total = List.filled_by(steps + 1, at => (parts[0][at].0, parts.sum(part => part[at].1)))
+  Sum { parts, total }
+}
+
+// In percent of the field at the center. Spacing errors keep it between `lowest` and `highest`.
+pub data CloseUp { reach: F64, as_drawn: Curve, lowest: Curve, highest: Curve }
+
+pub fn CloseUp.new(probe: Probe, experiment: Experiment) -> CloseUp {
+  reach = 0.7 * mm(experiment.sample.axial_length())
+  CloseUp {
+    reach,
+    as_drawn: curve(reach, z => change_at(probe, z, 0.0)),
+    lowest: curve(reach, z => change_at(probe, z, -1.0)),
+    highest: curve(reach, z => change_at(probe, z, 1.0)),
+  }
+}
+
+fn change_at(probe: Probe, z: F64, side: F64) -> F64 {
+  reading = probe.read(z, 0.0)
+  100.0 * (reading.change + side * (reading.at_worst - reading.as_drawn))
+}

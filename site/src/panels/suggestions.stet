@@ -1,0 +1,118 @@
+// The dialog that searches for layouts, and offers what it finds.
+import icons { Icon }
+import worker
+import widgets/dialog
+import ../bench
+import ../drawing/camera { Camera }
+import ../drawing/thumbnail { Thumbnail, shared_camera }
+import ../drawing/viewport
+import ../figures { entered, percent_up, rounded }
+import ../rules/lengths { mm }
+import ../rules/plan { Plan }
+import ../suggest/families { Family }
+import ../suggest/search { search }
+import ../suggest/suggestion { Suggestion, respaced }
+
+data Offer { key title: Text, summary: Text, suggestion: Suggestion }
+
+// Without a family, it's the person's own coils that are tried.
+fn find_offer(family: Family?, plan: Plan) -> Offer? {
+  if family is some(it) {
+    return Offer {
+      title: it.title,
+      summary: it.summary,
+      suggestion: try search(it, plan.experiment),
+    }
+  }
+
+  summary = "The same windings, moved along the axis."
+  Offer { title: "Your coils, respaced", summary, suggestion: try respaced(plan) }
+}
+
+pub view Suggestions(on.close) {
+  var offers = List<Offer>()
+  var is_searching = true
+
+  // Another tab may change the plan while this is open, and then the offers no longer apply.
+  task look {
+    restart on bench.saved_plan
+
+    (@offers, @is_searching) = ([], true)
+    plan = copy bench.saved_plan
+    for family in [none] + Family.all.map(it => some(it)) {
+      found = await worker.run(() => find_offer(family, plan)) else find_offer(family, plan)
+      if found is some(offer) { @offers.push(offer) }
+    }
+
+    @is_searching = false
+  }
+
+  fn use(suggestion: Suggestion) {
+    bench.open(suggestion.plan)
+    viewport.fit()
+    on.close()
+  }
+
+  <dialog.Dialog class="suggestions" aria-label="Suggestions" on.close={on.close()}>
+    <header class="row">
+      <h2>
+        "Coils for {entered(bench.experiment.field)} mT, even to {entered(bench.experiment.tolerance)}%"
+      </h2>
+      <button class="ghost icon end" aria-label="Close" on.click={on.close()}>
+        <Icon name={icons.x}/>
+      </button>
+    </header>
+    <p role="status" aria-busy={@is_searching}>
+      if @is_searching { "Searching…" } else { {advice(@offers)} }
+    </p>
+    if shared_camera(@offers.map(offer => offer.suggestion.plan)) is some(camera) {
+      <ul>
+        for offer in @offers {
+          <OfferCard offer={offer} camera={camera} on.use={use(offer.suggestion)}/>
+        }
+      </ul>
+    }
+  </dialog.Dialog>
+}
+
+fn advice(offers: [Offer]) -> Str {
+  if offers.is_empty() {
+    "No layout was found that clears everything and stays within the supply's limits and the temperature. Try a weaker field, a stronger supply, better cooling or more room."
+  } else if offers.any(offer => offer.suggestion.passes) {
+    "Each of these clears everything and stays within the supply's limits, even with spacing errors."
+  } else {
+    "These can be built, but none is even enough. Try a smaller spacing error, a higher axis or a looser tolerance."
+  }
+}
+
+view OfferCard(offer: Offer, camera: Camera, on.use) {
+  suggestion = offer.suggestion
+  coils = suggestion.plan.coils()
+  radius = coils.map(coil => mm(coil.radius) + mm(coil.winding.channel.depth)).max() else 0.0
+
+  <li>
+    <Thumbnail plan={suggestion.plan} camera={camera}/>
+    <h3>
+      {offer.title}
+      if suggestion.passes {
+        <span class="badge success">"Passes"</span>
+      } else {
+        <span class="badge warning">"Not even enough"</span>
+      }
+    </h3>
+    <p class="note">{offer.summary}</p>
+    <dl>
+      <dt>"At worst"</dt>
+      <dd>{percent_up(suggestion.worst)}</dd>
+      <dt>"Supply"</dt>
+      <dd>"{rounded(suggestion.load.amps, 4)} A at {rounded(suggestion.load.volts())} V"</dd>
+      <dt>"Heat"</dt>
+      <dd>"{rounded(suggestion.load.watts())} W"</dd>
+      <dt>"Diameter"</dt>
+      <dd>"{(2.0 * radius).to_fixed(0)} mm"</dd>
+      <dt>"Wire"</dt>
+      <dd>"{coils.sum(coil => coil.wire_meters()).ceil().to_fixed(0)} m"</dd>
+    </dl>
+    <button aria-label="Use {offer.title}" on.click={on.use()}>"Use this layout"</button>
+  </li>
+}

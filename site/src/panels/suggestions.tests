@@ -1,0 +1,60 @@
+import test_tabs { BrowserTab, css, open_tab, wait }
+import ../examples
+import ../pages { enter, finding, open_with, outcome, unmet }
+
+with test_tabs
+
+fn suggest(tab: BrowserTab) {
+  tab.click("Suggest coils")
+  wait(1s)
+}
+
+fn status(tab: BrowserTab) -> Text { tab.texts(css(".suggestions > p")).join("") }
+
+test "each suggestion does on the bench what its card said, and can be undone" {
+  set_time_limit(120s)
+  tab = open_tab("/")
+  for title in ["Your coils, respaced", "Helmholtz pair", "Four coils", "Four coils, two sizes"] {
+    suggest(tab)
+    expect tab.texts(css(".suggestions .badge")) == ["Passes", "Passes", "Passes", "Passes"]
+    card = tab.texts(css(".suggestions li:has([aria-label='Use {title}']) dd"))
+    tab.click("Use {title}")
+    expect outcome(tab) == "Passes" and tab.count(css(".suggestions")) == 0
+    expect finding(tab, "Evenness")[0] == "{card[0]} at worst"
+    expect finding(tab, "Supply")[0] == card[1] and finding(tab, "Heat")[0] == card[2]
+    if title == "Your coils, respaced" { expect card[3..] == ["218 mm", "215 m"] }
+    tab.click("Undo")
+    expect tab.value("Position") == "57"
+  }
+}
+
+test "a near miss is called one, and fails only on evenness" {
+  var plan = examples.vapor_cell()
+  plan.experiment.tolerance = 0.01
+  tab = open_with(plan)
+  suggest(tab)
+  expect status(tab).starts_with("These can be built, but none is even enough.")
+  expect tab.texts(css(".suggestions .badge")).all(badge => badge == "Not even enough")
+  tab.click("Use Four coils")
+  expect unmet(tab) == ["Evenness"]
+}
+
+test "offers are withdrawn when another tab makes them impossible" {
+  (first, second) = (open_tab("/"), open_tab("/"))
+  suggest(first)
+  expect first.count(css(".suggestions li")) == 4
+  second.click("Sample")
+  enter(second, "Field", "900")
+  wait(1s)
+  expect first.count(css(".suggestions li")) == 0
+    and status(first).starts_with("No layout was found")
+}
+
+test "closing the dialog in the middle of a search changes nothing" {
+  tab = open_tab("/")
+  tab.click("Suggest coils")
+  expect status(tab) == "Searching…"
+  tab.press("escape")
+  wait(1s)
+  expect tab.count(css(".suggestions")) == 0 and tab.is_disabled("Undo")
+}
