@@ -22,6 +22,20 @@
   text { font-size: 11px; fill: var(--faint-ink); pointer-events: none }
 }
 
+.drawing .hint {
+  position: absolute;
+  top: 12px;
+  right: 12px;
+  max-width: 220px;
+  margin: 0;
+  padding: 7px 11px;
+  border: 1px solid var(--steel);
+  border-radius: 8px;
+  background: var(--sheet);
+  font-size: 12.5px;
+  pointer-events: none;
+}
+
 .to-scale :not(.turns) { vector-effect: non-scaling-stroke }
 
 .grid { stroke: var(--ink); stroke-opacity: 0.06 }
@@ -67,6 +81,8 @@
   text { text-anchor: middle; fill: var(--copper); font-size: 12px }
 }
 
+.field-line { fill: none; stroke: var(--halo); stroke-opacity: 0.4 }
+
 .halo, .even, .even-as-drawn { fill: var(--even); fill-rule: evenodd; stroke-linejoin: round }
 .halo { fill: var(--halo); fill-opacity: 0.1 }
 .even { fill-opacity: 0.3; stroke: var(--even); stroke-width: 2 }
@@ -90,8 +106,9 @@
 
   span { display: inline-flex; align-items: center; gap: 7px }
   [class^="key-"]::before { content: ""; width: 16px; height: 10px; border-radius: 5px }
-  .hint { margin-left: auto; color: var(--ink) }
   .key-even::before { border: 2px solid var(--even); background: rgb(from var(--even) r g b / 0.3) }
   .key-as-drawn::before { border: 1px dashed var(--even) }
+  .key-halo::before { background: rgb(from var(--halo) r g b / 0.35) }
+  .key-line::before { height: 1px; background: var(--halo) }
   .key-missed::before { width: 6px; height: 6px; background: var(--missed) }
 }

@@ -4,7 +4,7 @@ import ../bench
 import ../rules/lengths { mm, nearest_length, nearest_position }
 import ../rules/plan { Named }
 import ./marks { BenchTop, Dimension, Grid, Names, Rulers }
-import ./overlay { CheckedPoints, EvenRegion, Legend }
+import ./overlay { CheckedPoints, EvenRegion, FieldLines, Legend }
 import ./parts { CoilShape, SampleShape, SupportShape }
 import ./viewport
 
@@ -33,6 +33,9 @@ pub view Drawing() {
         }
         <Rulers camera={camera} frame={frame}/>
       </svg>
+      if not bench.can_undo and not bench.coils.is_empty() {
+        <p class="hint">"Drag a coil sideways to move it, or up and down to resize it."</p>
+      }
       <div class="zoom">
         <buttons.Buttons
           can_zoom_in={true}
@@ -46,7 +49,10 @@ pub view Drawing() {
 }
 
 view Contents() {
-  if bench.review.running is some(running) { <EvenRegion plan={bench.plan} probe={running.probe}/> }
+  if bench.review.running is some(running) {
+    <FieldLines plan={bench.plan} probe={running.probe}/>
+    <EvenRegion plan={bench.plan} probe={running.probe}/>
+  }
   for i, support in bench.experiment.supports key i { <SupportShape support={support}/> }
   <SampleShape sample={bench.experiment.sample}/>
   if bench.review.running is some(running) { <CheckedPoints survey={running.survey}/> }

@@ -2,6 +2,8 @@
 import ../rules/plan { Plan }
 import ../rules/probe { Probe }
 import ../rules/survey { Survey }
+import ./contours { line_through }
+import ./field_lines { field_lines }
 import ./regions { Regions }
 
 pub view EvenRegion(plan: Plan, probe: Probe) {
@@ -10,6 +12,13 @@ pub view EvenRegion(plan: Plan, probe: Probe) {
   for i, halo in @regions.halos key i { <path class="halo" d={halo}/> }
   <path class="even-as-drawn" d={@regions.even_as_drawn}/>
   <path class="even" d={@regions.even}/>
+}
+
+pub view FieldLines(plan: Plan, probe: Probe) {
+  live path = field_lines(plan, probe.sources).map(line => line_through(line)).join("")
+
+  <path class="field-line" d={@path}/>
+  <path class="field-line" d={@path} transform="scale(1 -1)"/>
 }
 
 pub view CheckedPoints(survey: Survey) {
@@ -34,6 +43,7 @@ pub view Legend() {
     <span class="key-even">"Even, with spacing errors"</span>
     <span class="key-as-drawn">"Even if placed exactly"</span>
     <span class="key-missed">"Checked point that fails"</span>
-    <span class="hint">"Drag a coil sideways to move it, or up and down to resize it."</span>
+    <span class="key-halo">"3, 10 and 30 times the tolerance"</span>
+    <span class="key-line">"Field line"</span>
   </figcaption>
 }
