@@ -1,6 +1,7 @@
 // The bar along the top of the page.
 import icons { Icon }
 import ./bench
+import ./files { FileButtons }
 import ./panels/suggestions { Suggestions }
 
 pub view Toolbar() {
@@ -27,6 +28,7 @@ pub view Toolbar() {
     >
       <Icon name={icons.redo_2}/>
     </button>
+    <FileButtons/>
     <button class="primary" on.click={@is_suggesting = true}>
       <Icon name={icons.sparkles}/>
       "Suggest coils"
