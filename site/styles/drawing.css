@@ -26,7 +26,7 @@
   position: absolute;
   top: 12px;
   right: 12px;
-  max-width: 220px;
+  max-width: min(220px, 27%);
   margin: 0;
   padding: 7px 11px;
   border: 1px solid var(--steel);
@@ -63,13 +63,13 @@
   cursor: move;
   outline: none;
 
-  .far-side { fill: var(--copper); fill-opacity: 0.1; stroke: var(--copper); stroke-opacity: 0.3 }
+  .far-side { fill: var(--copper); fill-opacity: 0.05; stroke: var(--copper); stroke-opacity: 0.3 }
   .former { fill: #71839b }
   .channel { fill: #3a2412 }
   .turns { fill: none; stroke: var(--copper); stroke-linecap: round }
 
-  &.selected .far-side { fill-opacity: 0.16; stroke-opacity: 0.7 }
-  &:hover .far-side { fill-opacity: 0.26 }
+  &.selected .far-side { fill-opacity: 0.09; stroke-opacity: 0.7 }
+  &:hover .far-side { fill-opacity: 0.18 }
   &:focus-visible .far-side { stroke: var(--ink); stroke-opacity: 1; stroke-width: 2 }
   &.blocked { --copper: var(--missed) }
 }
@@ -111,4 +111,33 @@
   .key-halo::before { background: rgb(from var(--halo) r g b / 0.35) }
   .key-line::before { height: 1px; background: var(--halo) }
   .key-missed::before { width: 6px; height: 6px; background: var(--missed) }
+}
+
+/* The frame is shrunk at these widths, so its labels are enlarged. */
+@media (641px <= width <= 1240px) {
+  .drawing :is(text, .coil-name, .dimension text) { font-size: 14px }
+}
+
+@media screen and (max-width: 640px) {
+  .drawing .hint { display: none }
+  .zoom > * { flex-direction: column }
+}
+
+@media print {
+  .drawing {
+    --sheet: white;
+    --ink: black;
+    --faint-ink: #555;
+    --steel: #d5dae1;
+    --copper: #b4571c;
+    --even: #0b7a4b;
+    --missed: #c2263f;
+
+    border: 1px solid var(--steel);
+    print-color-adjust: exact;
+
+    .hint, .zoom { display: none }
+  }
+
+  .coil .channel { fill: white }
 }

@@ -42,3 +42,17 @@
   b { display: block; margin: 2px 0; font-size: 17px; white-space: nowrap }
   &.unmet :is(svg, b) { color: var(--bad) }
 }
+
+@media (max-width: 900px) {
+  .verdict > div { height: 136px; padding-inline: 10px }
+  .finding b { font-size: 14px }
+  .share b { font-size: 26px }
+}
+
+@media screen and (max-width: 640px) {
+  .verdict { grid-template-columns: 1fr 1fr }
+  .verdict > div { height: 112px }
+  .verdict > .share { grid-column: 1 / -1; height: 88px }
+  .finding { border-top: 1px solid var(--border) }
+  .finding:nth-child(even) { border-left: 0 }
+}

@@ -49,11 +49,11 @@ pub view Drawing() {
 }
 
 view Contents() {
+  for i, support in bench.experiment.supports key i { <SupportShape support={support}/> }
   if bench.review.running is some(running) {
     <FieldLines plan={bench.plan} probe={running.probe}/>
     <EvenRegion plan={bench.plan} probe={running.probe}/>
   }
-  for i, support in bench.experiment.supports key i { <SupportShape support={support}/> }
   <SampleShape sample={bench.experiment.sample}/>
   if bench.review.running is some(running) { <CheckedPoints survey={running.survey}/> }
   for index, named in bench.coils {

@@ -28,9 +28,9 @@ pub view Grid(camera: Camera, frame: Frame) {
 pub view BenchTop(camera: Camera, frame: Frame, axis_height: F64) {
   top = camera.down(-axis_height)
 
-  if top < frame.height {
+  if top < frame.height - ruler_height {
     <rect class="bench" x="-2" y={top} width={frame.width + 4.0} height={frame.height - top + 2.0}/>
-    <text class="part-name" x={frame.width - 28.0} y={top - 6.0}>"Bench"</text>
+    <text class="part-name" x="64" y={top - 6.0}>"Bench"</text>
   }
 }
 

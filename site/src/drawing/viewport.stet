@@ -5,7 +5,25 @@ import ../drag { Spot }
 import ../rules/plan { Named }
 import ./camera { Camera, Frame }
 
-pub live frame = Frame { width: 1000.0, height: 600.0, margin: 56.0 }
+// A phone gets a smaller frame, so that its labels can still be read.
+const phone = "screen and (max-width: 640px)"
+var is_on_phone = Window.matches_media(phone)
+
+pub live frame = if @is_on_phone {
+  Frame { width: 400.0, height: 400.0, margin: 44.0 }
+} else {
+  Frame { width: 1000.0, height: 600.0, margin: 56.0 }
+}
+
+task watch_window {
+  loop {
+    await Window.wait_for(["resize"])
+    if @is_on_phone != Window.matches_media(phone) {
+      @is_on_phone = not @is_on_phone
+      fit()
+    }
+  }
+}
 
 // It's none until the person pans or zooms.
 var chosen_camera: Camera? = none
