@@ -7,10 +7,10 @@ import ./rules/winding { Channel, Winding }
 import ./rules/wire { Wire }
 
 pub table Example | title: Str {
-  vapor_cell | "Vapor cell, with a pair of coils"
-  cryostat | "Cryostat, with four coils"
-  flow_tube | "Flow tube, in a solenoid"
-  empty | "Empty bench"
+  vapor_cell      | "Vapor cell, with a pair of coils"
+  cryostat        | "Cryostat, with four coils"
+  flow_tube       | "Flow tube, in a solenoid"
+  empty           | "Empty bench"
 }
 
 pub fn Example.plan(self) -> Plan {
@@ -70,7 +70,12 @@ fn cryostat() -> Plan {
 
 // The small pair at the ends makes up for the solenoid's falling field.
 fn flow_tube() -> Plan {
-  solenoid = Coil { position: 0, radius: 32, winding: wound(:awg18, width: 222, depth: 4.5, turns: 800) }
+  solenoid = Coil {
+    position: 0,
+    radius: 32,
+    winding: wound(:awg18, width: 222, depth: 4.5, turns: 800),
+  }
+
   Plan {
     experiment: Experiment {
       field: 8,

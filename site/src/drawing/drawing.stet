@@ -52,7 +52,7 @@ view Contents() {
   for i, support in bench.experiment.supports key i { <SupportShape support={support}/> }
   if bench.review.running is some(running) {
     <FieldLines plan={bench.plan} probe={running.probe}/>
-    <EvenRegion plan={bench.plan} probe={running.probe}/>
+    <EvenRegion plan={bench.plan} probe={running.probe} is_rough={bench.is_dragging}/>
   }
   <SampleShape sample={bench.experiment.sample}/>
   if bench.review.running is some(running) { <CheckedPoints survey={running.survey}/> }

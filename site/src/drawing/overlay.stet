@@ -6,8 +6,8 @@ import ./contours { line_through }
 import ./field_lines { field_lines }
 import ./regions { Regions }
 
-pub view EvenRegion(plan: Plan, probe: Probe) {
-  live regions = Regions(plan, probe)
+pub view EvenRegion(plan: Plan, probe: Probe, is_rough: Bool) {
+  live regions = Regions(plan, probe, is_rough: is_rough)
 
   for i, halo in @regions.halos key i { <path class="halo" d={halo}/> }
   <path class="even-as-drawn" d={@regions.even_as_drawn}/>

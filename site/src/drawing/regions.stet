@@ -14,14 +14,13 @@ pub data Regions {
 
 const halo_levels = [3.0, 10.0, 30.0]
 
-// The lattice has this many steps from the center to each edge.
-const steps = 40
-
-pub fn Regions.new(plan: Plan, probe: Probe) -> Regions {
+// A rough one takes less than half the time, which keeps a drag smooth.
+pub fn Regions.new(plan: Plan, probe: Probe, is_rough: Bool = false) -> Regions {
+  steps = if is_rough { 24 } else { 40 }
   (along, out) = reach(plan)
   sample = plan.experiment.sample
-  zs = spread(mm(sample.axial_length()) / 2.0, 1.2 * max(along, out))
-  ys = spread(mm(sample.diameter) / 2.0, 1.2 * out)
+  zs = spread(mm(sample.axial_length()) / 2.0, 1.2 * max(along, out), steps)
+  ys = spread(mm(sample.diameter) / 2.0, 1.2 * out, steps)
 
   // The field is the same above the axis and below it, so only one half is worked out.
   rows = ys[steps..].map(r => zs.map(z => probe.read(z, r)))
@@ -40,8 +39,9 @@ pub fn Regions.new(plan: Plan, probe: Probe) -> Regions {
   }
 }
 
-// Steps from -far to far, which are finest within `near` of the middle, where the sample is.
-fn spread(near: F64, far: F64) -> List<F64> {
+// Steps out to `far` on each side, which are finest within `near` of the middle, where the sample
+// is.
+fn spread(near: F64, far: F64, steps: Int) -> List<F64> {
   last = (far / near).asinh()
   List.filled_by(2 * steps + 1, step => near * (last * F64(step - steps) / F64(steps)).sinh())
 }

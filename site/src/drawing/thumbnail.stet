@@ -18,7 +18,9 @@ pub view Thumbnail(plan: Plan, camera: Camera) {
   <div class="drawing thumbnail">
     <svg viewBox="0 0 {frame.width} {frame.height}" aria-hidden="true">
       <g class="to-scale" transform={camera.transform()}>
-        if @probe is some(probe) { <EvenRegion plan={plan} probe={probe}/> }
+        if @probe is some(probe) {
+          <EvenRegion plan={plan} probe={probe} is_rough={true}/>
+        }
         for i, support in plan.experiment.supports key i { <SupportShape support={support}/> }
         <SampleShape sample={plan.experiment.sample}/>
         for i, coil in plan.coils() key i {
