@@ -79,7 +79,7 @@ main {
 @media print {
   .top button, .sidebar, .charts, .build-sheet header button { display: none }
   main { display: block }
-  main > * { margin-bottom: 10px; break-inside: avoid }
+  .app main > * { margin-bottom: 10px; break-inside: avoid }
   .build-sheet { font-size: 10px }
   .build-sheet :is(th, td) { padding-inline: 3px; font-size: 10px }
 }

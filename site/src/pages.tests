@@ -41,3 +41,7 @@ pub fn points_of(path: Str) -> List<(F64, F64)> {
     .map(word => word.to_float() else panic("{word} isn't a number"))
   numbers.chunks(2).map(pair => (pair[0], pair[1]))
 }
+
+pub fn number(tab: BrowserTab, target: Str, name: Str) -> F64 {
+  tab.attribute(target, name)?.to_float() else panic("{name} isn't a number")
+}

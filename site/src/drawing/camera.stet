@@ -1,6 +1,7 @@
 // Where the bench falls in the drawing's frame. On the bench, z is millimeters along the axis and y
 // is millimeters above it.
 import ../rules/clearance { Box, former_box, sample_box }
+import ../rules/lengths { mm }
 import ../rules/plan { Plan }
 
 // The margin is kept free on each side, for the labels and the ruler.
@@ -40,6 +41,9 @@ pub fn Extent.middle(self) -> F64 { (@left + @right) / 2.0 }
 pub fn reach(plan: Plan) -> (F64, F64) {
   sample = Extent(sample_box(plan.experiment.sample))
   var along = 2.0 * sample.right, out = 2.0 * sample.outer
+
+  // An empty bench shows the room that there is for coils.
+  if plan.sets.is_empty() { out = max(out, mm(plan.experiment.axis_height)) }
   for coil in plan.coils() {
     former = Extent(former_box(coil, plan.experiment))
     along = max(along, max(-former.left, former.right))

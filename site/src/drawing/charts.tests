@@ -1,11 +1,7 @@
 import test_tabs { BrowserTab, css, open_tab }
-import ../pages { points_of }
+import ../pages { number, points_of }
 
 with test_tabs
-
-fn number(tab: BrowserTab, target: Str, name: Str) -> F64 {
-  tab.attribute(target, name)?.to_float() else panic("{name} isn't a number")
-}
 
 // Reads a curve's value as a person would, against the chart's own labels for 0 and 1.
 fn value_at(tab: BrowserTab, chart: Str, curve: Str, z: F64) -> F64 {

@@ -1,6 +1,6 @@
 // The grid, the ruler and the names. These draw in the frame's units, so that text keeps its size.
 import ../figures
-import ../rules/clearance { former_box, support_box }
+import ../rules/clearance { former_box, sample_box, support_box }
 import ../rules/coil { CoilSet }
 import ../rules/lengths { mm }
 import ../rules/plan { Plan }
@@ -52,6 +52,11 @@ pub view Rulers(camera: Camera, frame: Frame) {
 }
 
 pub view Names(plan: Plan, camera: Camera) {
+  sample = Extent(sample_box(plan.experiment.sample))
+
+  <text class="part-name" x={camera.across(sample.left)} y={camera.down(sample.outer) - 7.0}>
+    "Sample"
+  </text>
   for i, support in plan.experiment.supports key i {
     box = Extent(support_box(support))
     if support.side == :around {

@@ -19,3 +19,10 @@ test "no coils is a failure" {
   review = Review([], bare)
   expect review.running is none and not review.passes()
 }
+
+test "the temperature is that of the hottest coil" {
+  thin = coil_at(0, 60, turns: 100, wire: :awg26)
+  running = Review([thin] + helmholtz, bare).running else panic("these have a field")
+  expect running.celsius == steady_celsius(thin, running.peak.amps, :still_air)
+  expect running.celsius > steady_celsius(helmholtz[0], running.peak.amps, :still_air)
+}
