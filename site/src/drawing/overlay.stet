@@ -15,7 +15,8 @@ pub view EvenRegion(plan: Plan, probe: Probe, is_rough: Bool) {
 }
 
 pub view FieldLines(plan: Plan, probe: Probe) {
-  live path = field_lines(plan, probe.sources).map(line => line_through(line)).join("")
+  live sources = probe.sources.map(source => source.smoothed())
+  live path = field_lines(plan, @sources).map(line => line_through(line)).join("")
 
   <path class="field-line" d={@path}/>
   <path class="field-line" d={@path} transform="scale(1 -1)"/>

@@ -1,18 +1,17 @@
 // The field along the axis, as curves for the two charts.
 import ../rules/experiment { Experiment }
 import ../rules/lengths { mm }
-import ../rules/probe { Probe }
+import ../rules/probe { Probe, Reading }
 
 pub type Curve = List<(F64, F64)>
 
 const steps = 120
 
-fn curve(reach: F64, height: fn(F64) -> F64) -> Curve {
-  List.filled_by(steps + 1, step => {
-    z = reach * (2.0 * F64(step) / F64(steps) - 1.0)
-    (z, height(z))
-  })
+fn places(reach: F64) -> List<F64> {
+  List.filled_by(steps + 1, step => reach * (2.0 * F64(step) / F64(steps) - 1.0))
 }
+
+fn curve(reach: F64, height: fn(F64) -> F64) -> Curve { places(reach).map(z => (z, height(z))) }
 
 // In millitesla, at the current that gives the experiment's field.
 pub data Sum { parts: List<Curve>, total: Curve }
@@ -29,15 +28,15 @@ pub data CloseUp { reach: F64, as_drawn: Curve, lowest: Curve, highest: Curve }
 
 pub fn CloseUp.new(probe: Probe, experiment: Experiment) -> CloseUp {
   reach = 0.7 * mm(experiment.sample.axial_length())
+  readings = places(reach).map(z => (z, probe.read(z, 0.0)))
   CloseUp {
     reach,
-    as_drawn: curve(reach, z => change_at(probe, z, 0.0)),
-    lowest: curve(reach, z => change_at(probe, z, -1.0)),
-    highest: curve(reach, z => change_at(probe, z, 1.0)),
+    as_drawn: changes(readings, 0.0),
+    lowest: changes(readings, -1.0),
+    highest: changes(readings, 1.0),
   }
 }
 
-fn change_at(probe: Probe, z: F64, side: F64) -> F64 {
-  reading = probe.read(z, 0.0)
-  100.0 * (reading.change + side * (reading.at_worst - reading.as_drawn))
+fn changes(readings: [(F64, Reading)], side: F64) -> Curve {
+  readings.map(((z, it)) => (z, 100.0 * (it.change + side * (it.at_worst - it.as_drawn))))
 }

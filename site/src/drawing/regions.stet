@@ -1,7 +1,8 @@
 // The regions of the bench where the field is even.
+import ../rules/experiment { Sample }
 import ../rules/lengths { mm }
 import ../rules/plan { Plan }
-import ../rules/probe { Probe }
+import ../rules/probe { Probe, Reading }
 import ./camera { reach }
 import ./contours { Lattice, line_through }
 
@@ -22,8 +23,11 @@ pub fn Regions.new(plan: Plan, probe: Probe, is_rough: Bool = false) -> Regions 
   zs = spread(mm(sample.axial_length()) / 2.0, 1.2 * max(along, out), steps)
   ys = spread(mm(sample.diameter) / 2.0, 1.2 * out, steps)
 
+  smoothed = probe.smoothed()
+  gauge = Gauge { near: if is_rough { smoothed } else { probe }, far: smoothed, sample }
+
   // The field is the same above the axis and below it, so only one half is worked out.
-  rows = ys[steps..].map(r => zs.map(z => probe.read(z, r)))
+  rows = ys[steps..].map(r => zs.map(z => gauge.read(z, r)))
   readings = (rows[1..].reversed() + rows).flat_map(row => row)
 
   at_worst = Lattice { xs: zs, ys, values: readings.map(reading => reading.at_worst) }
@@ -33,10 +37,19 @@ pub fn Regions.new(plan: Plan, probe: Probe, is_rough: Bool = false) -> Regions 
   // Beyond a fifth of the field, an outline would only trace the coils.
   looser = halo_levels.map(it => it * tolerance).filter(level => level < 0.2)
   Regions {
-    even: outline(at_worst, tolerance, (z, y) => probe.read(z, y.abs()).at_worst),
-    even_as_drawn: outline(as_drawn, tolerance, (z, y) => probe.read(z, y.abs()).as_drawn),
-    halos: looser.map(level => outline(at_worst, level, (z, y) => probe.read(z, y.abs()).at_worst)),
+    even: outline(at_worst, tolerance, (z, y) => gauge.read(z, y).at_worst),
+    even_as_drawn: outline(as_drawn, tolerance, (z, y) => gauge.read(z, y).as_drawn),
+    halos: looser.map(level => outline(at_worst, level, (z, y) => gauge.read(z, y).at_worst)),
   }
+}
+
+// In and just round the sample, an outline has to agree with the checked points. Beyond that, a
+// smoothed field is quicker and looks the same.
+data Gauge { near: Probe, far: Probe, sample: Sample }
+
+fn Gauge.read(self, z: F64, y: F64) -> Reading {
+  is_near = z.abs() <= 0.6 * mm(@sample.axial_length()) and y.abs() <= 0.6 * mm(@sample.diameter)
+  if is_near { @near.read(z, y.abs()) } else { @far.read(z, y.abs()) }
 }
 
 // Steps out to `far` on each side, which are finest within `near` of the middle, where the sample

@@ -2,28 +2,44 @@
 import ./coil { Coil }
 import ./lengths { mm }
 import ./sheet { Field, Sheet }
+import ./turns { Block, three_rings }
 
 // A coil as the physics sees it.
-pub type Source { position: F64, sheets: List<Sheet> }
+pub type Source { coil: Coil, position: F64, body: Body }
+
+type Body = turns(List<Block>) | sheets(List<Sheet>)
 
 pub fn Source.new(coil: Coil) -> Source {
   layers = coil.winding.layers()
+  var blocks = List<Block>()
+  if layers.full > 0 { blocks.push(block(coil, 0, layers.full, layers.turns_each)) }
+  if layers.left_over > 0 { blocks.push(block(coil, layers.full, 1, layers.left_over)) }
+  Source { coil, position: mm(coil.position), body: :turns(blocks) }
+}
+
+// The same coil with its turns smoothed into sheets. That's quick at any distance, but it misses
+// what thick wire does close by, so it's only for drawing.
+pub fn Source.smoothed(self) -> Source {
+  layers = @coil.winding.layers()
   var sheets = List<Sheet>(), first = 0
   while first < layers.full {
-    count = min(layers.full - first, layers_per_band(coil, first))
-    sheets.extend(band(coil, first, count, layers.turns_each))
+    count = min(layers.full - first, layers_per_band(@coil, first))
+    sheets.extend(band(@coil, first, count, layers.turns_each))
     first += count
   }
 
-  if layers.left_over > 0 { sheets.extend(band(coil, layers.full, 1, layers.left_over)) }
-  Source { position: mm(coil.position), sheets }
+  if layers.left_over > 0 { sheets.extend(band(@coil, layers.full, 1, layers.left_over)) }
+  Source { ..self, body: :sheets(sheets) }
 }
 
 pub fn Source.field_at(self, z: F64, r: F64) -> Field {
   var total = Field {}
-  for sheet in @sheets { total = total.plus(sheet.field_at(z - @position, r)) }
+  match @body {
+    :turns(blocks) => for it in blocks { total = total.plus(it.field_at(z - @position, r)) }
+    :sheets(sheets) => for it in sheets { total = total.plus(it.field_at(z - @position, r)) }
+  }
 
-  total
+  if @coil.is_reversed { Field {}.minus(total) } else { total }
 }
 
 pub fn total_field(sources: [Source], z: F64, r: F64) -> Field {
@@ -33,26 +49,22 @@ pub fn total_field(sources: [Source], z: F64, r: F64) -> Field {
   total
 }
 
+fn block(coil: Coil, first: Int, layers: Int, across: Int) -> Block {
+  radius = coil.layer_radius(F64(first) + F64(layers - 1) / 2.0)
+  Block { middle: 0.0, radius, across, layers, pitch: coil.winding.wire.outer_mm() }
+}
+
 // Three sheets can stand for many layers, as long as those are shallow beside their radius.
 fn layers_per_band(coil: Coil, first: Int) -> Int {
   depth = coil.layer_radius(F64(first)) / 5.0
   (depth / coil.winding.wire.outer_mm()).to_int_clamped(3, 1_000_000)
 }
 
-// The sheets for `count` layers. They're placed and weighted by Gauss's three-point rule for a sum,
-// which is exact for up to three layers.
+// The sheets for `count` layers, which are exact for up to three.
 fn band(coil: Coil, first: Int, count: Int, turns_each: Int) -> List<Sheet> {
-  n = F64(count)
-  middle = F64(first) + (n - 1.0) / 2.0
+  middle = F64(first) + F64(count - 1) / 2.0
   if count == 1 { return [sheet_at(coil, middle, 1.0, turns_each)] }
-
-  spread = ((3.0 * n * n - 7.0) / 20.0).sqrt()
-  outer_layers = n * (n * n - 1.0) / (24.0 * spread * spread)
-  [
-    sheet_at(coil, middle - spread, outer_layers, turns_each),
-    sheet_at(coil, middle, n - 2.0 * outer_layers, turns_each),
-    sheet_at(coil, middle + spread, outer_layers, turns_each),
-  ]
+  three_rings(F64(count)).map(it => sheet_at(coil, middle + it.offset, it.turns, turns_each))
 }
 
 fn sheet_at(coil: Coil, layer: F64, layers: F64, turns_each: Int) -> Sheet {
@@ -64,6 +76,6 @@ fn sheet_at(coil: Coil, layer: F64, layers: F64, turns_each: Int) -> Sheet {
   Sheet {
     radius: coil.layer_radius(layer),
     length: pitches * coil.winding.wire.outer_mm(),
-    turns: if coil.is_reversed { -turns * layers } else { turns * layers },
+    turns: turns * layers,
   }
 }

@@ -1,45 +1,20 @@
-import math { tau }
-import ./fixtures { coil_at }
+import ./fixtures { any_coil, coil_at }
 import ./lengths { Position }
-import ./sheet { mu_0 }
+import ./model { biot_savart }
+import ./wire { Wire }
 
-// The slow model lays each turn in its place, cuts it into short pieces, and adds those up by the
-// law of Biot and Savart. It shares no formula with the code.
-fn biot_savart(coil: Coil, z: F64, r: F64) -> Field {
-  pitch = F64(coil.winding.wire.outer) / 1000.0
-  per_layer = coil.winding.channel.width.units * 100 / coil.winding.wire.outer
-  var total = Field {}
-  for turn in 0..coil.winding.turns {
-    layer = turn / per_layer
-    in_layer = min(per_layer, coil.winding.turns - layer * per_layer)
-    along = mm(coil.position) + (F64(turn % per_layer) - F64(in_layer - 1) / 2.0) * pitch
-    total = total.plus(one_turn(mm(coil.radius) + (F64(layer) + 0.5) * pitch, z - along, r))
-  }
-
-  total
+fn agrees_at(source: Source, z: F64, r: F64, within: F64) -> Bool {
+  expected = biot_savart(source.coil, z, r)
+  source.field_at(z, r).minus(expected).strength() <= within * expected.strength()
 }
 
-fn one_turn(radius: F64, z: F64, r: F64) -> Field {
-  pieces = 64
-  var total = Field {}
-  for piece in 0..pieces {
-    cosine = (tau * F64(piece) / F64(pieces)).cos()
-    squared = z * z + r * r + radius * radius - 2.0 * r * radius * cosine
-    scale = mu_0 / 2.0 * radius / F64(pieces) / (squared * squared.sqrt())
-    total = total.plus(Field { axial: scale * (radius - r * cosine), radial: scale * z * cosine })
-  }
-
-  total
+fn agrees(source: Source, within: F64) -> Bool {
+  [(0.0, 0.0), (12.0, 0.0), (-8.0, 9.0), (20.0, 12.0), (-300.0, 150.0)].all(
+    ((z, r)) => agrees_at(source, z, r, within)
+  )
 }
 
-fn agrees(coil: Coil, within: F64) -> Bool {
-  [(0.0, 0.0), (12.0, 0.0), (-8.0, 9.0), (20.0, 12.0), (-300.0, 150.0)].all(((z, r)) => {
-    expected = biot_savart(coil, z, r)
-    Source(coil).field_at(z, r).minus(expected).strength() <= within * expected.strength()
-  })
-}
-
-test "a short coil agrees with the sum of its turns, to a part per million" {
+test "a short coil agrees with the sum of its turns, and smoothing costs a part per million" {
   coil = each(
     coil_at(40, 80),
     coil_at(-25, 60, turns: 1),
@@ -49,12 +24,41 @@ test "a short coil agrees with the sum of its turns, to a part per million" {
     coil_at(50, 100, turns: 1000, width: 20, depth: 20, wire: :awg24),
   )
 
-  expect agrees(coil, 1e-6)
+  expect agrees(Source(coil), 1e-7) and agrees(Source(coil).smoothed(), 1e-6)
 }
 
 // A sheet smooths over the separate turns, which shows most when it's longer than it is wide.
-test "a long solenoid agrees with the sum of its turns, to 20 parts per million" {
-  expect agrees(coil_at(0, 40, turns: each(225, 300), width: 250), 2e-5)
+test "a long solenoid agrees with the sum of its turns, and smoothing costs 20 parts per million" {
+  source = Source(coil_at(0, 40, turns: each(225, 300), width: 250))
+  expect agrees(source, 1e-7) and agrees(source.smoothed(), 2e-5)
+}
+
+test "any coil agrees with the sum of its turns, from its own surface outward" (
+  wire: Wire,
+  shape: [u8; 6],
+  along: i8,
+  gap: u8,
+) {
+  coil = any_coil(wire, shape)
+  source = Source(coil)
+  (middle, floor) = (mm(coil.position), mm(coil.radius))
+  (half_width, depth) = (mm(coil.winding.channel.width) / 2.0, mm(coil.winding.channel.depth))
+  (slide, away) = (F64(along) / 100.0, (F64(gap) / 255.0).powi(3))
+
+  // These are in the bore, beside a cheek, and at the center of the sample.
+  expect agrees_at(source, middle + slide * half_width, floor * (1.0 - away), 1e-7)
+  expect agrees_at(source, middle - half_width - 200.0 * away, floor + slide.abs() * depth, 1e-7)
+  expect agrees_at(source, 0.0, 0.0, 1e-7)
+}
+
+// A ring's field far away goes as its radius squared, which is the hardest case for stand-ins.
+test "a deep coil with a tiny bore agrees from far away" {
+  coil = each(
+    coil_at(0, 1, turns: 10, width: 1.8, depth: 4.5, wire: :awg20),
+    coil_at(0, 1.8, turns: 646, width: 5.2, depth: 11.5, wire: :awg30),
+  )
+
+  expect agrees_at(Source(coil), each(-67.8, -144.3), each(1.0, 2.2), 1e-7)
 }
 
 test "a Helmholtz pair gives the textbook 0.8992 µT·m for each ampere turn" {
@@ -72,4 +76,9 @@ test "a reversed coil cancels its twin" {
 test "the field is finite even on the edge of a sheet" {
   sheet = Sheet { radius: 50.0, length: 10.0, turns: 10.0 }
   expect sheet.field_at(each(0.0, 5.0, -5.0), 50.0).strength().is_finite()
+}
+
+test "the field is finite even at the center of a wire" {
+  coil = coil_at(0, 50, turns: 1)
+  expect Source(coil).field_at(0.0, coil.layer_radius(0.0)).strength().is_finite()
 }

@@ -1,7 +1,7 @@
 // Coils and an experiment for the tests of the rules.
 import ./coil { Coil }
 import ./experiment { Experiment, Sample, Supply }
-import ./lengths { Length, Position }
+import ./lengths { Length, Mm, Position }
 import ./winding { Channel, Winding }
 import ./wire { Wire }
 
@@ -15,6 +15,27 @@ pub fn coil_at(
 ) -> Coil {
   winding = Winding.of(wire, Channel { width, depth }, turns) else panic("the turns don't fit")
   Coil { position, radius, winding }
+}
+
+// A byte scaled to run from `low` to `high` in equal ratios.
+pub fn between(low: F64, high: F64, byte: u8) -> Int {
+  (low * (high / low).pow(F64(byte) / 255.0)).round().to_int_clamped()
+}
+
+// Anything from one turn to a long solenoid or a deep disc, with up to about 1000 turns.
+pub fn any_coil(wire: Wire, bytes: [u8; 6]) -> Coil {
+  across = between(1.0, 300.0, bytes[0])
+  layers = between(1.0, 1000.0 / F64(across), bytes[1]).clamp(1, 200)
+  coil = coil_at(
+    Mm.units(Int(bytes[2]) * 4),
+    Mm.units(between(10.0, 2000.0, bytes[3])),
+    turns: across * layers - Int(bytes[4]) % across,
+    width: Mm.units((across * wire.outer).ceil_div(100)),
+    depth: Mm.units((layers * wire.outer).ceil_div(100)),
+    wire: wire,
+  )
+
+  Coil { ..coil, is_reversed: bytes[5] % 2 == 1 }
 }
 
 // A small sample with nothing round it, and a supply with plenty to spare.

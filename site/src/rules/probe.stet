@@ -48,6 +48,12 @@ pub fn Probe.of(coils: [Coil], spacing_error: F64) -> Probe? {
   Probe { sources, error: spacing_error, at_center, center, weakest_center }
 }
 
+// A quicker probe for drawing, whose readings are rougher close to a winding.
+pub fn Probe.smoothed(self) -> Probe {
+  sources = @sources.map(source => source.smoothed())
+  Probe { ..self, at_center: sources.map(source => placed(source, @error, 0.0, 0.0)), sources }
+}
+
 // Deviations are fractions of the field at the center.
 pub data Reading {
   change: F64,  // The part along the axis, as drawn. It's positive where the field is stronger.

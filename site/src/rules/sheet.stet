@@ -19,7 +19,7 @@ pub fn Field.minus(self, other: Field) -> Field {
 
 pub fn Field.strength(self) -> F64 { (@axial * @axial + @radial * @radial).sqrt() }
 
-// Lengths are in millimeters. The turns are negative if the current runs backward.
+// Lengths are in millimeters.
 pub data Sheet { radius: F64, length: F64, turns: F64 }
 
 // The field at `z` along the axis from the sheet's middle, and `r` away from the axis.

@@ -1,7 +1,7 @@
 import ./coil { Coil }
 import ./experiment { Percent, Sample }
 import ./fixtures { bare, coil_at }
-import ./lengths { mm }
+import ./lengths { Position, mm }
 
 fn survey_of(coils: [Coil], experiment: Experiment) -> Survey {
   Survey(Probe.of(coils, mm(experiment.spacing_error)) else panic("no field"), experiment)
@@ -37,4 +37,24 @@ test "the share is of the volume, and not of the points" {
 
   // Across the axis it's 0.1% down at 18.5 mm, so the rings pass out to 18 mm of the 32.
   expect survey_of(helmholtz, Experiment { ..bare, sample: disc }).even_percent() == 31
+}
+
+// The figures in these two come from summing the turns. Smoothed into sheets, they read 27 and 41
+// parts per million too low, which was enough to pass.
+test "a solenoid of thick wire is judged by its separate turns" {
+  solenoid = coil_at(0, 13.6, turns: 56, width: 151.7, depth: 6, wire: :awg10)
+  sample = Sample { shape: :cylinder, diameter: 20.2, length: 4.2 }
+  experiment = Experiment { ..bare, sample, spacing_error: 0.5, former_wall: 1, tolerance: 0.054 }
+  survey = survey_of([solenoid], experiment)
+  expect survey.worst().is_near(0.00055387, 1e-8) and not survey.is_even()
+}
+
+test "and so is a short pair close to the sample" {
+  coils = [Position(-10.9), 10.9].map(
+    at => coil_at(at, 17.9, turns: 25, width: 11.8, depth: 12, wire: :awg12)
+  )
+  sample = Sample { shape: :cylinder, diameter: 15.8, length: 6.1 }
+  experiment = Experiment { ..bare, sample, spacing_error: 0.5, former_wall: 1, tolerance: 1.375 }
+  survey = survey_of(coils, experiment)
+  expect survey.worst().is_near(0.01376655, 1e-8) and not survey.is_even()
 }

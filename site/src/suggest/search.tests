@@ -1,7 +1,7 @@
 import math { pi }
 import ../examples
 import ../rules/experiment { Fine, Rating, Sample, Supply, Support }
-import ../rules/fixtures { bare }
+import ../rules/fixtures { bare, between }
 import ../rules/lengths { Mm }
 
 test "the first example can be met by every family that misses its post" {
@@ -26,11 +26,6 @@ test "nothing is suggested for a field that the supply can't make, or where no c
   )
 
   expect Family.all.all(family => search(family, experiment) is none)
-}
-
-// A byte scaled to run from `low` to `high` in equal ratios.
-fn between(low: F64, high: F64, byte: u8) -> Int {
-  (low * (high / low).pow(F64(byte) / 255.0)).round().to_int_clamped()
 }
 
 fn experiment_from(bytes: [u8]) -> Experiment {

@@ -1,0 +1,46 @@
+// A slow model of the physics, which shares no formula or helper with the code. It lays each turn
+// in its place, cuts it into short pieces, and adds those up by the law of Biot and Savart.
+import math { pi }
+import ./coil { Coil }
+import ./sheet { Field }
+
+// In millimeters. The current is 1, or -1 if it runs backward.
+data Turn { z: F64, radius: F64, current: F64 }
+
+fn turns_of(coil: Coil) -> List<Turn> {
+  winding = coil.winding
+  pitch = F64(winding.wire.outer) / 1000.0
+  per_layer = winding.channel.width.units * 100 / winding.wire.outer
+  List.filled_by(winding.turns, turn => {
+    layer = turn / per_layer
+    in_layer = min(per_layer, winding.turns - layer * per_layer)
+    offset = F64(turn % per_layer) - F64(in_layer - 1) / 2.0
+    Turn {
+      z: F64(coil.position.units) / 10.0 + offset * pitch,
+      radius: F64(coil.radius.units) / 10.0 + (F64(layer) + 0.5) * pitch,
+      current: if coil.is_reversed { -1.0 } else { 1.0 },
+    }
+  })
+}
+
+// In tesla per ampere.
+pub fn biot_savart(coil: Coil, z: F64, r: F64) -> Field {
+  var axial = 0.0, radial = 0.0
+  for turn in turns_of(coil) {
+    (along, radius) = (z - turn.z, turn.radius)
+
+    // The pieces have to be short beside their distance from the point. Each stands for itself and
+    // its mirror image.
+    distance = along.hypot(radius - r)
+    pieces = 4 + (16.0 * (radius * r).sqrt() / distance).to_int_clamped(0, 100_000)
+    for piece in 0..pieces {
+      cosine = (pi * (F64(piece) + 0.5) / F64(pieces)).cos()
+      squared = distance * distance + 2.0 * r * radius * (1.0 - cosine)
+      scale = turn.current * 2e-4 * pi * radius / F64(pieces) / (squared * squared.sqrt())
+      axial += scale * (radius - r * cosine)
+      radial += scale * along * cosine
+    }
+  }
+
+  Field { axial, radial }
+}
