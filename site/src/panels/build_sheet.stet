@@ -45,7 +45,7 @@ view Setting(running: Running) {
     "Wire the coils in series, and set the supply to "
     <b>"{rounded(running.usual.amps, 4)} A"</b>
     " for {entered(bench.experiment.field)} mT at the center."
-    if trim > 0.0 {
+    if bench.experiment.spacing_error > 0 {
       " Spacing errors could change that current by {rounded_up(100.0 * trim)}%, so trim it once they're mounted."
     }
     if not bench.review.passes() { <b class="danger">" This layout doesn't pass yet."</b> }

@@ -42,3 +42,9 @@ test "with no coils there's nothing to download" {
   tab.click("Remove")
   expect tab.is_visible("There are no coils to wind yet.") and tab.is_disabled("Download CSV")
 }
+
+test "with no spacing error there's nothing to trim" {
+  tab = open_tab("/")
+  enter(tab, "Spacing error", "0")
+  expect not tab.texts(css(".setting"))[0].contains("trim")
+}

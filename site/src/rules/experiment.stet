@@ -10,7 +10,7 @@ pub type Limit = Rating where 0.01 <= it <= 100_000
 pub type Celsius = Int where 25 <= it <= 200
 pub type Name = Text where 1 <= it.size <= 80 and not it.is_blank()
 
-// The field is good to about 0.002%, so it couldn't honestly be held to a finer tolerance.
+// Much of the outline is only good to about 0.002%, so it couldn't show a finer tolerance.
 pub type Percent = Fine where 0.01 <= it <= 20
 
 pub table Shape | label: Str {

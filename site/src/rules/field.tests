@@ -24,13 +24,13 @@ test "a short coil agrees with the sum of its turns, and smoothing costs a part 
     coil_at(50, 100, turns: 1000, width: 20, depth: 20, wire: :awg24),
   )
 
-  expect agrees(Source(coil), 1e-7) and agrees(Source(coil).smoothed(), 1e-6)
+  expect agrees(Source(coil), 2e-8) and agrees(Source(coil).smoothed(), 1e-6)
 }
 
 // A sheet smooths over the separate turns, which shows most when it's longer than it is wide.
 test "a long solenoid agrees with the sum of its turns, and smoothing costs 20 parts per million" {
   source = Source(coil_at(0, 40, turns: each(225, 300), width: 250))
-  expect agrees(source, 1e-7) and agrees(source.smoothed(), 2e-5)
+  expect agrees(source, 2e-8) and agrees(source.smoothed(), 2e-5)
 }
 
 test "any coil agrees with the sum of its turns, from its own surface outward" (
@@ -46,9 +46,9 @@ test "any coil agrees with the sum of its turns, from its own surface outward" (
   (slide, away) = (F64(along) / 100.0, (F64(gap) / 255.0).powi(3))
 
   // These are in the bore, beside a cheek, and at the center of the sample.
-  expect agrees_at(source, middle + slide * half_width, floor * (1.0 - away), 1e-7)
-  expect agrees_at(source, middle - half_width - 200.0 * away, floor + slide.abs() * depth, 1e-7)
-  expect agrees_at(source, 0.0, 0.0, 1e-7)
+  expect agrees_at(source, middle + slide * half_width, floor * (1.0 - away), 2e-8)
+  expect agrees_at(source, middle - half_width - 200.0 * away, floor + slide.abs() * depth, 2e-8)
+  expect agrees_at(source, 0.0, 0.0, 2e-8)
 }
 
 // A ring's field far away goes as its radius squared, which is the hardest case for stand-ins.
@@ -58,7 +58,7 @@ test "a deep coil with a tiny bore agrees from far away" {
     coil_at(0, 1.8, turns: 646, width: 5.2, depth: 11.5, wire: :awg30),
   )
 
-  expect agrees_at(Source(coil), each(-67.8, -144.3), each(1.0, 2.2), 1e-7)
+  expect agrees_at(Source(coil), each(-67.8, -144.3), each(1.0, 2.2), 2e-8)
 }
 
 test "a Helmholtz pair gives the textbook 0.8992 µT·m for each ampere turn" {

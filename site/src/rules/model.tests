@@ -44,3 +44,21 @@ pub fn biot_savart(coil: Coil, z: F64, r: F64) -> Field {
 
   Field { axial, radial }
 }
+
+// One build, with each coil off along the axis by its own number of millimeters.
+pub fn field_as_built(coils: [Coil], shifts: [F64], z: F64, r: F64) -> Field {
+  var axial = 0.0, radial = 0.0
+  for index, coil in coils {
+    own = biot_savart(coil, z - shifts[index], r)
+    axial += own.axial
+    radial += own.radial
+  }
+
+  Field { axial, radial }
+}
+
+// How far that build's field is from the one at its center, as a fraction.
+pub fn unevenness_as_built(coils: [Coil], shifts: [F64], z: F64, r: F64) -> F64 {
+  (center, here) = (field_as_built(coils, shifts, 0.0, 0.0), field_as_built(coils, shifts, z, r))
+  (here.axial - center.axial).hypot(here.radial) / center.axial.abs()
+}

@@ -3,6 +3,7 @@
 import ./coil { Coil }
 import ./field { Source }
 import ./sheet { Field }
+import ./turns { accuracy }
 
 // One coil's field where it's drawn, and with the coil misplaced to each side.
 data Placed { drawn: Field, left: Field, right: Field }
@@ -26,6 +27,10 @@ fn Placed.swing(self) -> F64 {
   max(@left.minus(@drawn).strength(), @right.minus(@drawn).strength())
 }
 
+// The most that the field's own error could hide. A worst case uses it three times: once as drawn,
+// and twice in the swing. That's under a part per million, unless the coils nearly cancel.
+fn Placed.doubt(self) -> F64 { 3.0 * accuracy * @drawn.strength() }
+
 // Fields are in tesla per ampere.
 pub type Probe {
   pub readonly sources: List<Source>,
@@ -40,11 +45,8 @@ pub fn Probe.of(coils: [Coil], spacing_error: F64) -> Probe? {
   sources = coils.map(coil => Source(coil))
   at_center = sources.map(source => placed(source, spacing_error, 0.0, 0.0))
   center = at_center.sum(it => it.drawn.axial)
-  weakest_center = center.abs() - at_center.sum(it => it.swing())
-
-  // Coils that cancel exactly can still leave a little from rounding.
-  rounding = 1e-9 * at_center.sum(it => it.drawn.strength())
-  if weakest_center <= rounding { return none }
+  weakest_center = center.abs() - at_center.sum(it => it.swing() + it.doubt())
+  if weakest_center <= 0.0 { return none }
   Probe { sources, error: spacing_error, at_center, center, weakest_center }
 }
 
@@ -64,16 +66,17 @@ pub data Reading {
 // The worst case adds the most that each coil's own error could do, so it covers every combination
 // of errors without trying each one.
 pub fn Probe.read(self, z: F64, r: F64) -> Reading {
-  var difference = Field {}, swing = 0.0
+  var difference = Field {}, slack = 0.0
   for index, source in @sources {
-    own = placed(source, @error, z, r).minus(@at_center[index])
+    (here, center) = (placed(source, @error, z, r), @at_center[index])
+    own = here.minus(center)
     difference = difference.plus(own.drawn)
-    swing += own.swing()
+    slack += own.swing() + here.doubt() + center.doubt()
   }
 
   Reading {
     change: difference.axial / @center,
     as_drawn: difference.strength() / @center.abs(),
-    at_worst: (difference.strength() + swing) / @weakest_center,
+    at_worst: (difference.strength() + slack) / @weakest_center,
   }
 }

@@ -1,6 +1,7 @@
 import ./field { total_field }
 import ./fixtures { coil_at }
 import ./lengths { Mm }
+import ./model { field_as_built, unevenness_as_built }
 
 // One turn of AWG 16 on this floor is a thin loop of radius 99.992 mm.
 fn thin_loop(position: Mm) -> Coil { coil_at(position, 99.3, turns: 1, wire: :awg16) }
@@ -22,12 +23,15 @@ fn deviation_as_built(coils: [Coil], shifts: [Int], z: F64, r: F64) -> F64 {
 
 test "a Helmholtz pair falls off by the textbook's fourth powers" {
   probe = probe_of([thin_loop(-50), thin_loop(50)], 0.0)
-  expect probe.read(0.0, 0.0).at_worst == 0.0
+  expect probe.read(0.0, 0.0).as_drawn == 0.0
 
   // After the fourth power come the sixth, and a square because the loops are 8 µm too small.
   expect probe.read(10.0, 0.0).change.is_near(-1.152e-4 + 1.262e-6 + 1.54e-6, 1e-7)
   expect probe.read(0.0, 10.0).change.is_near(-0.432e-4 - 0.394e-6 - 0.77e-6, 1e-7)
-  expect probe.read(10.0, 0.0).at_worst == probe.read(10.0, 0.0).as_drawn
+
+  // With no spacing error, the worst case only adds 0.12 parts per million for the field's own.
+  reading = probe.read(each(0.0, 10.0), 0.0)
+  expect (reading.at_worst - reading.as_drawn).is_near(1.2e-7, 1e-10)
 }
 
 test "reversing every coil changes nothing but the field's direction" {
@@ -70,4 +74,18 @@ test "the worst case is close to one that could really be built" {
   }
 
   expect worst_built <= probe_of(coils, 0.5).read(15.0, 0.0).at_worst <= 1.1 * worst_built
+}
+
+test "coils that nearly cancel never read better than their turns do" {
+  coils = [
+    coil_at(-42.8, 80),
+    coil_at(42.8, 80),
+    Coil { ..coil_at(0, each(115, 114.4, 114.3), turns: 200, width: 22.2), is_reversed: true },
+  ]
+
+  probe = probe_of(coils, 0.0)
+  expect probe.weakest_center <= field_as_built(coils, [0.0; 3], 0.0, 0.0).axial.abs()
+  for z in [0.01, 0.1, 1.0, 5.0, 10.0] {
+    expect unevenness_as_built(coils, [0.0; 3], z, z) <= probe.read(z, z).at_worst
+  }
 }

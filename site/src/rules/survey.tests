@@ -40,13 +40,13 @@ test "the share is of the volume, and not of the points" {
 }
 
 // The figures in these two come from summing the turns. Smoothed into sheets, they read 27 and 41
-// parts per million too low, which was enough to pass.
+// parts per million too low, which was enough to pass. The page adds 0.12 for its own error.
 test "a solenoid of thick wire is judged by its separate turns" {
   solenoid = coil_at(0, 13.6, turns: 56, width: 151.7, depth: 6, wire: :awg10)
   sample = Sample { shape: :cylinder, diameter: 20.2, length: 4.2 }
   experiment = Experiment { ..bare, sample, spacing_error: 0.5, former_wall: 1, tolerance: 0.054 }
   survey = survey_of([solenoid], experiment)
-  expect survey.worst().is_near(0.00055387, 1e-8) and not survey.is_even()
+  expect survey.worst().is_near(0.00055387 + 1.2e-7, 1e-8) and not survey.is_even()
 }
 
 test "and so is a short pair close to the sample" {
@@ -56,5 +56,5 @@ test "and so is a short pair close to the sample" {
   sample = Sample { shape: :cylinder, diameter: 15.8, length: 6.1 }
   experiment = Experiment { ..bare, sample, spacing_error: 0.5, former_wall: 1, tolerance: 1.375 }
   survey = survey_of(coils, experiment)
-  expect survey.worst().is_near(0.01376655, 1e-8) and not survey.is_even()
+  expect survey.worst().is_near(0.01376655 + 1.2e-7, 1e-8) and not survey.is_even()
 }

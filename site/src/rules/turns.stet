@@ -7,7 +7,7 @@ import ./sheet { Field, mu_0 }
 pub data Block { middle: F64, radius: F64, across: Int, layers: Int, pitch: F64 }
 
 // The field is within this fraction of the sum of every turn, anywhere outside the channel.
-pub const accuracy = 1e-7
+pub const accuracy = 2e-8
 
 // To keep that accuracy, this many rings can stand for a row of turns that's no longer than this
 // share of its distance from the point.
@@ -25,9 +25,12 @@ pub fn Block.field_at(self, z: F64, r: F64) -> Field {
     return first.field_at(z, r).plus(second.field_at(z, r))
   }
 
-  var axial = 0.0, radial = 0.0
+  // However far off a ring is, its field grows with its radius squared, so the layers of a small
+  // coil never count as very distant.
+  layers = stand_ins(@layers, min(distance, 2.0 * @radius / @pitch))
   columns = stand_ins(@across, distance)
-  for layer in stand_ins(@layers, distance) {
+  var axial = 0.0, radial = 0.0
+  for layer in layers {
     radius = @radius + layer.offset * @pitch
     for column in columns {
       ring = ring_field(radius, @pitch / 2.0, along - column.offset * @pitch, r)
