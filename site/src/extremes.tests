@@ -44,3 +44,14 @@ test "the smallest and the largest experiments" with test_tabs {
 
   expect_a_clean_failure(coil_at(42.8, 80), experiment)
 }
+
+// Each of these is close enough to the sample to be tried all along its spacing error.
+test "a long winding of fine wire that touches the sample" with test_tabs {
+  set_time_limit(120s)
+  coil = each(
+    coil_at(0, 10, turns: 3200, width: 200, depth: 1, wire: :awg32),
+    coil_at(0, 10, turns: 64_513_024, width: 2000, depth: 2000, wire: :awg32),
+  )
+
+  expect_a_clean_failure(coil, Experiment { ..bare, spacing_error: 20, former_wall: 0 })
+}

@@ -5,7 +5,7 @@ import ./sheet { Field, Sheet }
 import ./turns { Block, three_rings }
 
 // A coil as the physics sees it.
-pub type Source { coil: Coil, position: F64, body: Body }
+pub type Source { pub readonly coil: Coil, position: F64, body: Body }
 
 type Body = turns(List<Block>) | sheets(List<Sheet>)
 
@@ -40,6 +40,13 @@ pub fn Source.field_at(self, z: F64, r: F64) -> Field {
   }
 
   if @coil.is_reversed { Field {}.minus(total) } else { total }
+}
+
+// Whether the field at a point follows a plain curve as the coil slides this far to each side. A
+// smoothed coil is only drawn, and a point in the wire fails anyway, so neither is looked into.
+pub fn Source.slides_smoothly(self, z: F64, r: F64, slide: F64) -> Bool {
+  :turns(blocks) = @body else return true
+  blocks.all(it => 8.0 * slide <= (it.smooth_length(z - @position, r, slide) else F64.infinity()))
 }
 
 pub fn total_field(sources: [Source], z: F64, r: F64) -> Field {

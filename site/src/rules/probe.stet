@@ -2,6 +2,7 @@
 // counts as much as a change of strength.
 import ./coil { Coil }
 import ./field { Source }
+import ./peak { Stretch, highest }
 import ./sheet { Field }
 import ./turns { accuracy }
 
@@ -22,9 +23,36 @@ fn Placed.minus(self, other: Placed) -> Placed {
   }
 }
 
-// The most that misplacing the coil changes it.
-fn Placed.swing(self) -> F64 {
-  max(@left.minus(@drawn).strength(), @right.minus(@drawn).strength())
+// What a coil is watched for: its field at the center, or how much that differs at some point.
+type Watched = center | difference(z: F64, r: F64)
+
+fn Watched.field(self, source: Source, shift: F64) -> Field {
+  center = source.field_at(-shift, 0.0)
+  :difference(z, r) = self else return center
+  source.field_at(z - shift, r).minus(center)
+}
+
+fn Watched.is_smooth(self, source: Source, shift: F64, slide: F64) -> Bool {
+  if not source.slides_smoothly(-shift, 0.0, slide) { return false }
+  :difference(z, r) = self else return true
+  source.slides_smoothly(z - shift, r, slide)
+}
+
+// A coil with more turns is tried in fewer places, or a huge one that touched the sample could
+// stall the page for minutes.
+const most_turns_tried = 30_000.0
+
+// The most that misplacing the coil changes it. That's usually at one end of the spacing error, but
+// a coil that's close by can do its worst partway.
+fn Placed.swing(self, watched: Watched, source: Source, error: F64) -> F64 {
+  (left, right) = (@left.minus(@drawn).strength(), @right.minus(@drawn).strength())
+  if watched.is_smooth(source, 0.0, error) { return max(left, right) }
+  finest = error * F64(source.coil.winding.turns) / most_turns_tried
+  highest(
+    Stretch { middle: 0.0, reach: error, heights: (left, 0.0, right) },
+    shift => watched.field(source, shift).minus(@drawn).strength(),
+    (shift, slide) => slide <= finest or watched.is_smooth(source, shift, slide),
+  )
 }
 
 // The most that the field's own error could hide. A worst case uses it three times: once as drawn,
@@ -45,7 +73,12 @@ pub fn Probe.of(coils: [Coil], spacing_error: F64) -> Probe? {
   sources = coils.map(coil => Source(coil))
   at_center = sources.map(source => placed(source, spacing_error, 0.0, 0.0))
   center = at_center.sum(it => it.drawn.axial)
-  weakest_center = center.abs() - at_center.sum(it => it.swing() + it.doubt())
+  var weakest_center = center.abs()
+  for index, source in sources {
+    own = at_center[index]
+    weakest_center -= own.swing(:center, source, spacing_error) + own.doubt()
+  }
+
   if weakest_center <= 0.0 { return none }
   Probe { sources, error: spacing_error, at_center, center, weakest_center }
 }
@@ -71,7 +104,7 @@ pub fn Probe.read(self, z: F64, r: F64) -> Reading {
     (here, center) = (placed(source, @error, z, r), @at_center[index])
     own = here.minus(center)
     difference = difference.plus(own.drawn)
-    slack += own.swing() + here.doubt() + center.doubt()
+    slack += own.swing(:difference(z, r), source, @error) + here.doubt() + center.doubt()
   }
 
   Reading {

@@ -1,7 +1,8 @@
 import ./field { total_field }
-import ./fixtures { coil_at }
-import ./lengths { Mm }
+import ./fixtures { any_coil, between, coil_at }
+import ./lengths { Mm, Position, mm }
 import ./model { field_as_built, unevenness_as_built }
+import ./wire { Wire }
 
 // One turn of AWG 16 on this floor is a thin loop of radius 99.992 mm.
 fn thin_loop(position: Mm) -> Coil { coil_at(position, 99.3, turns: 1, wire: :awg16) }
@@ -87,5 +88,44 @@ test "coils that nearly cancel never read better than their turns do" {
   expect probe.weakest_center <= field_as_built(coils, [0.0; 3], 0.0, 0.0).axial.abs()
   for z in [0.01, 0.1, 1.0, 5.0, 10.0] {
     expect unevenness_as_built(coils, [0.0; 3], z, z) <= probe.read(z, z).at_worst
+  }
+}
+
+// At either end of its range this small coil is far from the sample, and halfway it's round it.
+test "a coil may do its worst partway through its spacing error" {
+  coils = [
+    coil_at(-1000, 1990, turns: 2500, width: 55.5, depth: 55.5),
+    coil_at(1000, 1990, turns: 2500, width: 55.5, depth: 55.5),
+    Coil { ..coil_at(10, 3, turns: 1, width: 1.2, depth: 1.2), is_reversed: true },
+  ]
+
+  probe = probe_of(coils, 20.0)
+  shifts = [-20.0, 20.0, F64(each(-12..=-8))]
+  expect probe.weakest_center <= field_as_built(coils, shifts, 0.0, 0.0).axial
+  expect unevenness_as_built(coils, shifts, 1.0, 1.0) <= probe.read(1.0, 1.0).at_worst
+}
+
+// A whole pitch to either side, the turns look just as they do in the drawing.
+test "so may a solenoid whose ripple is as long as its spacing error" {
+  coils = [coil_at(0, 11.5, turns: 56, width: 151.7, depth: 6, wire: :awg10)]
+  built = unevenness_as_built(coils, [0.3 * F64(each(-9..=9))], 0.0, 9.4)
+  expect built <= probe_of(coils, 2.7).read(0.0, 9.4).at_worst
+}
+
+test "no build of any coil is worse than its worst case, or weaker than its weakest" (
+  wire: Wire,
+  shape: [u8; 6],
+  sizes: [u8; 3],
+  shift: Shift,
+) {
+  helmholtz = [-1000, 1000].map(at => coil_at(Position(at), 1990, turns: 300, width: 40))
+  coil = any_coil(wire, shape)
+  error = F64(between(1.0, 200.0, sizes[0])) / 10.0
+  (z, r) = (F64(sizes[1]) / 8.0, mm(coil.radius) * F64(sizes[2]) / 255.0)
+  for coils in [[coil][..], helmholtz + [coil]] {
+    probe = Probe.of(coils, error) else continue
+    shifts = coils.map(_ => error * F64(shift) / 10.3)
+    expect probe.weakest_center <= field_as_built(coils, shifts, 0.0, 0.0).axial.abs()
+    expect unevenness_as_built(coils, shifts, z, r) <= probe.read(z, r).at_worst
   }
 }

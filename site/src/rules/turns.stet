@@ -42,6 +42,17 @@ pub fn Block.field_at(self, z: F64, r: F64) -> Field {
   Field { axial, radial }
 }
 
+// How far the block can slide along the axis before its field at a point changes much, if it starts
+// anywhere within `slide` of its place. That's the distance to its nearer end, or to its side if
+// that's close enough for the separate turns to show. It's none if the point could be in the wire.
+pub fn Block.smooth_length(self, z: F64, r: F64, slide: F64) -> F64? {
+  past_end = (z - @middle).abs() - F64(@across - 1) * @pitch / 2.0
+  out = max((r - @radius).abs() - F64(@layers - 1) * @pitch / 2.0, 0.0)
+  along = max((if out < 3.0 * @pitch { past_end } else { past_end.abs() }) - slide, 0.0)
+  length = (along * along + out * out).sqrt()
+  if length < 0.49 * @pitch { none } else { length }
+}
+
 // Cuts across the longer side.
 fn Block.halves(self) -> (Block, Block) {
   count = max(@across, @layers)
