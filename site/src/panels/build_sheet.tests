@@ -48,3 +48,11 @@ test "with no spacing error there's nothing to trim" {
   enter(tab, "Spacing error", "0")
   expect not tab.texts(css(".setting"))[0].contains("trim")
 }
+
+test "reversing a pair reverses both of its coils, and changes no figure" {
+  tab = open_tab("/")
+  before = tab.texts(css(".verdict"))
+  tab.click("Reverse the current")
+  expect row(tab, 0).starts_with("A1 (reversed)") and row(tab, 1).starts_with("A2 (reversed)")
+  expect tab.texts(css(".verdict")) == before
+}

@@ -16,10 +16,23 @@ pub fn CoilSet.coils(self) -> List<Coil> {
   claim result.size == if @is_pair { 2 } else { 1 }
   claim result.has(@coil)
   claim if @is_pair { result[0].position.units == -result[1].position.units }
+  claim if @is_pair { result[0].position <= result[1].position }
+
+  // The twin has the same radius, winding and direction.
+  claim every coil in result { @includes(coil) }
 
   if not @is_pair { return [@coil] }
   twin = Coil { ..@coil, position: -@coil.position }
   if @coil.position < 0 { [@coil, twin] } else { [twin, @coil] }
+}
+
+// It's the coil that the person placed, or its mirror image if she asked for a pair.
+pub spec fn CoilSet.includes(self, coil: Coil) -> Bool {
+  coil.radius == @coil.radius
+    and coil.winding == @coil.winding
+    and coil.is_reversed == @coil.is_reversed
+    and (coil.position == @coil.position
+      or (@is_pair and coil.position.units == -@coil.position.units))
 }
 
 pub fn coils_of(sets: [CoilSet]) -> List<Coil> { sets.flat_map(set => set.coils()) }

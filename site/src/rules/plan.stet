@@ -14,7 +14,20 @@ pub data Plan { experiment: Experiment, sets: List<CoilSet> }
 
 pub Plan is Json
 
-pub fn Plan.coils(self) -> List<Coil> { coils_of(@sets) }
+// Every check begins with this list, so it has all of each set's coils, and no others.
+pub fn Plan.coils(self) -> List<Coil> {
+  claim result == @sets.flat_map(set => set.coils())
+  claim result.size == @sets.sum(set => if set.is_pair { 2 } else { 1 })
+  claim every set in @sets {
+    every coil in set.coils() { result.has(coil) }
+  }
+
+  claim every coil in result {
+    any set in @sets { set.includes(coil) }
+  }
+
+  coils_of(@sets)
+}
 
 // A coil with the name that it has on the page, and the place of its set in the plan.
 pub data Named { key name: Text, set: Int, coil: Coil }
@@ -23,9 +36,19 @@ pub fn letter(set: Int) -> Text { "{Char(u8('A') + u8(set))}" }
 
 // They're in the same order as `coils`. The coils of a pair are A1 and A2, from left to right.
 pub fn Plan.named_coils(self) -> List<Named> {
+  // The coils that are drawn and listed for winding are the ones that were checked.
+  claim result.map(it => it.coil) == @coils()
+  claim every it in result { 0 <= it.set < @sets.size and @sets[it.set].includes(it.coil) }
+
   var named = List<Named>()
   for index, set in @sets {
-    for side, coil in set.coils() {
+    invariant named.map(it => it.coil) == @sets[..index].flat_map(it => it.coils())
+
+    spec before = named.map(it => it.coil)
+    coils = set.coils()
+    for side, coil in coils {
+      invariant named.map(it => it.coil) == before + coils[..side]
+
       name = if set.is_pair { "{letter(index)}{side + 1}" } else { letter(index) }
       named.push(Named { name, set: index, coil })
     }

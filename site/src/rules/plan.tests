@@ -34,3 +34,17 @@ test "splitting a pair leaves its coils where they were" {
   expect plan.coils() == mixed.coils()
   expect plan.named_coils().map(it => it.name) == ["A", "B", "C"]
 }
+
+test "the coils are each set's own and its twin, with their directions" (
+  choices: List<(Position, Bool, Bool)>,
+) {
+  var plan = Plan { experiment: bare, sets: [] }, expected = List<Coil>()
+  for index, (position, is_pair, is_reversed) in choices[..min(choices.size, 8)] {
+    coil = Coil { ..coil_at(position, Length(50 + index), turns: 1 + index), is_reversed }
+    plan.sets.push(CoilSet { coil, is_pair })
+    places: List<Position> = if is_pair { [-position.abs(), position.abs()] } else { [position] }
+    expected.extend(places.map(place => Coil { ..coil, position: place }))
+  }
+
+  expect plan.coils() == expected and plan.named_coils().map(it => it.coil) == expected
+}
