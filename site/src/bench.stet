@@ -8,6 +8,7 @@ import ./rules/coil { CoilSet }
 import ./rules/experiment { Experiment }
 import ./rules/plan { Named, Plan }
 import ./rules/review { Review }
+import ./suggest/suggestion { Suggestion }
 
 live store = storage.slot("plan", examples.vapor_cell(), on.outside_change: start_afresh())
 var history = History<Plan>.new(200)
@@ -55,6 +56,11 @@ pub fn change(make_change: fn(edit Plan)) {
 
 pub fn open(take other: Plan) {
   change(it => it = copy other)
+  select(0)
+}
+
+pub fn use(suggestion: Suggestion) {
+  change(it => suggestion.apply_to(edit it))
   select(0)
 }
 

@@ -8,26 +8,9 @@ import ../drawing/thumbnail { Thumbnail, shared_camera }
 import ../drawing/viewport
 import ../figures { entered, percent_up, rounded }
 import ../rules/lengths { mm }
-import ../rules/plan { Plan }
 import ../suggest/families { Family }
-import ../suggest/search { search }
-import ../suggest/suggestion { Suggestion, respaced }
-
-data Offer { key title: Text, summary: Text, suggestion: Suggestion }
-
-// Without a family, it's the person's own coils that are tried.
-fn find_offer(family: Family?, plan: Plan) -> Offer? {
-  if family is some(it) {
-    return Offer {
-      title: it.title,
-      summary: it.summary,
-      suggestion: try search(it, plan.experiment),
-    }
-  }
-
-  summary = "The same windings, moved along the axis."
-  Offer { title: "Your coils, respaced", summary, suggestion: try respaced(plan) }
-}
+import ../suggest/offer { Offer, find_offer }
+import ../suggest/suggestion { Suggestion }
 
 pub view Suggestions(on.close) {
   var offers = List<Offer>()
@@ -48,7 +31,7 @@ pub view Suggestions(on.close) {
   }
 
   fn use(suggestion: Suggestion) {
-    bench.open(suggestion.plan)
+    bench.use(suggestion)
     viewport.fit()
     on.close()
   }

@@ -1,6 +1,8 @@
+import json
 import test_tabs { BrowserTab, css, open_tab, wait }
 import ../examples
 import ../pages { enter, finding, open_with, outcome, unmet }
+import ../rules/plan { Plan }
 
 with test_tabs
 
@@ -26,6 +28,20 @@ test "each suggestion does on the bench what its card said, and can be undone" {
     tab.click("Undo")
     expect tab.value("Position") == "57"
   }
+}
+
+test "using a suggestion leaves the person's limits as they were, and meets them" {
+  set_time_limit(120s)
+  var plan = examples.vapor_cell()
+  plan.sets[0].coil.position = 42
+  plan.experiment.supply.watts = 9
+  tab = open_with(plan)
+  suggest(tab)
+  tab.click(each("Use Your coils, respaced", "Use Four coils"))
+  tab.click("Save")
+  saved = json.try_decode<Plan>(tab.downloads()[0].body.utf8_lossy()) else panic("it's damaged")
+  expect saved.experiment == plan.experiment and saved.sets != plan.sets
+  expect unmet(tab).all(title => title == "Evenness")
 }
 
 test "a near miss is called one, and fails only on evenness" {

@@ -12,6 +12,8 @@ const within_reach = 3.0
 
 // If no size passes, it gives the nearest miss that can be built, if there is one.
 pub fn search(family: Family, experiment: Experiment) -> Suggestion? {
+  claim if result is some(it) { identical(it.plan.experiment, experiment) }
+
   var drafts = List<(F64, Plan)>()
   for size in sizes(experiment) {
     plan = Plan { experiment, sets: draft(family, size, experiment) else continue }
@@ -41,6 +43,8 @@ fn sizes(experiment: Experiment) -> List<F64> {
 
 // Tunes the positions, and the turns of the second set against those of the first.
 fn polished(plan: Plan) -> Suggestion? {
+  claim if result is some(it) { identical(it.plan.experiment, plan.experiment) }
+
   var knobs = position_knobs(plan.sets)
   if plan.sets.size > 1 { knobs.push(:turns(1)) }
   var best = tuned(plan, knobs)

@@ -2,7 +2,7 @@
 import ../rules/load { Load }
 import ../rules/plan { Plan }
 import ../rules/review { Review, can_be_built, is_even }
-import ./tuning { position_knobs, tuned }
+import ./tuning { is_only_moved, position_knobs, tuned }
 
 // It carries the experiment that it was checked against, so it can't be used with another.
 pub type Suggestion {
@@ -24,8 +24,20 @@ pub fn Suggestion.of(plan: Plan) -> Suggestion? {
   Suggestion { plan, passes: review.passes(), worst: running.survey.worst(), load: running.usual }
 }
 
+// Replaces a plan's coils. It does nothing if they were checked against some other experiment.
+pub fn Suggestion.apply_to(self, edit plan: Plan) {
+  claim identical(plan.experiment, old plan.experiment)
+  claim identical(plan, if @plan.experiment == plan.experiment { @plan } else { old plan })
+  claim identical(plan, old plan) or can_be_built(plan.coils(), old plan.experiment)
+
+  if @plan.experiment == plan.experiment { plan.sets = @plan.sets }
+}
+
 // The person's own coils, moved along the axis. It's none unless that makes them better.
 pub fn respaced(plan: Plan) -> Suggestion? {
+  claim if result is some(it) { identical(it.plan.experiment, plan.experiment) }
+  claim if result is some(it) { is_only_moved(plan.sets, it.plan.sets) }
+
   after = try Suggestion.of(tuned(plan, position_knobs(plan.sets)))
   before = Suggestion.of(plan) else return after
   is_better = after.worst < 0.99 * before.worst or (after.passes and not before.passes)

@@ -26,3 +26,21 @@ test "no spacing is offered if the supply can't drive any" {
   plan.experiment.supply.amps = 0.5
   expect respaced(plan) is none
 }
+
+// The best spacing needs over 9 W, and closer coils need less.
+test "respacing keeps to the person's own power limit, even where that spoils the field" {
+  var plan = examples.vapor_cell()
+  plan.sets[0].coil.position = 42
+  plan.experiment.supply.watts = 9
+  found = respaced(plan) else panic("they can move a little further apart")
+  expect found.plan.experiment == plan.experiment and not found.passes
+}
+
+test "a suggestion can't be used once the experiment has changed" {
+  var plan = examples.vapor_cell()
+  found = respaced(plan) else panic("the example can be bettered")
+  plan.experiment.supply.watts = 5
+  before = plan
+  found.apply_to(edit plan)
+  expect plan == before
+}

@@ -16,6 +16,8 @@ pub type Knob = position(Int) | turns(Int)
 
 // A single coil at the center stays there, unless there's another single coil to balance.
 pub fn position_knobs(sets: [CoilSet]) -> List<Knob> {
+  claim result.all(knob => knob is :position(_))
+
   is_symmetric = sets.all(set => set.is_pair or set.coil.position == 0)
   var knobs = List<Knob>()
   for index, set in sets {
@@ -27,6 +29,9 @@ pub fn position_knobs(sets: [CoilSet]) -> List<Knob> {
 
 // A search can stall, so a second one starts with smaller steps from where the first ended.
 pub fn tuned(plan: Plan, knobs: [Knob]) -> Plan {
+  claim identical(result.experiment, plan.experiment)
+  claim if knobs.all(knob => knob is :position(_)) { is_only_moved(plan.sets, result.sets) }
+
   var values = knobs.map(knob => value_of(plan, knob))
   for share in [0.06, 0.015] {
     steps = knobs.map(knob => share * size_of(plan, knob))
@@ -34,6 +39,14 @@ pub fn tuned(plan: Plan, knobs: [Knob]) -> Plan {
   }
 
   turned(plan, knobs, values)
+}
+
+// They're the same coils, apart from where they are along the axis.
+pub spec fn is_only_moved(before: [CoilSet], after: [CoilSet]) -> Bool {
+  after.size == before.size and every index, set in before {
+    after[index]
+      == CoilSet { ..set, coil: Coil { ..set.coil, position: after[index].coil.position } }
+  }
 }
 
 fn value_of(plan: Plan, knob: Knob) -> F64 {
@@ -52,6 +65,9 @@ fn size_of(plan: Plan, knob: Knob) -> F64 {
 
 // Every value is rounded to one that can be built, so what's judged is what would be made.
 fn turned(take plan: Plan, knobs: [Knob], values: [F64]) -> Plan {
+  claim identical(result.experiment, old plan.experiment)
+  claim if knobs.all(knob => knob is :position(_)) { is_only_moved(old plan.sets, result.sets) }
+
   for index, knob in knobs {
     match knob {
       :position(set) => plan.sets[set].coil.position = nearest_position(values[index])
