@@ -1,7 +1,7 @@
 // What the coils ask of the power supply, and how warm they get.
 import math { tau }
 import ./coil { Coil }
-import ./experiment { Cooling, Experiment, Supply, float }
+import ./experiment { Celsius, Cooling, Experiment, Supply, float }
 import ./probe { Probe }
 import ./wire { resistance_rise, room_celsius }
 
@@ -19,11 +19,24 @@ pub fn usual_load(coils: [Coil], probe: Probe, experiment: Experiment) -> Load {
 // The supply has to manage more than that. Misplaced coils may need more current for the same
 // field, and copper resists more when it's as hot as it's allowed to get.
 pub fn peak_load(coils: [Coil], probe: Probe, experiment: Experiment) -> Load {
+  claim identical(result.amps, amps_for(experiment, probe.weakest_center))
+  claim identical(result.ohms, ohms_at(coils, experiment.hottest))
+
   warming = 1.0 + resistance_rise * (F64(experiment.hottest) - room_celsius)
   Load {
     amps: experiment.tesla() / probe.weakest_center,
     ohms: coils.sum(coil => coil.ohms()) * warming,
   }
+}
+
+// The current that gives the experiment's field, from coils that give `tesla_per_amp`.
+pub spec fn amps_for(experiment: Experiment, tesla_per_amp: F64) -> F64 {
+  F64(experiment.field.units) / 10_000_000.0 / tesla_per_amp
+}
+
+// Every coil is in series, and copper's resistance rises by 0.393% for each degree over 20 °C.
+pub spec fn ohms_at(coils: [Coil], celsius: Celsius) -> F64 {
+  coils.sum(coil => coil.ohms()) * (1.0 + 0.00393 * (F64(celsius) - 20.0))
 }
 
 pub fn Load.is_within(self, supply: Supply) -> Bool {
@@ -46,5 +59,9 @@ pub fn steady_celsius(coil: Coil, amps: F64, cooling: Cooling) -> F64 {
 }
 
 pub fn stays_cool(coils: [Coil], amps: F64, experiment: Experiment) -> Bool {
+  claim result == every coil in coils {
+    steady_celsius(coil, amps, experiment.cooling) <= F64(experiment.hottest)
+  }
+
   coils.all(coil => steady_celsius(coil, amps, experiment.cooling) <= F64(experiment.hottest))
 }

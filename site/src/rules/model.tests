@@ -2,6 +2,7 @@
 // in its place, cuts it into short pieces, and adds those up by the law of Biot and Savart.
 import math { pi }
 import ./coil { Coil }
+import ./experiment { Experiment }
 import ./sheet { Field }
 
 // In millimeters. The current is 1, or -1 if it runs backward.
@@ -61,4 +62,26 @@ pub fn field_as_built(coils: [Coil], shifts: [F64], z: F64, r: F64) -> Field {
 pub fn unevenness_as_built(coils: [Coil], shifts: [F64], z: F64, r: F64) -> F64 {
   (center, here) = (field_as_built(coils, shifts, 0.0, 0.0), field_as_built(coils, shifts, z, r))
   (here.axial - center.axial).hypot(here.radial) / center.axial.abs()
+}
+
+// What one build asks of the supply, with its copper at some temperature.
+pub data Demand { amps: F64, volts: F64, watts: F64 }
+
+pub fn demand_as_built(coils: [Coil], experiment: Experiment, shifts: [F64], celsius: Int) -> Demand {
+  amps = F64(experiment.field.units) * 1e-7 / field_as_built(coils, shifts, 0.0, 0.0).axial.abs()
+  ohm_millimeters = 1.724e-5 * (1.0 + 0.00393 * F64(celsius - 20))
+  ohms = coils.sum(coil => {
+    area = pi * (F64(coil.winding.wire.copper) / 2000.0).powi(2)
+    turns_of(coil).sum(turn => ohm_millimeters * 2.0 * pi * turn.radius / area)
+  })
+
+  Demand { amps, volts: amps * ohms, watts: amps * amps * ohms }
+}
+
+// Every way of putting each coil at one end of its spacing error or the other.
+pub fn extreme_shifts(count: Int, experiment: Experiment) -> List<List<F64>> {
+  error = F64(experiment.spacing_error.units) / 10.0
+  List.filled_by(1 << count, sides => {
+    List.filled_by(count, index => if (sides >> index) % 2 == 0 { -error } else { error })
+  })
 }

@@ -62,14 +62,18 @@ fn Placed.doubt(self) -> F64 { 3.0 * accuracy * @drawn.strength() }
 // Fields are in tesla per ampere.
 pub type Probe {
   pub readonly sources: List<Source>,
-  error: F64,
+  pub readonly error: F64,
   at_center: List<Placed>,
   pub readonly center: F64,          // It's negative if the field points to the left.
   pub readonly weakest_center: F64,  // The least strength that spacing errors could leave.
 }
+  claim @weakest_center > 0.0
 
 // It's none if there could be no field at the center, as when there are no coils or they cancel.
 pub fn Probe.of(coils: [Coil], spacing_error: F64) -> Probe? {
+  claim if result is some(it) { it.sources.map(source => source.coil) == coils }
+  claim if result is some(it) { identical(it.error, spacing_error) }
+
   sources = coils.map(coil => Source(coil))
   at_center = sources.map(source => placed(source, spacing_error, 0.0, 0.0))
   center = at_center.sum(it => it.drawn.axial)
@@ -79,7 +83,7 @@ pub fn Probe.of(coils: [Coil], spacing_error: F64) -> Probe? {
     weakest_center -= own.swing(:center, source, spacing_error) + own.doubt()
   }
 
-  if weakest_center <= 0.0 { return none }
+  if not (weakest_center > 0.0) { return none }
   Probe { sources, error: spacing_error, at_center, center, weakest_center }
 }
 

@@ -1,9 +1,9 @@
 // Everything that's worked out about a layout, and whether it passes.
 import ./clearance { Obstacle, is_clear, obstacle_for }
 import ./coil { Coil }
-import ./experiment { Experiment }
+import ./experiment { Experiment, Supply }
 import ./lengths { mm }
-import ./load { Load, peak_load, stays_cool, steady_celsius, usual_load }
+import ./load { Load, amps_for, ohms_at, peak_load, stays_cool, steady_celsius, usual_load }
 import ./probe { Probe }
 import ./survey { Survey, is_even_everywhere }
 
@@ -46,6 +46,9 @@ pub fn Review.passes(self) -> Bool {
 }
 
 pub fn probe_for(coils: [Coil], experiment: Experiment) -> Probe? {
+  claim if result is some(it) { it.sources.map(source => source.coil) == coils }
+  claim if result is some(it) { it.error == F64(experiment.spacing_error.units) / 10.0 }
+
   Probe.of(coils, mm(experiment.spacing_error))
 }
 
@@ -65,13 +68,16 @@ fn run(coils: [Coil], probe: Probe, experiment: Experiment) -> Running {
 // Nothing is in the way, no limit of the supply is exceeded, and no coil overheats.
 pub spec fn can_be_built(coils: [Coil], experiment: Experiment) -> Bool {
   probe = probe_for(coils, experiment) else return false
-  peak = peak_load(coils, probe, experiment)
-  supply = experiment.supply
+  amps = amps_for(experiment, probe.weakest_center)
   is_clear(coils, experiment)
-    and peak.amps <= F64(supply.amps.units) / 100.0
-    and peak.amps * peak.ohms <= F64(supply.volts.units) / 100.0
-    and peak.amps * peak.amps * peak.ohms <= F64(supply.watts.units) / 100.0
-    and stays_cool(coils, peak.amps, experiment)
+    and can_supply(experiment.supply, amps, ohms_at(coils, experiment.hottest))
+    and stays_cool(coils, amps, experiment)
+}
+
+spec fn can_supply(supply: Supply, amps: F64, ohms: F64) -> Bool {
+  amps <= F64(supply.amps.units) / 100.0
+    and amps * ohms <= F64(supply.volts.units) / 100.0
+    and amps * amps * ohms <= F64(supply.watts.units) / 100.0
 }
 
 pub spec fn is_even(coils: [Coil], experiment: Experiment) -> Bool {

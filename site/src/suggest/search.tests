@@ -1,8 +1,8 @@
-import math { pi }
 import ../examples
-import ../rules/experiment { Fine, Rating, Sample, Supply, Support }
+import ../rules/experiment { Celsius, Cooling, Fine, Rating, Sample, Supply, Support }
 import ../rules/fixtures { bare, between }
 import ../rules/lengths { Mm }
+import ../rules/model { demand_as_built, extreme_shifts }
 
 test "the first example can be met by every family that misses its post" {
   experiment = examples.vapor_cell().experiment
@@ -53,38 +53,25 @@ fn experiment_from(bytes: [u8]) -> Experiment {
   }
 }
 
-// Works out the load from each turn's field on the axis, with none of the page's own physics.
-fn amps_and_ohms(plan: Plan) -> (F64, F64) {
-  var tesla_per_amp = 0.0, ohms = 0.0
-  for coil in plan.coils() {
-    (wire, layers) = (coil.winding.wire, coil.winding.layers())
-    pitch = F64(wire.outer) * 1e-6
-    for turn in 0..coil.winding.turns {
-      layer = turn / layers.turns_each
-      in_layer = if layer < layers.full { layers.turns_each } else { layers.left_over }
-      offset = F64(turn % layers.turns_each) - F64(in_layer - 1) / 2.0
-      z = mm(coil.position) / 1000.0 + offset * pitch
-      radius = mm(coil.radius) / 1000.0 + (F64(layer) + 0.5) * pitch
-      tesla_per_amp += 2e-7 * pi * radius * radius / radius.hypot(z).powi(3)
-      ohms += 1.724e-8 * 8.0 * radius / (F64(wire.copper) * 1e-6).powi(2)
-    }
-  }
-
-  (F64(plan.experiment.field.units) * 1e-7 / tesla_per_amp, ohms)
-}
-
-test "a suggestion is for the experiment that was given, and its turns keep within the supply" (
+test "a suggestion keeps within the person's supply, even with its coils hot and misplaced" (
   family: Family,
+  cooling: Cooling,
+  hottest: Celsius,
   bytes: [u8; 9],
 ) {
   set_time_limit(120s)
-  experiment = experiment_from(bytes)
+  experiment = Experiment { ..experiment_from(bytes), cooling, hottest }
   found = search(family, experiment) else return
   expect found.plan.experiment == experiment
 
-  (amps, ohms) = amps_and_ohms(found.plan)
-  expect found.load.amps.is_near(amps, 1e-4 * amps) and found.load.ohms.is_near(ohms, 1e-9 * ohms)
-  expect 100.0 * amps <= F64(experiment.supply.amps.units)
-  expect 100.0 * amps * ohms <= F64(experiment.supply.volts.units)
-  expect 100.0 * amps * amps * ohms <= F64(experiment.supply.watts.units)
+  coils = found.plan.coils()
+  usual = demand_as_built(coils, experiment, coils.map(_ => 0.0), 20)
+  expect found.load.amps.is_near(usual.amps, 1e-7 * usual.amps)
+  expect found.load.ohms.is_near(usual.volts / usual.amps, 1e-9 * found.load.ohms)
+  for shifts in extreme_shifts(coils.size, experiment) {
+    demand = demand_as_built(coils, experiment, shifts, hottest)
+    expect 100.0 * demand.amps <= F64(experiment.supply.amps.units)
+    expect 100.0 * demand.volts <= F64(experiment.supply.volts.units)
+    expect 100.0 * demand.watts <= F64(experiment.supply.watts.units)
+  }
 }

@@ -1,6 +1,7 @@
 import ../examples
-import ../rules/experiment { Support }
-import ../rules/lengths { Position }
+import ../rules/experiment { Celsius, Experiment, Limit, Rating, Supply, Support }
+import ../rules/lengths { Allowance, Position, mm }
+import ../rules/model { demand_as_built, extreme_shifts }
 
 test "respacing finds the best spacing, and then has nothing more to offer" {
   found = respaced(examples.vapor_cell()) else panic("the example can be bettered")
@@ -43,4 +44,39 @@ test "a suggestion can't be used once the experiment has changed" {
   before = plan
   found.apply_to(edit plan)
   expect plan == before
+}
+
+fn limit_of(needed: F64, hundredths_over: Int) -> Limit {
+  Rating.units((100.0 * needed).floor().to_int_clamped() + hundredths_over)
+}
+
+test "each limit is held against the hottest and most misplaced build" (
+  hottest: Celsius,
+  error: Allowance,
+) {
+  var plan = examples.vapor_cell()
+  plan.experiment = Experiment { ..plan.experiment, hottest, spacing_error: error, cooling: :water }
+  worst = extreme_shifts(2, plan.experiment)
+      .map(shifts => demand_as_built(plan.coils(), plan.experiment, shifts, hottest))
+      .max_by(it => it.amps)
+    else panic("there are four")
+
+  // The check counts each coil's larger swing as a loss, even if it's a gain. The two differ by the
+  // square of the error.
+  spare = 1.000001 + 1e-4 * mm(error).powi(2)
+  ample = Supply {
+    amps: limit_of(spare * worst.amps, 1),
+    volts: limit_of(spare * worst.volts, 1),
+    watts: limit_of(spare * spare * worst.watts, 1),
+  }
+
+  plan.experiment.supply = ample
+  expect Suggestion.of(plan) is not none
+  plan.experiment.supply = each(
+    Supply { ..ample, amps: limit_of(worst.amps, 0) },
+    Supply { ..ample, volts: limit_of(worst.volts, 0) },
+    Supply { ..ample, watts: limit_of(worst.watts, 0) },
+  )
+
+  expect Suggestion.of(plan) is none
 }
