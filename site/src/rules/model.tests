@@ -67,7 +67,12 @@ pub fn unevenness_as_built(coils: [Coil], shifts: [F64], z: F64, r: F64) -> F64 
 // What one build asks of the supply, with its copper at some temperature.
 pub data Demand { amps: F64, volts: F64, watts: F64 }
 
-pub fn demand_as_built(coils: [Coil], experiment: Experiment, shifts: [F64], celsius: Int) -> Demand {
+pub fn demand_as_built(
+  coils: [Coil],
+  experiment: Experiment,
+  shifts: [F64],
+  celsius: Int,
+) -> Demand {
   amps = F64(experiment.field.units) * 1e-7 / field_as_built(coils, shifts, 0.0, 0.0).axial.abs()
   ohm_millimeters = 1.724e-5 * (1.0 + 0.00393 * F64(celsius - 20))
   ohms = coils.sum(coil => {

@@ -13,14 +13,48 @@ pub data Point { z: F64, r: F64, volume: F64 }
 
 pub fn sample_points(sample: Sample) -> List<Point> {
   claim result.size == 225
+  claim every along in 0..=24 {
+    every out in 0..=8 { is_at(result[9 * along + out], sample, along, out) }
+  }
+
+  // However large a cylinder is, both of its rims are checked.
+  spec end = F64(sample.length.units) / 20.0
+  spec radius = F64(sample.diameter.units) / 20.0
+  claim if sample.shape == :cylinder {
+    is_near(result[8], -end, radius) and is_near(result[224], end, radius)
+  }
 
   List.filled_by((steps_along + 1) * (steps_out + 1), index => {
     point_at(sample, index / (steps_out + 1), index % (steps_out + 1))
   })
 }
 
+// A cylinder has 25 slices from end to end, and a sphere has 25 spokes from pole to pole. Each has
+// 9 points, in equal steps out to the surface.
+spec fn is_at(point: Point, sample: Sample, along: Int, out: Int) -> Bool {
+  require 0 <= along <= 24 and 0 <= out <= 8
+
+  radius = F64(sample.diameter.units) / 10.0 / 2.0
+  share = F64(out) / 8.0
+  angle = pi * (F64(along) / 24.0)
+  match sample.shape {
+    :cylinder => is_near(point, F64(sample.length.units) * F64(along - 12) / 240.0, share * radius)
+    :sphere => identical(
+      (point.z, point.r),
+      (-share * radius * angle.cos(), share * radius * angle.sin().abs()),
+    )
+  }
+}
+
+spec fn is_near(point: Point, z: F64, r: F64) -> Bool {
+  (point.z - z).abs() <= 1e-9 and (point.r - r).abs() <= 1e-9
+}
+
 // A cylinder's lattice is square. A sphere's runs out along spokes, which all share its center.
 pub fn point_at(sample: Sample, along: Int, out: Int) -> Point {
+  require 0 <= along <= steps_along and 0 <= out <= steps_out
+  claim is_at(result, sample, along, out)
+
   radius = mm(sample.diameter) / 2.0
   (u, v) = (cell(along, steps_along), cell(out, steps_out))
   match sample.shape {
@@ -63,4 +97,15 @@ test "a sphere's points reach its surface, and their volumes add up to its own" 
   expect points.all(point => point.z.hypot(point.r) <= 30.000001)
   expect points.any(point => point.z == -30.0) and points.any(point => point.z == 30.0)
   expect points.sum(point => point.volume).is_near(36_000.0 * pi, 1e-6)
+}
+
+test "a sample of any size is checked out to its surface, and no further" (sample: Sample) {
+  (radius, end) = (mm(sample.diameter) / 2.0, mm(sample.axial_length()) / 2.0)
+  depths = sample_points(sample).map(it => match sample.shape {
+    :cylinder => min(radius - it.r, end - it.z.abs())
+    :sphere => radius - it.z.hypot(it.r)
+  })
+
+  expect depths.all(depth => depth >= -1e-9)
+  expect depths.count(depth => depth <= 1e-9) == if sample.shape == :sphere { 25 } else { 41 }
 }

@@ -17,9 +17,10 @@ pub fn Survey.new(probe: Probe, experiment: Experiment) -> Survey {
   }
 }
 
+// The tolerance is kept in parts per million.
 pub spec fn is_even_everywhere(probe: Probe, experiment: Experiment) -> Bool {
   every point in sample_points(experiment.sample) {
-    probe.read(point.z, point.r).at_worst <= experiment.allowed_deviation()
+    probe.read(point.z, point.r).at_worst <= F64(experiment.tolerance.units) / 1_000_000.0
   }
 }
 

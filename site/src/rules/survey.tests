@@ -1,7 +1,9 @@
+import math { pi }
 import ./coil { Coil }
-import ./experiment { Percent, Sample }
+import ./experiment { Percent, Sample, Shape }
 import ./fixtures { bare, coil_at }
-import ./lengths { Position, mm }
+import ./lengths { Length, Position, mm }
+import ./model { extreme_shifts, unevenness_as_built }
 
 fn survey_of(coils: [Coil], experiment: Experiment) -> Survey {
   Survey(Probe.of(coils, mm(experiment.spacing_error)) else panic("no field"), experiment)
@@ -57,4 +59,39 @@ test "and so is a short pair close to the sample" {
   experiment = Experiment { ..bare, sample, spacing_error: 0.5, former_wall: 1, tolerance: 1.375 }
   survey = survey_of(coils, experiment)
   expect survey.worst().is_near(0.01376655 + 1.2e-7, 1e-8) and not survey.is_even()
+}
+
+type Span = Int where 1 <= it <= 1600
+
+// The surface's points, worked out without the code's lattice.
+fn surface_of(sample: Sample) -> List<(F64, F64)> {
+  (radius, end) = (mm(sample.diameter) / 2.0, mm(sample.length) / 2.0)
+  steps = List.filled_by(25, step => F64(step) / 24.0)
+  match sample.shape {
+    :sphere => steps.map(it => (radius * (pi * it).cos(), radius * (pi * it).sin().abs()))
+    :cylinder => steps.map(it => (end * (2.0 * it - 1.0), radius))
+      + List.filled_by(18, at => (if at < 9 { -end } else { end }, radius * F64(at % 9) / 8.0))
+  }
+}
+
+test "the verdict on a sample of any size agrees with builds that are summed turn by turn" (
+  shape: Shape,
+  diameter: Span,
+  length: Span,
+) {
+  coils = [coil_at(-400, 900, turns: 3), coil_at(520, 1000, turns: 4)]
+  sample = Sample { shape, diameter: Length(diameter), length: Length(length) }
+  experiment = Experiment { ..bare, sample, spacing_error: 2 }
+  survey = survey_of(coils, experiment)
+  worst = extreme_shifts(2, experiment)
+      .flat_map(
+        shifts => surface_of(sample).map(((z, r)) => unevenness_as_built(coils, shifts, z, r))
+      )
+      .max()
+    else panic("there are points")
+  as_drawn = surface_of(sample).map(((z, r)) => unevenness_as_built(coils, [0.0, 0.0], z, r)).max()
+    else panic("there are points")
+  expect survey.worst_as_drawn().is_near(as_drawn, 1e-7 * (1.0 + as_drawn))
+  expect worst <= survey.worst()
+  if survey.is_even() { expect worst <= 0.001 }
 }
