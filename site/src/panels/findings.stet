@@ -9,6 +9,9 @@ import ../rules/survey { Survey }
 pub data Finding { key title: Text, is_met: Bool, figure: Text, detail: Text }
 
 pub fn findings(plan: Plan, review: Review) -> List<Finding> {
+  // The checks that are shown are all ticked just when the layout passes.
+  claim result.all(it => it.is_met) == review.passes()
+
   running = review.running else return [no_field(plan), clearance(plan, review)]
   [
     evenness(running.survey, plan.experiment),

@@ -28,6 +28,10 @@ pub fn Review.new(coils: [Coil], experiment: Experiment) -> Review {
   claim result.is_buildable() == can_be_built(coils, experiment)
   claim result.passes() == (can_be_built(coils, experiment) and is_even(coils, experiment))
 
+  // A coil is marked as blocked just when the layout isn't clear.
+  claim result.obstacles.size == coils.size
+  claim result.obstacles.all(it => it is none) == is_clear(coils, experiment)
+
   Review {
     obstacles: List.filled_by(coils.size, index => obstacle_for(coils, index, experiment)),
     is_clear: is_clear(coils, experiment),

@@ -12,7 +12,18 @@ pub fn Channel.turns_per_layer(self, wire: Wire) -> Int { microns(@width) / wire
 
 pub fn Channel.max_layers(self, wire: Wire) -> Int { microns(@depth) / wire.outer }
 
-pub fn Channel.capacity(self, wire: Wire) -> Int { @turns_per_layer(wire) * @max_layers(wire) }
+pub fn Channel.capacity(self, wire: Wire) -> Int {
+  // No square stack of turns that fits is turned down.
+  claim every across: u16 {
+    every layers: u16 {
+      if across * wire.outer <= 100 * @width.units and layers * wire.outer <= 100 * @depth.units {
+        Int(across) * layers <= result
+      }
+    }
+  }
+
+  @turns_per_layer(wire) * @max_layers(wire)
+}
 
 pub type Winding { pub readonly wire: Wire, pub readonly channel: Channel, pub readonly turns: Int }
   claim 1 <= @turns <= @channel.capacity(@wire)
@@ -52,8 +63,9 @@ pub fn Winding.layers(self) -> Layers {
   claim result.full >= 0 and 0 <= result.left_over < result.turns_each
 
   // Whoever winds it never runs out of room, either across the channel or out of its top.
-  claim result.turns_each * @wire.outer <= microns(@channel.width)
-  claim result.count() * @wire.outer <= microns(@channel.depth)
+  claim result.turns_each * @wire.outer <= 100 * @channel.width.units
+  claim result.count() * @wire.outer <= 100 * @channel.depth.units
+  claim result.count() * result.turns_each >= @turns
 
   turns_each = @channel.turns_per_layer(@wire)
   Layers { full: @turns / turns_each, turns_each, left_over: @turns % turns_each }
