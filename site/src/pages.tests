@@ -10,6 +10,13 @@ pub fn open_with(plan: Plan) -> BrowserTab {
   tab
 }
 
+// The plan on the bench, as Save writes it.
+pub fn saved_plan(tab: BrowserTab) -> Plan {
+  tab.click("Save")
+  file = tab.downloads().last() else panic("nothing was saved")
+  json.try_decode<Plan>(file.body.utf8_lossy()) else panic("the file is damaged")
+}
+
 pub fn outcome(tab: BrowserTab) -> Text { tab.texts(css(".outcome")).join("") }
 
 // The titles of the checks that fail.

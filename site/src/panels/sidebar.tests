@@ -1,5 +1,7 @@
 import test_tabs { css, open_tab }
-import ../pages { enter, finding, notices, outcome, unmet }
+import ../examples
+import ../pages { enter, finding, notices, outcome, saved_plan, unmet }
+import ../rules/experiment { Experiment, Sample, Supply }
 
 with test_tabs
 
@@ -83,4 +85,46 @@ test "a thicker former hits the post, and a lower axis puts the coils through th
   tab.click("Supports")
   enter(tab, "Axis height", "108.9")
   expect finding(tab, "Clearance")[1] == "A1 could hit the bench. A2 could hit the bench."
+}
+
+test "the smallest and the largest entries reach the plan as they were typed" {
+  set_time_limit(120s)
+  usual = examples.vapor_cell().experiment
+  wanted = each(
+    Experiment {
+      ..usual,
+      field: 0.0001,
+      tolerance: 0.01,
+      sample: Sample { shape: :cylinder, diameter: 0.1, length: 0.2 },
+      spacing_error: 0.1,
+      former_wall: 0,
+      supply: Supply { amps: 0.01, volts: 0.02, watts: 0.03 },
+      hottest: 25,
+    },
+    Experiment {
+      ..usual,
+      field: 2000,
+      tolerance: 20,
+      sample: Sample { shape: :cylinder, diameter: 1999.9, length: 2000 },
+      spacing_error: 20,
+      former_wall: 19.9,
+      supply: Supply { amps: 99_999.98, volts: 99_999.99, watts: 100_000 },
+      hottest: 200,
+    },
+  )
+
+  tab = open_tab("/")
+  enter(tab, "Spacing error", "{wanted.spacing_error}")
+  enter(tab, "Former wall", "{wanted.former_wall}")
+  tab.click("Sample")
+  enter(tab, "Field", "{wanted.field}")
+  enter(tab, "Tolerance", "{wanted.tolerance}")
+  enter(tab, "Diameter", "{wanted.sample.diameter}")
+  enter(tab, "Length", "{wanted.sample.length}")
+  tab.click("Power")
+  enter(tab, "Current limit", "{wanted.supply.amps}")
+  enter(tab, "Voltage limit", "{wanted.supply.volts}")
+  enter(tab, "Power limit", "{wanted.supply.watts}")
+  enter(tab, "Hottest allowed", "{wanted.hottest}")
+  expect saved_plan(tab).experiment == wanted
 }

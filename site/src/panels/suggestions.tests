@@ -1,8 +1,6 @@
-import json
 import test_tabs { BrowserTab, css, open_tab, wait }
 import ../examples
-import ../pages { enter, finding, open_with, outcome, unmet }
-import ../rules/plan { Plan }
+import ../pages { enter, finding, open_with, outcome, saved_plan, unmet }
 
 with test_tabs
 
@@ -35,11 +33,11 @@ test "using a suggestion leaves the person's limits as they were, and meets them
   var plan = examples.vapor_cell()
   plan.sets[0].coil.position = 42
   plan.experiment.supply.watts = 9
+  plan.experiment.hottest = 65
   tab = open_with(plan)
   suggest(tab)
   tab.click(each("Use Your coils, respaced", "Use Four coils"))
-  tab.click("Save")
-  saved = json.try_decode<Plan>(tab.downloads()[0].body.utf8_lossy()) else panic("it's damaged")
+  saved = saved_plan(tab)
   expect saved.experiment == plan.experiment and saved.sets != plan.sets
   expect unmet(tab).all(title => title == "Evenness")
 }

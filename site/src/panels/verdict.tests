@@ -2,6 +2,8 @@
 import test_tabs { css, open_tab }
 import ../examples
 import ../pages { finding, open_with, outcome, unmet }
+import ../rules/coil { Coil, CoilSet }
+import ../rules/fixtures { coil_at }
 import ../rules/lengths { Position }
 import ../rules/plan { Plan }
 
@@ -54,6 +56,22 @@ test "nor if a coil overheats" {
 test "a clash names what's in the way" {
   expect finding(open_with(spaced(16)), "Clearance")
     == ["2 coils blocked", "A1 could hit “Post”. A2 could hit “Post”."]
+}
+
+// The small pairs stand far off, where they do little to the field.
+test "an even field doesn't pass if only the last pair of a full bench is blocked" {
+  var plan = spaced(51)
+  plan.experiment.tolerance = 1
+  for index in 0..7 {
+    coil = coil_at(Position(400 + 30 * index), 10, turns: 1)
+    plan.sets.push(CoilSet { coil, is_pair: true })
+  }
+
+  expect outcome(open_with(plan)) == "Passes"
+  plan.sets[7].coil.position = 178
+  tab = open_with(plan)
+  expect outcome(tab) == "Doesn't pass" and unmet(tab) == ["Clearance"]
+  expect finding(tab, "Clearance") == ["1 coil blocked", "H2 could hit “Photodiode”."]
 }
 
 test "an empty bench says what to do" {

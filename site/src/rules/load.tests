@@ -1,4 +1,5 @@
-import ./fixtures { bare, coil_at }
+import ./fixtures { any_coil, bare, coil_at }
+import ./wire { Wire }
 
 const helmholtz = [coil_at(-42.8, 80), coil_at(42.8, 80)]
 
@@ -37,4 +38,23 @@ test "a coil settles where it sheds what it makes, unless it runs away" {
   expect steady_celsius(helmholtz[0], 8.0, :still_air) == F64.infinity()
   expect not stays_cool(helmholtz, 3.0, bare)
   expect stays_cool(helmholtz, 3.0, Experiment { ..bare, cooling: :fan })
+}
+
+// A winding sheds heat from the outline of its turns, swept round the axis.
+test "any coil stays cool just up to the current at which it sheds what it makes" (
+  wire: Wire,
+  shape: [u8; 6],
+  hottest: Celsius,
+) {
+  (cooling, transfer) = each((Cooling.still_air, 10.0), (Cooling.fan, 30.0), (Cooling.water, 300.0))
+  coil = any_coil(wire, shape)
+  across = min(coil.winding.turns, coil.winding.channel.width.units * 100 / wire.outer)
+  outline = 2e-6 * F64(wire.outer * (across + coil.winding.turns.ceil_div(across)))
+  shed = transfer * outline * coil.wire_meters() / F64(coil.winding.turns) * F64(hottest - 20)
+  amps = (shed / (coil.ohms() * (1.0 + 0.00393 * F64(hottest - 20)))).sqrt()
+
+  experiment = Experiment { ..bare, cooling, hottest }
+  expect steady_celsius(coil, amps, cooling).is_near(F64(hottest), 1e-6)
+  expect stays_cool([coil], 0.999 * amps, experiment)
+  expect not stays_cool([coil], 1.001 * amps, experiment)
 }

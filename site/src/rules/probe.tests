@@ -1,7 +1,7 @@
 import ./field { total_field }
 import ./fixtures { any_coil, between, coil_at }
-import ./lengths { Mm, Position, mm }
-import ./model { field_as_built, unevenness_as_built }
+import ./lengths { Length, Mm, Position, mm }
+import ./model { biot_savart, field_as_built, unevenness_as_built }
 import ./wire { Wire }
 
 // One turn of AWG 16 on this floor is a thin loop of radius 99.992 mm.
@@ -128,4 +128,36 @@ test "no build of any coil is worse than its worst case, or weaker than its weak
     expect probe.weakest_center <= field_as_built(coils, shifts, 0.0, 0.0).axial.abs()
     expect unevenness_as_built(coils, shifts, z, r) <= probe.read(z, r).at_worst
   }
+}
+
+// With the coils this far off, each does its worst at one end of its spacing error.
+test "every coil of a full bench counts toward the worst case and the weakest center" (
+  z: Offset,
+  r: Offset,
+) {
+  coils = List.filled_by(each(1..=16), index => Coil {
+    ..coil_at(Position(25 * index - 190), Length(200 + 7 * index), turns: 1 + index % 3),
+    is_reversed: index % 5 == 4,
+  })
+
+  (along, out) = (F64(z), F64(r.abs()))
+  (drawn, center) =
+    (coils.map(_ => 0.0), field_as_built(coils, coils.map(_ => 0.0), 0.0, 0.0).axial)
+  var weakest = center, deviation = center * unevenness_as_built(coils, drawn, along, out)
+  for coil in coils {
+    centers = [0.0, -2.0, 2.0].map(shift => biot_savart(coil, -shift, 0.0))
+    differences = [0.0, -2.0, 2.0].map(
+      shift => biot_savart(coil, along - shift, out).minus(biot_savart(coil, -shift, 0.0))
+    )
+    weakest -= largest_change(centers)
+    deviation += largest_change(differences)
+  }
+
+  probe = probe_of(coils, 2.0)
+  expect 0.0 <= 1.0 - probe.weakest_center / weakest <= 2e-7
+  expect 0.0 <= probe.read(along, out).at_worst - deviation / weakest <= 4e-7
+}
+
+fn largest_change(fields: [Field]) -> F64 {
+  max(fields[1].minus(fields[0]).strength(), fields[2].minus(fields[0]).strength())
 }

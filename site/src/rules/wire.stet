@@ -49,3 +49,8 @@ test "each diameter follows the formula that defines the gauge" {
     expect F64(wire.copper).is_near(127.0 * 92.0.pow(F64(36 - wire.gauge) / 39.0), 0.6)
   }
 }
+
+test "the enamel adds at least 0.04 mm, and never less on a thicker wire" {
+  enamel = Wire.all.sorted_by(wire => wire.copper).map(wire => wire.outer - wire.copper)
+  expect enamel[0] >= 40 and enamel == enamel.sorted()
+}
