@@ -3,7 +3,8 @@ import test_tabs { css, open_tab }
 import ../examples
 import ../pages { finding, open_with, outcome, unmet }
 import ../rules/coil { Coil, CoilSet }
-import ../rules/fixtures { coil_at }
+import ../rules/experiment { Experiment, Sample }
+import ../rules/fixtures { bare, coil_at }
 import ../rules/lengths { Position }
 import ../rules/plan { Plan }
 
@@ -51,6 +52,14 @@ test "nor if a coil overheats" {
   plan.experiment.hottest = 31
   tab = open_with(plan)
   expect outcome(tab) == "Doesn't pass" and unmet(tab) == ["Heat"]
+}
+
+test "a solenoid of thick wire fails a tolerance that its smoothed field would meet" {
+  coil = coil_at(0, 13.6, turns: 56, width: 151.7, depth: 6, wire: :awg10)
+  sample = Sample { shape: :cylinder, diameter: 20.2, length: 4.2 }
+  experiment = Experiment { ..bare, sample, spacing_error: 0.5, former_wall: 1, tolerance: 0.054 }
+  tab = open_with(Plan { experiment, sets: [CoilSet { coil, is_pair: false }] })
+  expect unmet(tab) == ["Evenness"] and finding(tab, "Evenness")[0] == "0.0554% at worst"
 }
 
 test "a clash names what's in the way" {
