@@ -22,7 +22,7 @@ The brief leaves these open.
 
 - **Even** means that a point's field differs from the center's by no more than the tolerance, in strength and direction together. The current is whatever gives the paper's field at the center.
 - **Spacing errors** let each coil be off along the axis, by itself and to either side. The worst case adds up the most that each coil could do, so it errs toward failing. It assumes that the current is trimmed after mounting, and the build sheet says by how much.
-- **The checked points** are 225 rings through the sample, including its surface. The share that's even is an estimate from their volumes, and is 100% only if they all pass.
+- **The checked points** are 225 rings through the sample. A cylinder has 25 slices from end to end and a sphere has 25 spokes from pole to pole, each with 9 points in equal steps out to the surface. The share that's even is an estimate from their volumes, and is 100% only if they all pass.
 - **A layout passes** if it's also clear of everything, within the supply's limits and cool enough. The supply has to manage with every coil misplaced and as hot as is allowed.
 - **A suggestion that isn't even enough** is still shown, and says so, if nothing better of its kind was found.
 - **The coils** are in series, with their layers stacked squarely. There can be eight pairs or single coils. A coil has to clear the cylinder that would hold a spherical sample.
@@ -30,20 +30,53 @@ The brief leaves these open.
 
 ## The rules, and how they're kept
 
-| Rule | Proved | Only tested |
-|-|-|-|
-| Every coil has a whole number of turns that fits its winding space. | No winding has too many turns, even one read from a file. Its layers hold exactly its turns, and stay within the channel's width and depth. | The copper's diameters. The enamel's thickness is a typical figure, so check it against your spool. |
-| A layout passes only if all the checked points are within tolerance. | It passes exactly when every checked point's worst-case reading is within tolerance, and the other three checks are met. | Where the points are, and the readings themselves. |
-| No suggestion exceeds the supply's limits. | A layout can only become a suggestion if its peak current, voltage and power are within the limits. | Working out that current and the resistance. |
-| No suggestion puts a coil through another object. | A layout can only become a suggestion if no point inside a coil or its former is in the sample, a support, the bench or another coil, however they're misplaced within the spacing error. | |
+### Every coil has a whole number of turns that fits its winding space
 
-The search itself isn't proved. Each layout that it proposes is checked, and that check is what's proved. That the search finds anything is only tested.
+**Proved.** No winding has too many turns, even one read from a file. Its layers hold exactly its turns, and stay within the channel's width and depth. No square stack of turns that fits is turned down.
 
-The physics is tested and not proved. In the cases tried, the field agrees with a turn-by-turn Biot–Savart sum to 1 part per million for short coils and 20 for a long solenoid, which is why the finest tolerance is 0.01%. The worst case is compared with randomly misplaced builds. The drawing, the charts, the build sheet and the controls have page tests, which read back what's shown.
+**Only tested.** The copper's diameters. The enamel's thickness is a typical figure, so check it against your spool.
+
+### A layout passes only if all the checked points are within tolerance
+
+**Proved.**
+- The coils that are checked, drawn and listed are all of the plan's own, and no others. A pair's twin is its mirror image, with the same radius, winding and direction.
+- The 225 points are where "What it decides" puts them, for a sample of any size. They include both rims of a cylinder.
+- A layout passes exactly when every point's worst-case reading is within the tolerance, and the other three checks are met. The checks are all ticked just when it passes.
+
+**Only tested.** The readings themselves (see The physics), whether the coils make a field at all, and the share of the volume when it's under 100%.
+
+### No suggestion exceeds the supply's limits
+
+**Proved.**
+- A layout can only become a suggestion if its current, voltage and power are within the limits. That's with the weakest center that was worked out for the spacing errors, and with the copper at "Hottest allowed".
+- Every suggestion is for the experiment that the search was given, with its limits unchanged. Respacing changes nothing but the coils' positions.
+- Putting a suggestion into a plan replaces only the coils, and does nothing if the experiment has changed since.
+
+**Only tested.** Working out that weakest center, the resistance at 20 °C and the temperatures. Generated suggestions are also held against their limits by a separate model, hot and with each coil at each end of its spacing error.
+
+### No suggestion puts a coil through another object
+
+**Proved.** A layout can only become a suggestion if no point inside a coil or its former is in the sample, a support, the bench or another coil, however they're misplaced within the spacing error.
+
+**Only tested.** Which obstacle is named when a coil is blocked.
+
+### Where the proofs stop
+
+The search itself isn't proved. Each layout that it proposes is checked when it's made, and that check is what's proved. That the search finds anything is only tested. The proofs are about calls that return, so they don't rule out a panic or a long wait.
+
+No proof covers a view or a handler. Page tests check that what's typed reaches the plan, that the verdict is for that plan, and that **Use this layout** leaves the experiment alone. They also read back the drawing, the charts and the build sheet.
+
+### The physics
+
+It's tested and not proved, against a slow model that adds up every turn by Biot and Savart. Both treat a turn as a thin ring at the center of its wire, so neither knows about a real winding's helix or its slips.
+
+- **The field** agrees with that model to 0.02 parts per million. That's tested on generated coils of every gauge with up to about 1000 turns, right up to their surfaces. The worst case adds an allowance for this error, which is 0.12 ppm for ordinary coils and more if they nearly cancel.
+- **The worst case** is never below a misplaced build's in the tests, which include a full bench of 16 coils. A coil close to a point can do its worst partway through its spacing error, so it's tried all along that range. For speed, a coil of N turns is tried in steps no finer than about N/30,000 of the error. So a large winding that almost touches the sample, with a large spacing error, could read too low.
+- **The outlines** use that same field in and just round the sample. Further out, during a drag and in a suggestion's picture, they use a quicker one that smooths the turns into sheets, as the field lines do. That's good to 1 ppm for short coils and 20 for a long solenoid at a distance, which is why the finest tolerance is 0.01%. It's rougher close to thick wire, and it never decides whether a layout passes.
 
 ## The code
 
-In site/src, rules/ has the windings, the clearance, the physics and the verdict, and suggest/ has the search. Neither has any state or views. bench.stet holds the plan and its history, drawing/ draws it, and panels/ edits it and reports on it.
+In site/src, rules/ has the windings, the clearance, the physics and the verdict, and suggest/ has the search. Neither has any state or views. The slow model is rules/model.tests. bench.stet holds the plan and its history, drawing/ draws it, and panels/ edits it and reports on it.
 
 It uses Stet's look, data table, dialog, menus, tabs, toasts, tooltips, shortcuts, icons, file button, undo, gestures and zoom buttons. It leaves these:
 
