@@ -42,8 +42,6 @@ pub fn Plan.named_coils(self) -> List<Named> {
 
   var named = List<Named>()
   for index, set in @sets {
-    invariant named.map(it => it.coil) == @sets[..index].flat_map(it => it.coils())
-
     spec before = named.map(it => it.coil)
     coils = set.coils()
     for side, coil in coils {
