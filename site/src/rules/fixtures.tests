@@ -25,7 +25,15 @@ pub fn between(low: F64, high: F64, byte: u8) -> Int {
 // Anything from one turn to a long solenoid or a deep disc, with up to about 1000 turns.
 pub fn any_coil(wire: Wire, bytes: [u8; 6]) -> Coil {
   across = between(1.0, 300.0, bytes[0])
-  layers = between(1.0, 1000.0 / F64(across), bytes[1]).clamp(1, 200)
+  stacked(wire, across, between(1.0, 1000.0 / F64(across), bytes[1]).clamp(1, 200), bytes)
+}
+
+// The same, with up to half a million turns.
+pub fn any_large_coil(wire: Wire, bytes: [u8; 6]) -> Coil {
+  stacked(wire, between(5.0, 700.0, bytes[0]), between(5.0, 700.0, bytes[1]), bytes)
+}
+
+fn stacked(wire: Wire, across: Int, layers: Int, bytes: [u8; 6]) -> Coil {
   coil = coil_at(
     Mm.units(Int(bytes[2]) * 4),
     Mm.units(between(10.0, 2000.0, bytes[3])),

@@ -1,6 +1,6 @@
 import ./field { total_field }
-import ./fixtures { any_coil, between, coil_at }
-import ./lengths { Length, Mm, Position, mm }
+import ./fixtures { any_coil, any_large_coil, between, coil_at }
+import ./lengths { Length, Mm, Position, mm, nearest_position }
 import ./model { biot_savart, field_as_built, unevenness_as_built }
 import ./wire { Wire }
 
@@ -127,6 +127,33 @@ test "no build of any coil is worse than its worst case, or weaker than its weak
     shifts = coils.map(_ => error * F64(shift) / 10.3)
     expect probe.weakest_center <= field_as_built(coils, shifts, 0.0, 0.0).axial.abs()
     expect unevenness_as_built(coils, shifts, z, r) <= probe.read(z, r).at_worst
+  }
+}
+
+// The points crowd toward the bore's surface, where the separate turns show most.
+test "nowhere in its spacing error does a coil of any size do more than is allowed for" (
+  wire: Wire,
+  shape: [u8; 6],
+  sizes: [u8; 4],
+) {
+  set_time_limit(120s)
+  drawn = if each(false, true) { any_large_coil(wire, shape) } else { any_coil(wire, shape) }
+  half_width = mm(drawn.winding.channel.width) / 2.0
+  coil = Coil { ..drawn, position: nearest_position(half_width * F64(sizes[0]) / 200.0) }
+  error = F64(between(1.0, 200.0, sizes[1])) / 10.0
+  gap = F64(between(1.0, 1000.0, sizes[2]) - 1) / 100.0
+  (z, r) = (F64(sizes[3]) / 8.0, max(mm(coil.radius) - gap, 0.0))
+
+  probe = Probe.of([coil], error) else return
+  reading = probe.read(z, r)
+  allowed = reading.at_worst * probe.weakest_center - reading.as_drawn * probe.center.abs()
+  source = Source(coil)
+  difference = source.field_at(z, r).minus(source.field_at(0.0, 0.0))
+  for step in -47..=47 {
+    shift = error * F64(step) / 47.0
+    center = source.field_at(-shift, 0.0)
+    expect probe.weakest_center <= center.strength()
+    expect source.field_at(z - shift, r).minus(center).minus(difference).strength() <= allowed
   }
 }
 
