@@ -71,7 +71,7 @@ No proof covers a view or a handler. Page tests check that what's typed reaches 
 It's tested and not proved, against a slow model that adds up every turn by Biot and Savart. Both treat a turn as a thin ring at the center of its wire, so neither knows about a real winding's helix or its slips.
 
 - **The field** agrees with that model to 0.02 parts per million. That's tested on generated coils of every gauge with up to about 1000 turns, right up to their surfaces. The worst case adds an allowance for this error, which is 0.12 ppm for ordinary coils and more if they nearly cancel.
-- **The worst case** is never below a misplaced build's in the tests, which include a full bench of 16 coils. A coil close to a point can do its worst partway through its spacing error, so it's tried all along that range. For speed, a coil of N turns is tried in steps no finer than about N/30,000 of the error. So a large winding that almost touches the sample, with a large spacing error, could read too low.
+- **The worst case** is never below a misplaced build's in the tests, which include a full bench of 16 coils, and windings of up to half a million turns. A coil close to a point can do its worst partway through its spacing error, so it's tried all along that range. If the error spans more than two turns, their ripple is allowed for in full and not followed. That errs toward failing, and only shows within about two wires' thickness of a winding.
 - **The outlines** use that same field in and just round the sample. Further out, during a drag and in a suggestion's picture, they use a quicker one that smooths the turns into sheets, as the field lines do. That's good to 1 ppm for short coils and 20 for a long solenoid at a distance, which is why the finest tolerance is 0.01%. It's rougher close to thick wire, and it never decides whether a layout passes.
 
 ## The code

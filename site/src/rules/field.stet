@@ -44,9 +44,17 @@ pub fn Source.field_at(self, z: F64, r: F64) -> Field {
 
 // Whether the field at a point follows a plain curve as the coil slides this far to each side. A
 // smoothed coil is only drawn, and a point in the wire fails anyway, so neither is looked into.
-pub fn Source.slides_smoothly(self, z: F64, r: F64, slide: F64) -> Bool {
+pub fn Source.slides_smoothly(self, z: F64, r: F64, slide: F64, error: F64) -> Bool {
   :turns(blocks) = @body else return true
-  blocks.all(it => 8.0 * slide <= (it.smooth_length(z - @position, r, slide) else F64.infinity()))
+  blocks.all(it => {
+    8.0 * slide <= (it.smooth_length(z - @position, r, slide, error) else F64.infinity())
+  })
+}
+
+// The most that the field could stray from that curve, anywhere in the spacing error.
+pub fn Source.skipped_ripple(self, z: F64, r: F64, error: F64) -> F64 {
+  :turns(blocks) = @body else return 0.0
+  blocks.sum(it => it.skipped_ripple(z - @position, r, error))
 }
 
 pub fn total_field(sources: [Source], z: F64, r: F64) -> Field {

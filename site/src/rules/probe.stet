@@ -32,26 +32,28 @@ fn Watched.field(self, source: Source, shift: F64) -> Field {
   source.field_at(z - shift, r).minus(center)
 }
 
-fn Watched.is_smooth(self, source: Source, shift: F64, slide: F64) -> Bool {
-  if not source.slides_smoothly(-shift, 0.0, slide) { return false }
+fn Watched.is_smooth(self, source: Source, shift: F64, slide: F64, error: F64) -> Bool {
+  if not source.slides_smoothly(-shift, 0.0, slide, error) { return false }
   :difference(z, r) = self else return true
-  source.slides_smoothly(z - shift, r, slide)
+  source.slides_smoothly(z - shift, r, slide, error)
 }
 
-// A coil with more turns is tried in fewer places, or a huge one that touched the sample could
-// stall the page for minutes.
-const most_turns_tried = 30_000.0
+fn Watched.skipped_ripple(self, source: Source, error: F64) -> F64 {
+  center = source.skipped_ripple(0.0, 0.0, error)
+  :difference(z, r) = self else return center
+  center + source.skipped_ripple(z, r, error)
+}
 
 // The most that misplacing the coil changes it. That's usually at one end of the spacing error, but
 // a coil that's close by can do its worst partway.
 fn Placed.swing(self, watched: Watched, source: Source, error: F64) -> F64 {
   (left, right) = (@left.minus(@drawn).strength(), @right.minus(@drawn).strength())
-  if watched.is_smooth(source, 0.0, error) { return max(left, right) }
-  finest = error * F64(source.coil.winding.turns) / most_turns_tried
-  highest(
+  ripple = watched.skipped_ripple(source, error)
+  if watched.is_smooth(source, 0.0, error, error) { return ripple + max(left, right) }
+  ripple + highest(
     Stretch { middle: 0.0, reach: error, heights: (left, 0.0, right) },
     shift => watched.field(source, shift).minus(@drawn).strength(),
-    (shift, slide) => slide <= finest or watched.is_smooth(source, shift, slide),
+    (shift, slide) => watched.is_smooth(source, shift, slide, error),
   )
 }
 

@@ -143,7 +143,15 @@ test "nowhere in its spacing error does a coil of any size do more than is allow
   error = F64(between(1.0, 200.0, sizes[1])) / 10.0
   gap = F64(between(1.0, 1000.0, sizes[2]) - 1) / 100.0
   (z, r) = (F64(sizes[3]) / 8.0, max(mm(coil.radius) - gap, 0.0))
+  expect_every_shift_is_allowed_for(coil, error, z, r)
+}
 
+test "a faint ripple on the axis of a narrow bore is allowed for too" {
+  coil = coil_at(68.9, 1.6, turns: 254, width: 195.4, depth: 1.8, wire: :awg20)
+  expect_every_shift_is_allowed_for(coil, 0.7, 9.125, 0.03)
+}
+
+fn expect_every_shift_is_allowed_for(coil: Coil, error: F64, z: F64, r: F64) {
   probe = Probe.of([coil], error) else return
   reading = probe.read(z, r)
   allowed = reading.at_worst * probe.weakest_center - reading.as_drawn * probe.center.abs()
@@ -155,6 +163,12 @@ test "nowhere in its spacing error does a coil of any size do more than is allow
     expect probe.weakest_center <= center.strength()
     expect source.field_at(z - shift, r).minus(center).minus(difference).strength() <= allowed
   }
+}
+
+test "behind a former's wall, the allowance for ripple fails nothing that could be built" {
+  coils = [coil_at(0, 12, turns: 5190, width: 200, depth: 9, wire: :awg24)]
+  built = unevenness_as_built(coils, [-2.0], 20.0, 11.0)
+  expect built <= probe_of(coils, 2.0).read(20.0, 11.0).at_worst <= 1.01 * built
 }
 
 // With the coils this far off, each does its worst at one end of its spacing error.

@@ -1,5 +1,6 @@
 // The field of a winding's separate turns, each of which is a thin ring at the center of its wire.
 // Near a point they're added one by one. Further off, a few rings stand for a whole block of them.
+import math { tau }
 import ./sheet { Field, mu_0 }
 
 // Some layers with the same number of turns in each, `pitch` apart both ways. `middle` and `radius`
@@ -42,15 +43,45 @@ pub fn Block.field_at(self, z: F64, r: F64) -> Field {
   Field { axial, radial }
 }
 
+// The separate turns make the field ripple. That's followed turn by turn where it's strong, unless
+// the spacing error spans so many turns that it could stall the page.
+fn Block.follows_ripple(self, out: F64, error: F64) -> Bool {
+  out < 3.0 * @pitch and error <= 2.0 * @pitch
+}
+
 // How far the block can slide along the axis before its field at a point changes much, if it starts
-// anywhere within `slide` of its place. That's the distance to its nearer end, or to its side if
-// that's close enough for the separate turns to show. It's none if the point could be in the wire.
-pub fn Block.smooth_length(self, z: F64, r: F64, slide: F64) -> F64? {
-  past_end = (z - @middle).abs() - F64(@across - 1) * @pitch / 2.0
-  out = max((r - @radius).abs() - F64(@layers - 1) * @pitch / 2.0, 0.0)
-  along = max((if out < 3.0 * @pitch { past_end } else { past_end.abs() }) - slide, 0.0)
-  length = (along * along + out * out).sqrt()
-  if length < 0.49 * @pitch { none } else { length }
+// anywhere within `slide` of its place. That's the distance to its nearer end, or a pitch at most
+// where its ripple is being followed. It's none if the point could be in the wire.
+pub fn Block.smooth_length(self, z: F64, r: F64, slide: F64, error: F64) -> F64? {
+  (past_end, out) = @gaps(z, r)
+  along = max(past_end.abs() - slide, 0.0)
+  to_end = (along * along + out * out).sqrt()
+  is_alongside = past_end < slide
+  if (if is_alongside { out } else { to_end }) < 0.49 * @pitch { return none }
+  if is_alongside and @follows_ripple(out, error) { min(out, @pitch) } else { to_end }
+}
+
+// The most that a ripple which isn't followed could add, between the places that are tried.
+pub fn Block.skipped_ripple(self, z: F64, r: F64, error: F64) -> F64 {
+  (past_end, out) = @gaps(z, r)
+  if past_end >= error or @follows_ripple(out, error) { return 0.0 }
+
+  // This is from crest to trough, beside an endless row of straight wires.
+  distance = max(out, @pitch / 2.0)
+  straight = mu_0 / @pitch / (tau * distance / @pitch).sinh()
+
+  // Rings focus it toward their axis. It's doubled to cover the roughness of that factor, and the
+  // way that a ripple can hide a crest of the field beneath it.
+  2.0 * straight * (1.0 + distance / (r + @pitch / 40.0)).sqrt()
+}
+
+// How far a point is beyond the last turn, which is negative if it's alongside them, and how far
+// it is from the nearest layer.
+fn Block.gaps(self, z: F64, r: F64) -> (F64, F64) {
+  (
+    (z - @middle).abs() - F64(@across - 1) * @pitch / 2.0,
+    max((r - @radius).abs() - F64(@layers - 1) * @pitch / 2.0, 0.0),
+  )
 }
 
 // Cuts across the longer side.
