@@ -37,6 +37,16 @@ test "respacing keeps to the person's own power limit, even where that spoils th
   expect found.plan.experiment == plan.experiment and not found.passes
 }
 
+// At 10 mm the coils are through the post, at 57 they need 11 W, and at 100 they overheat.
+test "respacing rescues coils that can't be built where they are" {
+  (position, watts) = each((Position(10), Limit(90)), (57, 9), (100, 90))
+  var plan = examples.vapor_cell()
+  plan.sets[0].coil.position = position
+  plan.experiment.supply.watts = watts
+  expect Suggestion.of(plan) is none
+  expect respaced(plan)?.passes == (watts == 90)
+}
+
 test "a suggestion can't be used once the experiment has changed" {
   var plan = examples.vapor_cell()
   found = respaced(plan) else panic("the example can be bettered")
