@@ -1,6 +1,7 @@
 import ../examples
 import ../rules/experiment { Celsius, Experiment, Limit, Rating, Supply, Support }
-import ../rules/lengths { Allowance, Position, mm }
+import ../rules/fixtures { between }
+import ../rules/lengths { Allowance, Length, Position, mm }
 import ../rules/model { demand_as_built, extreme_shifts }
 
 test "respacing finds the best spacing, and then has nothing more to offer" {
@@ -45,6 +46,27 @@ test "respacing rescues coils that can't be built where they are" {
   plan.experiment.supply.watts = watts
   expect Suggestion.of(plan) is none
   expect respaced(plan)?.passes == (watts == 90)
+}
+
+test "wherever a pair starts, it's respaced if there's a centimeter in which it could be built" (
+  start: Position,
+  bytes: [u8; 3],
+) {
+  var plan = examples.vapor_cell()
+  plan.experiment.supports[0].length = Length(between(1.0, 150.0, bytes[0]))
+  plan.experiment.supply.watts = Limit(between(90.0, 5.0, bytes[1]))
+  plan.experiment.hottest = Celsius(between(150.0, 27.0, bytes[2]))
+  has_room = List
+    .filled_by(26, step => Position(5 * step))
+    .any(at => can_be_built_at(plan, at) and can_be_built_at(plan, at + 10))
+
+  plan.sets[0].coil.position = Position.units(start.units % 2000)
+  if has_room and Suggestion.of(plan) is none { expect respaced(plan) is not none }
+}
+
+fn can_be_built_at(take plan: Plan, position: Position) -> Bool {
+  plan.sets[0].coil.position = position
+  Suggestion.of(plan) is not none
 }
 
 test "a suggestion can't be used once the experiment has changed" {
