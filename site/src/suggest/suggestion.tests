@@ -69,6 +69,14 @@ fn can_be_built_at(take plan: Plan, position: Position) -> Bool {
   Suggestion.of(plan) is not none
 }
 
+test "two pairs that are in each other's way, and in the cold finger's, are pulled apart" {
+  var plan = examples.Example.cryostat.plan()
+  plan.sets[0].coil.position = each(0, 10, 80)
+  plan.sets[1].coil.position = each(0, 20)
+  plan.sets[1].coil.radius = each(101, 135)
+  expect Suggestion.of(plan) is none and respaced(plan) is not none
+}
+
 test "a suggestion can't be used once the experiment has changed" {
   var plan = examples.vapor_cell()
   found = respaced(plan) else panic("the example can be bettered")

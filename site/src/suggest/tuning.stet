@@ -1,5 +1,5 @@
 // Small changes to a layout that make its field more even.
-import ../rules/clearance { is_clear }
+import ../rules/clearance { is_clear, obstacle_for }
 import ../rules/coil { Coil, CoilSet }
 import ../rules/experiment { Experiment }
 import ../rules/lengths { mm, nearest_position }
@@ -32,13 +32,58 @@ pub fn tuned(plan: Plan, knobs: [Knob]) -> Plan {
   claim identical(result.experiment, plan.experiment)
   claim if knobs.all(knob => knob is :position(_)) { is_only_moved(plan.sets, result.sets) }
 
-  var values = knobs.map(knob => value_of(plan, knob))
+  var values = starting_values(plan, knobs)
   for share in [0.06, 0.015] {
     steps = knobs.map(knob => share * size_of(plan, knob))
     values = minimize(values, steps, 15 * knobs.size, it => unevenness(turned(plan, knobs, it)))
   }
 
   turned(plan, knobs, values)
+}
+
+const places_scanned = 40
+
+// The search has no slope to follow from a layout that can't be built. So until it can, each set in
+// turn goes to the best of many places. A second round helps sets that were in each other's way.
+fn starting_values(plan: Plan, knobs: [Knob]) -> List<F64> {
+  var values = knobs.map(knob => value_of(plan, knob))
+  for _ in 0..2 {
+    for index, knob in knobs {
+      trial = turned(copy plan, knobs, values)
+      if unevenness(trial).is_finite() { return values }
+      if knob is :position(set) { values[index] = best_place(trial, set) }
+    }
+  }
+
+  values
+}
+
+fn best_place(plan: Plan, index: Int) -> F64 {
+  // Further out than this, a coil adds little to the field at the center.
+  set = plan.sets[index]
+  widest = plan.sets.map(it => mm(it.coil.winding.channel.width)).max() else panic("it has a set")
+  far = 1.5 * mm(set.coil.radius) + widest / 2.0
+
+  var places: List<F64> = [mm(set.coil.position)]
+  for step in (if set.is_pair { 0 } else { -places_scanned })..=places_scanned {
+    places.push(far * F64(step) / F64(places_scanned))
+  }
+
+  places.min_by(it => faults(turned(copy plan, [:position(index)], [it])))
+    else panic("it has a place")
+}
+
+// In order of importance: the coils that are blocked, the current if it's too much, and unevenness.
+fn faults(plan: Plan) -> (Int, F64, F64) {
+  (coils, experiment) = (plan.coils(), plan.experiment)
+  var blocked = 0
+  for index in 0..coils.size {
+    if obstacle_for(coils, index, experiment) is not none { blocked += 1 }
+  }
+
+  probe = probe_for(coils, experiment) else return (blocked, F64.infinity(), F64.infinity())
+  if can_run(coils, probe, experiment) { return (blocked, 0.0, unevenness(plan)) }
+  (blocked, peak_load(coils, probe, experiment).amps, F64.infinity())
 }
 
 // They're the same coils, apart from where they are along the axis.
