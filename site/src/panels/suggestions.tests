@@ -1,6 +1,7 @@
 import test_tabs { BrowserTab, css, open_tab, wait }
 import ../examples
 import ../pages { enter, finding, open_with, outcome, saved_plan, unmet }
+import ../rules/model { demand_as_built }
 
 with test_tabs
 
@@ -40,6 +41,18 @@ test "using a suggestion leaves the person's limits as they were, and meets them
   saved = saved_plan(tab)
   expect saved.experiment == plan.experiment and saved.sets != plan.sets
   expect unmet(tab).all(title => title == "Evenness")
+}
+
+// The best spacing needs a little over 1.375 A.
+test "a limit with a digit too many is never taken for a higher one" {
+  tab = open_tab("/")
+  tab.click("Power")
+  enter(tab, "Current limit", "1.37")
+  enter(tab, "Current limit", "1.375")
+  suggest(tab)
+  tab.click("Use Your coils, respaced")
+  saved = saved_plan(tab)
+  expect demand_as_built(saved.coils(), saved.experiment, [-0.5, 0.5], 60).amps <= 1.375
 }
 
 test "a near miss is called one, and fails only on evenness" {
