@@ -128,3 +128,29 @@ test "the smallest and the largest entries reach the plan as they were typed" {
   enter(tab, "Hottest allowed", "{wanted.hottest}")
   expect saved_plan(tab).experiment == wanted
 }
+
+// A coil's position and radius are left out. Those are the person's choice, and are built as shown.
+table given_under(topic: Topic) -> List<Text> {
+  :coils    => ["Channel width", "Channel depth", "Turns", "Spacing error", "Former wall"]
+  :sample   => ["Field", "Tolerance", "Diameter", "Length"]
+  :supports => ["Axis height", "Position", "Length along axis", "Gap from axis", "Reach outward"]
+  :power    => ["Current limit", "Voltage limit", "Power limit", "Hottest allowed"]
+}
+
+test "every number that's given is kept exactly, or else turned down with a notice" {
+  set_time_limit(120s)
+  topic = each(Topic.all)
+  tab = open_tab("/")
+  tab.click(topic.label)
+  labels = given_under(topic)
+  expect tab.count(css(".sidebar .input")) == labels.size + if topic == :coils { 2 } else { 0 }
+
+  digits = each("4", "06", "005", "0004", "00006")
+  for label in labels {
+    before = tab.value(label)
+    typed = if before.has('.') { before + digits } else { "{before}.{digits}" }
+    enter(tab, label, typed)
+    expect tab.value(label) == typed
+      or (tab.value(label) == before and notices(tab).contains(label))
+  }
+}
