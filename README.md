@@ -11,7 +11,7 @@ A scale drawing of wire coils around an experiment, which shows how much of the 
 
 1. Under **Sample**, enter the paper's field, the tolerance and the sample's size. Add what's in the way under **Supports**, and the supply's limits under **Power**.
 2. Drag a coil sideways to move it, or up and down to resize it. Escape puts it back. The arrow keys move it by 0.1 mm, or by 1 mm with Shift. Its wire and turns are under **Coils**.
-3. Or press **Suggest coils**, which respaces your own coils and sizes four classic designs to fit. It may miss a layout that exists, and it doesn't design solenoids.
+3. Or press **Suggest coils**, which respaces your own coils, even if they can't be built where they are, and sizes four classic designs to fit. It may miss a layout that exists, and it doesn't design solenoids.
 4. Print or download the **Build sheet**, which has the positions, wire lengths, current and heat.
 
 The solid green outline is the region that stays even with spacing errors, and the dashed one is the region if every coil is placed exactly. Drag the background to pan, and zoom with the buttons, a pinch or Ctrl and the wheel. The plan is kept in the browser, and **Save** and **Open** keep it in a file.
@@ -25,6 +25,7 @@ The brief leaves these open.
 - **The checked points** are 225 rings through the sample. A cylinder has 25 slices from end to end and a sphere has 25 spokes from pole to pole, each with 9 points in equal steps out to the surface. The share that's even is an estimate from their volumes, and is 100% only if they all pass.
 - **A layout passes** if it's also clear of everything, within the supply's limits and cool enough. The supply has to manage with every coil misplaced and as hot as is allowed.
 - **A suggestion that isn't even enough** is still shown, and says so, if nothing better of its kind was found.
+- **Lengths** are kept to 0.1 mm, and the supply's limits to 0.01. An entry with more decimal places is turned down, so that you can round it to the safe side. Only a coil's position and radius are rounded for you.
 - **The coils** are in series, with their layers stacked squarely. There can be eight pairs or single coils. A coil has to clear the cylinder that would hold a spherical sample.
 - **It leaves out** tilted or off-axis coils, iron, the Earth's field, the leads, and whether a coil can be slid into place. Temperatures are rough estimates for a winding's surface.
 

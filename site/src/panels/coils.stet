@@ -75,12 +75,14 @@ view SetEditor(index: Int, set: CoilSet) {
       kind={inputs.position}
       number={coil.position}
       on.set={bench.change_set(index, it => it.coil.position = value)}
+      may_round={true}
     />
     <NumberField
       label="Inner radius"
       kind={inputs.length}
       number={coil.radius}
       on.set={bench.change_set(index, it => it.coil.radius = value)}
+      may_round={true}
     />
     <NumberField
       label="Channel width"

@@ -37,7 +37,7 @@ fn read_limit(text: Str) -> Limit? { Limit.of(try read_decimal<Rating>(text)) }
 fn read_celsius(text: Str) -> Celsius? { Celsius.of(try text.to_int()) }
 fn read_whole(text: Str) -> Int? { text.to_int() }
 
-// Extra decimal places are rounded away.
+// This is the nearest number that can be kept.
 fn read_decimal<D: Decimal>(text: Str) -> D? { D.from_float(try text.to_float(), :half_up) }
 
 fn without_end_zeros(number: Str) -> Text {
@@ -50,19 +50,28 @@ fn without_end_zeros(number: Str) -> Text {
 
 expect ["50.0", "0.0100", "100"].map(it => without_end_zeros(it)) == ["50", "0.01", "100"]
 
-// An entry that's turned down gives way to the number that was there.
+// An entry that's turned down gives way to the number that was there. One with too many decimal
+// places is turned down unless `may_round` is set, since a rounded limit or size could pass a
+// layout that the real one wouldn't.
 pub view NumberField<T: Shown + Equal + Copy + Owned>(
   label: Str,
   kind: Quantity<T>,
   number: T,
   on.set: T,
   hint: Str = "",
+  may_round: Bool = false,
 ) {
   fn submit(text: Str) {
-    if kind.read(text.trim()) is some(entered) {
+    entered = kind.read(text.trim()) else {
+      toasts.show("{label} has to be {kind.expected}.", kind: :warning)
+      return
+    }
+
+    if may_round or "{entered}".to_float() == text.trim().to_float() {
       on.set(entered)
     } else {
-      toasts.show("{label} has to be {kind.expected}.", kind: :warning)
+      places = ("{entered}".cut('.').1?.size else 0).with_noun("decimal place")
+      toasts.show("{label} takes up to {places}, so round it to the safe side.", kind: :warning)
     }
   }
 

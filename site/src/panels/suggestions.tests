@@ -1,6 +1,6 @@
 import test_tabs { BrowserTab, css, open_tab, wait }
 import ../examples
-import ../pages { enter, finding, open_with, outcome, saved_plan, unmet }
+import ../pages { enter, finding, notices, open_with, outcome, saved_plan, unmet }
 import ../rules/model { demand_as_built }
 
 with test_tabs
@@ -49,6 +49,7 @@ test "a limit with a digit too many is never taken for a higher one" {
   tab.click("Power")
   enter(tab, "Current limit", "1.37")
   enter(tab, "Current limit", "1.375")
+  expect notices(tab).contains("Current limit takes up to 2 decimal places")
   suggest(tab)
   tab.click("Use Your coils, respaced")
   saved = saved_plan(tab)
