@@ -74,6 +74,13 @@ test "coils can be removed down to none, and added up to the limit" {
   expect tab.texts(css(".cards > .open b")) == ["Coil H"]
 }
 
+test "a double click on Remove takes away one coil, and not the next as well" {
+  tab = open_tab("/")
+  tab.click("Split pair")
+  tab.double_click("Remove")
+  expect summaries(tab) == ["168 turns at 57.0 mm"]
+}
+
 test "changes can be undone and redone, by button or by key" {
   tab = open_tab("/")
   enter(tab, "Position", "51")

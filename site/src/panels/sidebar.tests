@@ -77,6 +77,13 @@ test "a new support blocks the coil that it reaches, until it's removed" {
   expect finding(tab, "Clearance")[0] == "Clear" and tab.count(css(".support")) == 3
 }
 
+test "a double click on Remove takes away one support, and not the next as well" {
+  tab = open_tab("/")
+  tab.click("Supports")
+  tab.double_click("Remove")
+  expect saved_plan(tab).experiment.supports.map(it => it.name) == ["Polarizer", "Photodiode"]
+}
+
 test "a thicker former hits the post, and a lower axis puts the coils through the bench" {
   tab = open_tab("/")
   enter(tab, "Position", "30")
