@@ -6,7 +6,7 @@ import ../rules/coil { CoilSet }
 import ../rules/plan { letter, max_sets }
 import ../rules/winding { Channel, Winding }
 import ../rules/wire { Wire }
-import ./inputs { NumberField }
+import ./inputs { NumberField, RemoveButton }
 
 pub view CoilsPanel() {
   if bench.plan.sets.is_empty() { <p class="note">"There are no coils on the bench yet."</p> }
@@ -144,9 +144,7 @@ view SetButtons(index: Int, set: CoilSet) {
         "Split pair"
       </button>
     }
-    <button class="small ghost end" on.click={bench.change(plan => _ = plan.sets.remove(index))}>
-      "Remove"
-    </button>
+    <RemoveButton on.remove={bench.change(plan => _ = plan.sets.remove(index))}/>
   </div>
 }
 

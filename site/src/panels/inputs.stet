@@ -84,3 +84,10 @@ pub view NumberField<T: Shown + Equal + Copy + Owned>(
     if not hint.is_empty() { <small>{hint}</small> }
   </label>
 }
+
+// The next card's button slides into this one's place, so the rest of a double click is ignored.
+pub view RemoveButton(on.remove) {
+  <button class="small ghost end" on.click={if event.click_count <= 1 { on.remove() }}>
+    "Remove"
+  </button>
+}

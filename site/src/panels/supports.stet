@@ -4,7 +4,7 @@ import widgets/toasts
 import ../bench
 import ../rules/experiment { Name, Side, Support }
 import ../rules/lengths { mm, nearest_distance }
-import ./inputs { NumberField }
+import ./inputs { NumberField, RemoveButton }
 
 pub view SupportsPanel() {
   var open = 0
@@ -95,12 +95,7 @@ view SupportEditor(index: Int, support: Support) {
       on.set={change(index, it => it.thickness = value)}
     />
     <div class="row whole">
-      <button
-        class="small ghost end"
-        on.click={bench.change_experiment(it => _ = it.supports.remove(index))}
-      >
-        "Remove"
-      </button>
+      <RemoveButton on.remove={bench.change_experiment(it => _ = it.supports.remove(index))}/>
     </div>
   </div>
 }
