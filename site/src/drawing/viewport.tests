@@ -108,6 +108,20 @@ test "the view pans and zooms without changing the plan, and can be fitted again
   expect transform(tab) == before
 }
 
+test "the keyboard can pan and zoom too, and keys that move a coil leave the view alone" {
+  tab = open_tab("/")
+  before = transform(tab)
+  tab.press_in(css("#drawing"), "right")
+  tab.press("up")
+  expect transform(tab)[..3] == [before[0] - 100.0, before[1] + 60.0, before[2]]
+  tab.press("+")
+  expect transform(tab)[2] > before[2] and tab.is_disabled("Undo")
+  tab.press("0")
+  expect transform(tab) == before
+  tab.press_in("Coil A2 in the drawing", "right")
+  expect transform(tab) == before and placing(tab) == "57.1 by 95"
+}
+
 test "the picture holds still through a small change, and makes room for a large one" {
   tab = open_tab("/")
   before = transform(tab)
