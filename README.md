@@ -14,7 +14,7 @@ A scale drawing of wire coils around an experiment, which shows how much of the 
 3. Or press **Suggest coils**, which respaces your own coils, even if they can't be built where they are, and sizes four classic designs to fit. It may miss a layout that exists, and it doesn't design solenoids.
 4. Print or download the **Build sheet**, which has the positions, wire lengths, current and heat.
 
-The solid green outline is the region that stays even with spacing errors, and the dashed one is the region if every coil is placed exactly. Drag the background to pan, and zoom with the buttons, a pinch or Ctrl and the wheel. The plan is kept in the browser, and **Save** and **Open** keep it in a file.
+The solid green outline is the region that stays even with spacing errors, and the dashed one is the region if every coil is placed exactly. Drag the background to pan, and zoom with the buttons, a pinch or Ctrl and the wheel. When the drawing itself has the focus, the arrow keys pan it, + and - zoom, and 0 shows everything. The plan is kept in the browser, and **Save** and **Open** keep it in a file.
 
 ## What it decides
 

@@ -19,6 +19,8 @@
   .frame { position: relative }
   .zoom { position: absolute; inset: auto 0 26px; height: 0 }
   .frame > svg { display: block; width: 100%; cursor: grab; touch-action: none; user-select: none }
+  .frame > svg:focus { outline: none }
+  .frame > svg:focus-visible { outline: 2px solid var(--ink); outline-offset: -4px }
   text { font-size: 11px; fill: var(--faint-ink); pointer-events: none }
 }
 

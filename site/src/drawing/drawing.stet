@@ -18,6 +18,8 @@ pub view Drawing() {
         viewBox="0 0 {frame.width} {frame.height}"
         role="group"
         aria-label="Scale drawing"
+        tabindex="0"
+        on.keydown={viewport.press_key(event)}
         on.pointerdown={viewport.press(event)}
         on.pointermove={viewport.move(event)}
         on.pointerup={viewport.lift(event)}

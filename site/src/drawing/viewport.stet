@@ -1,4 +1,4 @@
-// The part of the bench that's in view, and what the pointer does there.
+// The part of the bench that's in view, and what the pointer and the keys do there.
 import extra/gestures { Motion, Placement, Pointers }
 import ../bench
 import ../drag { Spot }
@@ -81,6 +81,13 @@ pub fn turn_wheel(event: PointerEvent) {
   if not event.ctrl and not event.meta { return }
   event.prevent_default()
   follow(gestures.wheel(event), units_per_pixel(event))
+}
+
+// The arrows pan, + and - zoom, and 0 shows everything.
+pub fn press_key(event: KeyEvent) {
+  motion = gestures.key(event, @frame.width, @frame.height) else return
+  event.prevent_default()
+  if motion.scale == 0.0 { fit() } else { follow(motion, 1.0) }
 }
 
 pub fn zoom(factor: F64) {
