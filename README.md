@@ -41,6 +41,7 @@ The brief leaves these open.
 
 **Proved.**
 - The coils that are checked, drawn and listed are all of the plan's own, and no others. A pair's twin is its mirror image, with the same radius, winding and direction.
+- Splitting a pair changes no coil. Placing a coil puts it just where it was asked for, and changes only its own set.
 - The 225 points are where "What it decides" puts them, for a sample of any size. They include both rims of a cylinder.
 - A layout passes exactly when every point's worst-case reading is within the tolerance, and the other three checks are met. The checks are all ticked just when it passes.
 

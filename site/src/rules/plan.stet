@@ -57,6 +57,14 @@ pub fn Plan.named_coils(self) -> List<Named> {
 
 // Moves one coil of a set, and its twin follows.
 pub fn Plan.place(edit self, index: Int, position: Position, radius: Length) {
+  require 0 <= index < @sets.size
+
+  // The set has a coil just where it was put, and nothing else about the plan changes.
+  claim @sets[index].includes(Coil { ..old @sets[index].coil, position, radius })
+  claim @sets[index].is_pair == old @sets[index].is_pair
+  claim identical(@experiment, old @experiment) and @sets.size == old @sets.size
+  claim every other, set in old @sets { other == index or @sets[other] == set }
+
   edit set = @sets[index]
   set.coil.position = if set.is_pair { position.abs() } else { position }
   set.coil.radius = radius
@@ -94,6 +102,8 @@ fn first_coil(experiment: Experiment) -> Coil {
 
 // Turns a pair into two single coils, which can then be moved apart from each other.
 pub fn Plan.split_pair(edit self, index: Int) {
+  claim @coils() == old @coils()
+
   if not @has_room_for_a_set() { return }
   [left, right] = @sets[index].coils() else return
   @sets[index] = CoilSet { coil: left, is_pair: false }
