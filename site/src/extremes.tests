@@ -50,6 +50,7 @@ test "a long winding of fine wire that touches the sample" with test_tabs {
   set_time_limit(120s)
   coil = each(
     coil_at(0, 10, turns: 3200, width: 200, depth: 1, wire: :awg32),
+    coil_at(100, 10, turns: 3200, width: 200, depth: 1, wire: :awg32),
     coil_at(0, 10, turns: 64_513_024, width: 2000, depth: 2000, wire: :awg32),
   )
 

@@ -37,6 +37,12 @@ test "a reversed coil and a part layer are spelled out, in the table and in the 
   expect lines[1] == "{row(tab, 0)} | {current}"
 }
 
+test "turns that don't fill one layer are listed as they are" {
+  tab = open_tab("/")
+  enter(tab, "Turns", "5")
+  expect row(tab, 0).contains("| 5 | 1 × 5 |")
+}
+
 test "with no coils there's nothing to download" {
   tab = open_tab("/")
   tab.click("Remove")

@@ -61,6 +61,19 @@ test "a deep coil with a tiny bore agrees from far away" {
   expect agrees_at(Source(coil), each(-67.8, -144.3), each(1.0, 2.2), 2e-8)
 }
 
+test "a winding of a hundred thousand turns agrees too" {
+  coil = coil_at(0, each(1, 40), turns: 100_000, width: 100, depth: 100, wire: :awg32)
+  expect agrees_at(Source(coil), each(0.0, 49.9), each(0.0, 0.9), 2e-8)
+}
+
+// The middle of this solenoid is on a turn, and half a pitch along is between two.
+test "a ripple that's skipped is allowed for in full, and no more than four times over" {
+  coil = coil_at(0, each(0.1, 0.5, 2, 20), turns: 901, width: 1000.2)
+  r = max(mm(coil.radius) - each(0.0, 0.3, 1.0), 0.0)
+  height = biot_savart(coil, 0.0, r).minus(biot_savart(coil, 0.555, r)).strength()
+  expect height <= Source(coil).skipped_ripple(0.0, r, 20.0) <= 4.0 * height
+}
+
 test "a Helmholtz pair gives the textbook 0.8992 µT·m for each ampere turn" {
   // One turn of this wire has its center 0.7 mm above the floor, at a radius of 100 mm.
   pair = [-50, 50].map(at => Source(coil_at(Position(at), 99.3, turns: 1, wire: :awg16)))
