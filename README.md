@@ -7,6 +7,13 @@ A scale drawing of wire coils around an experiment, which shows how much of the 
     stet prove
     stet release    # writes the site to site/dist
 
+## Open questions for the owner
+
+1. **Should "Hottest allowed" apply to the inside of a winding?** Today it's the surface, and the supply is checked with the copper at that limit. With water cooling the inside can be far hotter. For 50 mT and a limit of 80 °C, the page suggests a pair with 17 mm windings and 180 W in each. If a winding conducts 0.5 to 1 W/m·K, its core would be 45 to 90 °C above its surface, and it could need more voltage than was checked. Allowing for that needs a figure for the conduction, and would give larger coils.
+2. **Should a long sample get more checked points?** There are always 25 slices, so a small coil can fall between two. With a 600 mm sample in a solenoid and one turn just round it, the page says "Passes" and "100%" at a tolerance of 0.5%, though the field under that turn is 5% off. That meets the brief, which speaks of the checked points. The alternative is extra slices at each nearby coil.
+3. **Should a channel have room to spare?** Turns fit if they do at the listed diameter, and a suggested channel is cut to within 0.1 mm of that. The enamel's thickness hasn't been checked against a maker's table, so thicker wire could lose a turn from each layer.
+4. **Should the plan that an example or a file replaces be kept?** Undo brings it back only until the page is reloaded. The alternative is to ask first, or to store it. Likewise, a stored plan that can't be read gives way to the first example with no notice.
+
 ## Using it
 
 1. Under **Sample**, enter the paper's field, the tolerance and the sample's size. Add what's in the way under **Supports**, and the supply's limits under **Power**.
@@ -72,8 +79,8 @@ No proof covers a view or a handler. Page tests check that what's typed reaches 
 
 It's tested and not proved, against a slow model that adds up every turn by Biot and Savart. Both treat a turn as a thin ring at the center of its wire, so neither knows about a real winding's helix or its slips.
 
-- **The field** agrees with that model to 0.02 parts per million. That's tested on generated coils of every gauge with up to about 1000 turns, right up to their surfaces. The worst case adds an allowance for this error, which is 0.12 ppm for ordinary coils and more if they nearly cancel.
-- **The worst case** is never below a misplaced build's in the tests, which include a full bench of 16 coils, and windings of up to half a million turns. A coil close to a point can do its worst partway through its spacing error, so it's tried all along that range. If the error spans more than two turns, their ripple is allowed for in full and not followed. That errs toward failing, and only shows within about two wires' thickness of a winding.
+- **The field** agrees with that model to 0.02 parts per million. That's tested on generated coils of every gauge with up to about 1000 turns, right up to their surfaces, and on two of 100,000. The worst case adds an allowance for this error, which is 0.12 ppm for ordinary coils and more if they nearly cancel.
+- **The worst case** is never below a misplaced build's in the tests, which include a full bench of 16 coils, and windings of up to half a million turns. A coil close to a point can do its worst partway through its spacing error, so it's tried all along that range. If the error spans more than two turns, their ripple is allowed for in full and not followed. That errs toward failing, and only shows within about two wires' thickness of a winding. A large winding that touches the sample, with an error of 20 mm, can take 10 seconds to draw.
 - **The outlines** use that same field in and just round the sample. Further out, during a drag and in a suggestion's picture, they use a quicker one that smooths the turns into sheets, as the field lines do. That's good to 1 ppm for short coils and 20 for a long solenoid at a distance, which is why the finest tolerance is 0.01%. It's rougher close to thick wire, and it never decides whether a layout passes.
 
 ## The code
