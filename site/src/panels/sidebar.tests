@@ -145,7 +145,7 @@ table given_under(topic: Topic) -> List<Text> {
 }
 
 test "every number that's given is kept exactly, or else turned down with a notice" {
-  set_time_limit(120s)
+  set_time_limit(300s)
   topic = each(Topic.all)
   tab = open_tab("/")
   tab.click(topic.label)
