@@ -1,10 +1,10 @@
 // The expected figures come from a separate program, which summed the turns by Biot and Savart.
 import test_tabs { css, open_tab }
 import ../examples
-import ../pages { finding, open_with, outcome, unmet }
+import ../pages { enter, finding, open_with, outcome, unmet }
 import ../rules/coil { Coil, CoilSet }
 import ../rules/experiment { Experiment, Sample }
-import ../rules/fixtures { bare, coil_at }
+import ../rules/fixtures { bare, coil_at, water_cooled_pair }
 import ../rules/lengths { Position }
 import ../rules/plan { Plan }
 
@@ -52,6 +52,29 @@ test "nor if a coil overheats" {
   plan.experiment.hottest = 31
   tab = open_with(plan)
   expect outcome(tab) == "Doesn't pass" and unmet(tab) == ["Heat"]
+}
+
+test "a winding that's too hot inside fails, however cool its surface is" {
+  tab = open_with(water_cooled_pair())
+  expect outcome(tab) == "Doesn't pass" and unmet(tab) == ["Heat"]
+  expect finding(tab, "Heat") == ["173 W", "Warms to about 197 °C inside, and the limit is 80 °C."]
+  expect finding(tab, "Supply")[0] == "15.44 A at 11.2 V"
+
+  tab.click("Power")
+  enter(tab, "Hottest allowed", "196")
+  expect outcome(tab) == "Doesn't pass" and unmet(tab) == ["Heat"]
+  enter(tab, "Hottest allowed", "197")
+  expect outcome(tab) == "Passes"
+}
+
+test "the same winding passes in a weaker field, and burns in a stronger one" {
+  tab = open_with(water_cooled_pair())
+  tab.click("Sample")
+  enter(tab, "Field", "30")
+  expect outcome(tab) == "Passes"
+  expect finding(tab, "Heat")[1] == "Warms to about 65 °C inside, and the limit is 80 °C."
+  enter(tab, "Field", "100")
+  expect finding(tab, "Heat")[1] == "A coil would keep heating until it burned."
 }
 
 test "a solenoid of thick wire fails a tolerance that its smoothed field would meet" {

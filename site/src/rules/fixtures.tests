@@ -1,7 +1,8 @@
 // Coils and an experiment for the tests of the rules.
-import ./coil { Coil }
+import ./coil { Coil, CoilSet }
 import ./experiment { Experiment, Sample, Supply }
 import ./lengths { Length, Mm, Position }
+import ./plan { Plan }
 import ./winding { Channel, Winding }
 import ./wire { Wire }
 
@@ -58,4 +59,22 @@ pub const bare = Experiment {
   supply: Supply { amps: 5, volts: 30, watts: 150 },
   cooling: :still_air,
   hottest: 60,
+}
+
+// A strong field from a small pair, whose inside is far hotter than its water-cooled surface.
+pub fn water_cooled_pair() -> Plan {
+  Plan {
+    experiment: Experiment {
+      ..bare,
+      field: 50,
+      tolerance: 0.5,
+      sample: Sample { shape: :cylinder, diameter: 10, length: 10 },
+      axis_height: 150,
+      spacing_error: 0.5,
+      supply: Supply { amps: 20, volts: 60, watts: 1000 },
+      cooling: :water,
+      hottest: 80,
+    },
+    sets: [CoilSet { coil: coil_at(13.9, 22), is_pair: true }],
+  }
 }
