@@ -1,4 +1,5 @@
 import ./fixtures { any_coil, bare, coil_at }
+import ./model { inside_celsius }
 import ./wire { Wire }
 
 const helmholtz = [coil_at(-42.8, 80), coil_at(42.8, 80)]
@@ -40,21 +41,18 @@ test "a coil settles where it sheds what it makes, unless it runs away" {
   expect stays_cool(helmholtz, 3.0, Experiment { ..bare, cooling: :fan })
 }
 
-// A winding sheds heat from the outline of its turns, swept round the axis.
-test "any coil stays cool just up to the current at which it sheds what it makes" (
+test "any coil stays cool just up to the current that takes its inside to the limit" (
   wire: Wire,
   shape: [u8; 6],
   hottest: Celsius,
 ) {
-  (cooling, transfer) = each((Cooling.still_air, 10.0), (Cooling.fan, 30.0), (Cooling.water, 300.0))
+  cooling = each(Cooling.still_air, Cooling.fan, Cooling.water)
   coil = any_coil(wire, shape)
-  across = min(coil.winding.turns, coil.winding.channel.width.units * 100 / wire.outer)
-  outline = 2e-6 * F64(wire.outer * (across + coil.winding.turns.ceil_div(across)))
-  shed = transfer * outline * coil.wire_meters() / F64(coil.winding.turns) * F64(hottest - 20)
-  amps = (shed / (coil.ohms() * (1.0 + 0.00393 * F64(hottest - 20)))).sqrt()
+  rise_for_one_amp = inside_celsius(coil, 1.0, cooling, F64(hottest)) - 20.0
+  amps = (F64(hottest - 20) / rise_for_one_amp).sqrt()
 
   experiment = Experiment { ..bare, cooling, hottest }
-  expect steady_celsius(coil, amps, cooling).is_near(F64(hottest), 1e-6)
-  expect stays_cool([coil], 0.999 * amps, experiment)
   expect not stays_cool([coil], 1.001 * amps, experiment)
+  expect stays_cool([coil], 0.999 * amps, experiment)
+  expect steady_celsius(coil, amps, cooling).is_near(F64(hottest), 1e-6)
 }

@@ -2,7 +2,7 @@
 // in its place, cuts it into short pieces, and adds those up by the law of Biot and Savart.
 import math { pi }
 import ./coil { Coil }
-import ./experiment { Experiment }
+import ./experiment { Cooling, Experiment }
 import ./sheet { Field }
 
 // In millimeters. The current is 1, or -1 if it runs backward.
@@ -74,13 +74,38 @@ pub fn demand_as_built(
   celsius: Int,
 ) -> Demand {
   amps = F64(experiment.field.units) * 1e-7 / field_as_built(coils, shifts, 0.0, 0.0).axial.abs()
-  ohm_millimeters = 1.724e-5 * (1.0 + 0.00393 * F64(celsius - 20))
-  ohms = coils.sum(coil => {
-    area = pi * (F64(coil.winding.wire.copper) / 2000.0).powi(2)
-    turns_of(coil).sum(turn => ohm_millimeters * 2.0 * pi * turn.radius / area)
-  })
-
+  ohms = coils.sum(coil => ohms_of(coil, F64(celsius)))
   Demand { amps, volts: amps * ohms, watts: amps * amps * ohms }
+}
+
+fn ohms_of(coil: Coil, celsius: F64) -> F64 {
+  ohm_millimeters = 1.724e-5 * (1.0 + 0.00393 * (celsius - 20.0))
+  area = pi * (F64(coil.winding.wire.copper) / 2000.0).powi(2)
+  turns_of(coil).sum(turn => ohm_millimeters * 2.0 * pi * turn.radius / area)
+}
+
+// How hot a winding's inside would get if its copper stayed at `celsius`. It settles where the two
+// agree, so it stays under a limit just if this does with the copper at that limit.
+pub fn inside_celsius(coil: Coil, amps: F64, cooling: Cooling, celsius: F64) -> F64 {
+  turns = turns_of(coil)
+  width = span(turns.map(turn => turn.z), coil)
+  depth = span(turns.map(turn => turn.radius), coil)
+  length = turns.sum(turn => 2.0 * pi * turn.radius / 1000.0) / F64(turns.size)
+  watts = amps * amps * ohms_of(coil, celsius)
+  transfer = match cooling {
+    :still_air => 10.0
+    :fan => 30.0
+    :water => 300.0
+  }
+
+  surface = 20.0 + watts / (transfer * 2.0 * (width + depth) * length)
+  surface + watts * width * depth / (8.0 * 0.5 * length * (width * width + depth * depth))
+}
+
+// The meters that wires take up, if their centers are at these millimeters.
+fn span(centers: [F64], coil: Coil) -> F64 {
+  (low, high) = (centers.min() else panic("no turns"), centers.max() else panic("no turns"))
+  (high - low) / 1000.0 + F64(coil.winding.wire.outer) / 1e6
 }
 
 // Every way of putting each coil at one end of its spacing error or the other.

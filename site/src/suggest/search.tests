@@ -1,8 +1,8 @@
 import ../examples
 import ../rules/experiment { Celsius, Cooling, Fine, Rating, Sample, Supply, Support }
-import ../rules/fixtures { bare, between }
+import ../rules/fixtures { bare, between, water_cooled_pair }
 import ../rules/lengths { Mm }
-import ../rules/model { demand_as_built, extreme_shifts }
+import ../rules/model { demand_as_built, extreme_shifts, inside_celsius }
 
 test "the first example can be met by every family that misses its post" {
   experiment = examples.vapor_cell().experiment
@@ -73,5 +73,24 @@ test "a suggestion keeps within the person's supply, even with its coils hot and
     expect 100.0 * demand.amps <= F64(experiment.supply.amps.units)
     expect 100.0 * demand.volts <= F64(experiment.supply.volts.units)
     expect 100.0 * demand.watts <= F64(experiment.supply.watts.units)
+  }
+}
+
+// The fields are strong enough that it's the heat which sets the size of the coils.
+test "no winding of a suggestion is too hot inside, however the coils are misplaced" (
+  family: Family,
+  cooling: Cooling,
+  hottest: Celsius,
+  strength: u8,
+) {
+  set_time_limit(120s)
+  field = Fine.units(between(500_000.0, 50_000.0, strength))
+  experiment = Experiment { ..water_cooled_pair().experiment, field, cooling, hottest }
+  coils = search(family, experiment)?.plan.coils() else return
+  for shifts in extreme_shifts(coils.size, experiment) {
+    amps = demand_as_built(coils, experiment, shifts, hottest).amps
+    for coil in coils {
+      expect inside_celsius(coil, amps, cooling, F64(hottest)) <= F64(hottest)
+    }
   }
 }
