@@ -9,10 +9,9 @@ A scale drawing of wire coils around an experiment, which shows how much of the 
 
 ## Open questions for the owner
 
-1. **Should "Hottest allowed" apply to the inside of a winding?** Today it's the surface, and the supply is checked with the copper at that limit. With water cooling the inside can be far hotter. For 50 mT and a limit of 80 °C, the page suggests a pair with 17 mm windings and 180 W in each. If a winding conducts 0.5 to 1 W/m·K, its core would be 45 to 90 °C above its surface, and it could need more voltage than was checked. Allowing for that needs a figure for the conduction, and would give larger coils.
-2. **Should a long sample get more checked points?** There are always 25 slices, so a small coil can fall between two. With a 600 mm sample in a solenoid and one turn just round it, the page says "Passes" and "100%" at a tolerance of 0.5%, though the field under that turn is 5% off. That meets the brief, which speaks of the checked points. The alternative is extra slices at each nearby coil.
-3. **Should a channel have room to spare?** Turns fit if they do at the listed diameter, and a suggested channel is cut to within 0.1 mm of that. The enamel's thickness hasn't been checked against a maker's table, so thicker wire could lose a turn from each layer.
-4. **Should the plan that an example or a file replaces be kept?** Undo brings it back only until the page is reloaded. The alternative is to ask first, or to store it. Likewise, a stored plan that can't be read gives way to the first example with no notice.
+1. **Should a long sample get more checked points?** There are always 25 slices, so a small coil can fall between two. With a 600 mm sample in a solenoid and one turn just round it, the page says "Passes" and "100%" at a tolerance of 0.5%, though the field under that turn is 5% off. That meets the brief, which speaks of the checked points. The alternative is extra slices at each nearby coil.
+2. **Should a channel have room to spare?** Turns fit if they do at the listed diameter, and a suggested channel is cut to within 0.1 mm of that. The enamel's thickness hasn't been checked against a maker's table, so thicker wire could lose a turn from each layer.
+3. **Should the plan that an example or a file replaces be kept?** Undo brings it back only until the page is reloaded. The alternative is to ask first, or to store it. Likewise, a stored plan that can't be read gives way to the first example with no notice.
 
 ## Using it
 
@@ -31,10 +30,11 @@ The brief leaves these open.
 - **Spacing errors** let each coil be off along the axis, by itself and to either side. The worst case adds up the most that each coil could do, so it errs toward failing. It assumes that the current is trimmed after mounting, and the build sheet says by how much.
 - **The checked points** are 225 rings through the sample. A cylinder has 25 slices from end to end and a sphere has 25 spokes from pole to pole, each with 9 points in equal steps out to the surface. The share that's even is an estimate from their volumes, and is 100% only if they all pass.
 - **A layout passes** if it's also clear of everything, within the supply's limits and cool enough. The supply has to manage with every coil misplaced and as hot as is allowed.
+- **"Hottest allowed"** applies to a winding's inside. That's hotter than its surface by P · w · d / (8 · k · L · (w² + d²)), where P is the coil's heat, L is the mean length of its turns, and w and d are the width and depth that its wire takes up. k is assumed to be 0.5 W/m·K. The heat is worked out with the worst-case current, and with all the copper at the inside's temperature.
 - **A suggestion that isn't even enough** is still shown, and says so, if nothing better of its kind was found.
 - **Lengths** are kept to 0.1 mm, and the supply's limits to 0.01. An entry with more decimal places is turned down, so that you can round it to the safe side. Only a coil's position and radius are rounded for you.
 - **The coils** are in series, with their layers stacked squarely. There can be eight pairs or single coils. A coil has to clear the cylinder that would hold a spherical sample.
-- **It leaves out** tilted or off-axis coils, iron, the Earth's field, the leads, and whether a coil can be slid into place. Temperatures are rough estimates for a winding's surface.
+- **It leaves out** tilted or off-axis coils, iron, the Earth's field, the leads, and whether a coil can be slid into place. Temperatures are rough estimates, for a room at 20 °C.
 
 ## The rules, and how they're kept
 
@@ -61,7 +61,13 @@ The brief leaves these open.
 - Every suggestion is for the experiment that the search was given, with its limits unchanged. Respacing changes nothing but the coils' positions.
 - Putting a suggestion into a plan replaces only the coils, and does nothing if the experiment has changed since.
 
-**Only tested.** Working out that weakest center, the resistance at 20 °C and the temperatures. Generated suggestions are also held against their limits by a separate model, hot and with each coil at each end of its spacing error.
+**Only tested.** Working out that weakest center, and the resistance at 20 °C. Generated suggestions are also held against their limits by a separate model, hot and with each coil at each end of its spacing error.
+
+### No layout passes or is suggested if a winding's inside is too hot
+
+**Proved.** A layout can only pass, or become a suggestion, if the estimate for every one of its windings is within "Hottest allowed". That's with the current for the weakest center.
+
+**Only tested.** The estimate itself. It's held against a separate model for generated coils of every gauge, with each kind of cooling, and so are generated suggestions. It hasn't been compared with a real coil.
 
 ### No suggestion puts a coil through another object
 

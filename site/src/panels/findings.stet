@@ -104,7 +104,7 @@ fn heat(running: Running, experiment: Experiment) -> Finding {
     is_met: running.is_cool,
     figure: "{rounded(running.usual.watts())} W",
     detail: if running.celsius < 500.0 {
-      "Warms to about {plain(running.celsius.ceil())} °C, and the limit is {experiment.hottest} °C."
+      "Warms to about {plain(running.celsius.ceil())} °C inside, and the limit is {experiment.hottest} °C."
     } else {
       "A coil would keep heating until it burned."
     },

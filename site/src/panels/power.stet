@@ -51,7 +51,6 @@ pub view PowerPanel() {
     />
   </div>
   <p class="note">
-    "Temperatures are rough estimates for a winding's surface, in a room at 20 °C. A thick winding "
-    "is hotter inside."
+    "Temperatures are rough estimates for a winding's inside, where it's hottest, in a room at 20 °C."
   </p>
 }

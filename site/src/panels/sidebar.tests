@@ -56,7 +56,7 @@ test "each of the supply's limits is checked, and so is the cooling" {
   enter(tab, "Hottest allowed", "30")
   expect unmet(tab).has("Heat")
   tab.type("Cooling", "Fan")
-  expect finding(tab, "Heat")[1] == "Warms to about 25 °C, and the limit is 30 °C."
+  expect finding(tab, "Heat")[1] == "Warms to about 26 °C inside, and the limit is 30 °C."
 }
 
 test "a new support blocks the coil that it reaches, until it's removed" {

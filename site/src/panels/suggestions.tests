@@ -1,6 +1,7 @@
 import test_tabs { BrowserTab, css, open_tab, wait }
 import ../examples
 import ../pages { enter, finding, notices, open_with, outcome, saved_plan, unmet }
+import ../rules/fixtures { water_cooled_pair }
 import ../rules/model { demand_as_built }
 
 with test_tabs
@@ -41,6 +42,22 @@ test "using a suggestion leaves the person's limits as they were, and meets them
   saved = saved_plan(tab)
   expect saved.experiment == plan.experiment and saved.sets != plan.sets
   expect unmet(tab).all(title => title == "Evenness")
+}
+
+test "a strong field gets a layout that passes, and none that's too hot inside" {
+  set_time_limit(120s)
+  tab = open_with(water_cooled_pair())
+  suggest(tab)
+  expect tab.texts(css(".suggestions .badge")).has("Passes")
+  count = tab.count(css(".suggestions li"))
+  tab.press("escape")
+  for place in 1..=count {
+    suggest(tab)
+    tab.click(css(".suggestions li:nth-child({place}) button"))
+    celsius = finding(tab, "Heat")[1].words().list()[3].to_int() else panic("it would burn")
+    expect celsius <= 80 and unmet(tab).all(title => title == "Evenness")
+    tab.click("Undo")
+  }
 }
 
 // The best spacing needs a little over 1.375 A.

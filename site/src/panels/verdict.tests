@@ -1,6 +1,6 @@
 // The expected figures come from a separate program, which summed the turns by Biot and Savart.
 import test_tabs { css, open_tab }
-import ../examples
+import ../examples { Example }
 import ../pages { enter, finding, open_with, outcome, unmet }
 import ../rules/coil { Coil, CoilSet }
 import ../rules/experiment { Experiment, Sample }
@@ -25,7 +25,7 @@ test "the first screen says how much of the sample is even, and what the coils n
   expect finding(tab, "Clearance") == ["Clear", "No coil hits anything, even 0.5 mm out of place."]
   expect finding(tab, "Supply")
     == ["1.451 A at 6.52 V", "Needs up to 1.47 of 3 A, 7.60 of 30 V, 11.1 of 90 W."]
-  expect finding(tab, "Heat") == ["9.46 W", "Warms to about 34 °C, and the limit is 60 °C."]
+  expect finding(tab, "Heat") == ["9.46 W", "Warms to about 35 °C inside, and the limit is 60 °C."]
 
   // Each failing ring is drawn above the axis and below it.
   expect (tab.attribute(css(".points.missed"), "d") else "").split('M').list().size == 1 + 2 * 92
@@ -37,6 +37,26 @@ test "at the right spacing it passes" {
   expect tab.texts(css(".share b")) == ["100%"]
   expect finding(tab, "Evenness")
     == ["0.499% at worst", "All 225 points are within 0.5%. It's 0.383% if placed exactly."]
+}
+
+test "the cryostat passes, with the temperature inside its windings" {
+  tab = open_with(Example.cryostat.plan())
+  expect outcome(tab) == "Passes"
+  expect finding(tab, "Evenness")
+    == ["0.129% at worst", "All 225 points are within 0.25%. It's 0.00750% if placed exactly."]
+  expect finding(tab, "Supply")
+    == ["2.280 A at 18.9 V", "Needs up to 2.29 of 5 A, 22.0 of 60 V, 50.1 of 200 W."]
+  expect finding(tab, "Heat") == ["43.1 W", "Warms to about 28 °C inside, and the limit is 60 °C."]
+}
+
+test "and so does the flow tube" {
+  tab = open_with(Example.flow_tube.plan())
+  expect outcome(tab) == "Passes"
+  expect finding(tab, "Evenness")
+    == ["0.219% at worst", "All 225 points are within 0.5%. It's 0.0512% if placed exactly."]
+  expect finding(tab, "Supply")
+    == ["1.809 A at 7.71 V", "Needs up to 1.81 of 3 A, 9.24 of 30 V, 16.8 of 90 W."]
+  expect finding(tab, "Heat") == ["14.0 W", "Warms to about 34 °C inside, and the limit is 70 °C."]
 }
 
 test "an even field doesn't pass if the supply is too weak" {

@@ -45,17 +45,28 @@ pub fn Load.is_within(self, supply: Supply) -> Bool {
     and @watts() <= float(supply.watts)
 }
 
-// Estimates the temperature at which a winding sheds heat from its surface as fast as it makes it.
-// That's infinite if the copper's rising resistance outruns the cooling.
+// Estimates the temperature of a winding's inside, once it sheds heat as fast as it makes it, with
+// all its copper that hot. That's infinite if the copper's rising resistance outruns the cooling.
 pub fn steady_celsius(coil: Coil, amps: F64, cooling: Cooling) -> F64 {
-  layers = coil.winding.layers()
-  wires_round_edge = 2 * (min(coil.winding.turns, layers.turns_each) + layers.count())
-  edge = F64(wires_round_edge) * coil.winding.wire.outer_mm()
-  square_meters = tau * coil.mean_radius() * edge / 1e6
   watts = Load { amps, ohms: coil.ohms() }.watts()
-  watts_per_kelvin = cooling.transfer * square_meters - watts * resistance_rise
+  watts_per_kelvin = 1.0 / kelvin_per_watt(coil, cooling) - watts * resistance_rise
   if watts_per_kelvin <= 0.0 { return F64.infinity() }
   room_celsius + watts / watts_per_kelvin
+}
+
+// This is assumed for enameled turns and the gaps between them, in watts per meter and kelvin.
+const conductivity = 0.5
+
+// Heat has to get from the inside to the surface, and then from there to the room.
+fn kelvin_per_watt(coil: Coil, cooling: Cooling) -> F64 {
+  layers = coil.winding.layers()
+  pitch = coil.winding.wire.outer_mm() / 1000.0
+  width = F64(min(coil.winding.turns, layers.turns_each)) * pitch
+  depth = F64(layers.count()) * pitch
+  length = tau * coil.mean_radius() / 1000.0
+  to_surface = width * depth / (8.0 * conductivity * length * (width * width + depth * depth))
+  to_room = 1.0 / (cooling.transfer * 2.0 * (width + depth) * length)
+  to_surface + to_room
 }
 
 pub fn stays_cool(coils: [Coil], amps: F64, experiment: Experiment) -> Bool {

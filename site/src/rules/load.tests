@@ -31,11 +31,13 @@ test "each of the supply's three limits is enough to refuse a load" {
   expect not Load { amps: F64.nan(), ohms: 3.0 }.is_within(bare.supply)
 }
 
-// The coil has 1.125 ohms, and a surface of 2π × 85.55 × 44.4 mm, or 0.02387 m².
+// The coil has 1.125 ohms, and a surface of 2π × 85.55 × 44.4 mm, or 0.02387 m². It's square, so
+// its inside is 1 / (16 × 0.5 × 0.5375 m), or 0.2325 K, above its surface for each watt.
 test "a coil settles where it sheds what it makes, unless it runs away" {
   celsius = steady_celsius(helmholtz[0], 3.0, :still_air)
   made = 9.0 * 1.125 * (1.0 + 0.00393 * (celsius - 20.0))
-  expect made.is_near(10.0 * 0.02387 * (celsius - 20.0), 0.02)
+  surface = celsius - 0.2325 * made
+  expect made.is_near(10.0 * 0.02387 * (surface - 20.0), 0.02)
   expect steady_celsius(helmholtz[0], 8.0, :still_air) == F64.infinity()
   expect not stays_cool(helmholtz, 3.0, bare)
   expect stays_cool(helmholtz, 3.0, Experiment { ..bare, cooling: :fan })

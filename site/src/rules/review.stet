@@ -13,7 +13,7 @@ pub data Running {
   survey: Survey,
   usual: Load,
   peak: Load,
-  celsius: F64,  // This is the hottest coil's.
+  celsius: F64,  // This is inside the hottest coil.
   is_within_supply: Bool,
   is_cool: Bool,
 }
