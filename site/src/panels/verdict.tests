@@ -1,10 +1,10 @@
 // The expected figures come from a separate program, which summed the turns by Biot and Savart.
-import test_tabs { css, open_tab }
+import test_tabs { BrowserTab, css, open_tab }
 import ../examples { Example }
 import ../pages { enter, finding, open_with, outcome, unmet }
 import ../rules/coil { Coil, CoilSet }
 import ../rules/experiment { Experiment, Sample }
-import ../rules/fixtures { bare, coil_at, water_cooled_pair }
+import ../rules/fixtures { bare, coil_at, solenoid_and_turn, water_cooled_pair }
 import ../rules/lengths { Position }
 import ../rules/plan { Plan }
 
@@ -103,6 +103,33 @@ test "a solenoid of thick wire fails a tolerance that its smoothed field would m
   experiment = Experiment { ..bare, sample, spacing_error: 0.5, former_wall: 1, tolerance: 0.054 }
   tab = open_with(Plan { experiment, sets: [CoilSet { coil, is_pair: false }] })
   expect unmet(tab) == ["Evenness"] and finding(tab, "Evenness")[0] == "0.0554% at worst"
+}
+
+fn dots(tab: BrowserTab, kind: Str) -> List<Text> {
+  (tab.attribute(css(".points.{kind}"), "d") else "").split('M').list()[1..].map(dot => Text(dot))
+}
+
+test "a small coil between two slices fails the points under it" {
+  tab = open_with(solenoid_and_turn(112.5))
+  expect outcome(tab) == "Doesn't pass" and unmet(tab) == ["Evenness"]
+  expect finding(tab, "Evenness")
+    == ["2.80% at worst", "Over 0.5% at 9 of 234 points. It's 2.45% if placed exactly."]
+  expect tab.texts(css(".share b")) == ["99%"]
+  expect dots(tab, "missed").map(dot => dot.starts_with("112.50 ")) == List.filled(2 * 9, true)
+  expect dots(tab, "within").size == 2 * 225
+}
+
+test "a twin gets a slice too, but not a coil that's on a slice or past the sample's end" {
+  (plan, points, share) = each(
+    (solenoid_and_turn(112.5, is_pair: true), "Over 0.5% at 18 of 243 points.", "99%"),
+    (solenoid_and_turn(100), "Over 0.5% at 9 of 225 points.", "95%"),
+    (solenoid_and_turn(400), "All 225 points are within 0.5%.", "100%"),
+  )
+
+  tab = open_with(plan)
+  expect finding(tab, "Evenness")[1].starts_with(points)
+  expect tab.texts(css(".share b")) == [share]
+  expect (outcome(tab) == "Passes") == (share == "100%")
 }
 
 test "a clash names what's in the way" {

@@ -78,3 +78,22 @@ pub fn water_cooled_pair() -> Plan {
     sets: [CoilSet { coil: coil_at(13.9, 22), is_pair: true }],
   }
 }
+
+// A long sample in a solenoid, with one small turn round it. The slices are 25 mm apart.
+pub fn solenoid_and_turn(position: Position, is_pair: Bool = false) -> Plan {
+  Plan {
+    experiment: Experiment {
+      ..bare,
+      field: 2,
+      tolerance: 0.5,
+      sample: Sample { shape: :cylinder, diameter: 20, length: 600 },
+      axis_height: 150,
+      spacing_error: 0.5,
+      supply: Supply { amps: 3, volts: 30, watts: 90 },
+    },
+    sets: [
+      CoilSet { coil: coil_at(0, 30, turns: 4000, width: 1110, depth: 4.5), is_pair: false },
+      CoilSet { coil: coil_at(position, 12, turns: 1, width: 1.2, depth: 1.2), is_pair },
+    ],
+  }
+}
