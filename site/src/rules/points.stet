@@ -1,6 +1,7 @@
 // The points at which the sample is checked. The field is the same all the way round the axis, so
 // each point stands for a ring. They include the sample's surface, where the field is least even.
 import math { pi }
+import ./coil { Coil }
 import ./experiment { Sample }
 import ./lengths { mm }
 
@@ -44,6 +45,18 @@ spec fn is_at(point: Point, sample: Sample, along: Int, out: Int) -> Bool {
       (-share * radius * angle.cos(), share * radius * angle.sin().abs()),
     )
   }
+}
+
+// If the coil is between a cylinder's ends, there are points under it, from the axis to the surface.
+pub spec fn looks_under(points: [Point], coil: Coil, sample: Sample) -> Bool {
+  radius = F64(sample.diameter.units) / 10.0 / 2.0
+  sample.shape == :sphere
+    or 2 * coil.position.units.abs() >= sample.length.units
+    or every out in 0..=8 {
+      any point in points {
+        is_near(point, F64(coil.position.units) / 10.0, F64(out) / 8.0 * radius)
+      }
+    }
 }
 
 spec fn is_near(point: Point, z: F64, r: F64) -> Bool {

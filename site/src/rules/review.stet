@@ -4,6 +4,7 @@ import ./coil { Coil }
 import ./experiment { Experiment, Supply }
 import ./lengths { mm }
 import ./load { Load, amps_for, ohms_at, peak_load, stays_cool, steady_celsius, usual_load }
+import ./points { looks_under }
 import ./probe { Probe }
 import ./survey { Survey, is_even_everywhere }
 
@@ -27,6 +28,13 @@ pub type Review {
 pub fn Review.new(coils: [Coil], experiment: Experiment) -> Review {
   claim result.is_buildable() == can_be_built(coils, experiment)
   claim result.passes() == (can_be_built(coils, experiment) and is_even(coils, experiment))
+
+  // However small a coil is, it can't hide between two slices of the sample.
+  claim if result.running is some(running) {
+    every coil in coils {
+      looks_under(running.survey.checked.map(it => it.point), coil, experiment.sample)
+    }
+  }
 
   // A coil is marked as blocked just when the layout isn't clear.
   claim result.obstacles.size == coils.size

@@ -1,5 +1,6 @@
-import ./experiment { Sample, Supply }
+import ./experiment { Sample, Shape, Supply }
 import ./fixtures { bare, coil_at }
+import ./lengths { Mm }
 import ./model { unevenness_as_built }
 
 const helmholtz = [coil_at(-42.8, 80), coil_at(42.8, 80)]
@@ -41,4 +42,34 @@ test "a large winding that's snug on the sample fails if a build partway through
   expect unevenness_as_built(coils, [4.2], -6.5, 4.9) > 0.0125
   review = Review(coils, experiment)
   expect review.is_buildable() and not review.passes()
+}
+
+type Places = List<i8> where it.size <= 4
+
+// The small turns are from one end of the sample to the other, and a little beyond. They often
+// share a place, or fall on a slice. They spoil the field under them by about 1%, and little
+// elsewhere.
+test "the field is checked under each coil round a cylinder, and once for each place" (
+  shape: Shape,
+  size: u8,
+  places: Places,
+) {
+  length = 6000 - 12 * Int(size) + Int(size) % 2
+  sample = Sample { shape, diameter: 10, length: Mm.units(length) }
+  spots = places.map(place => Int(place) * length / 240)
+  turns = spots.map(at => coil_at(Mm.units(at), 8, turns: 1, width: 1.2, depth: 1.2))
+  coils = [coil_at(0, 30, turns: 5400, width: 2000, depth: 3.4)] + turns
+  review = Review(coils, Experiment { ..bare, sample, tolerance: 0.5 })
+  survey = review.running?.survey else panic("these have a field")
+
+  within = if shape == :sphere { [] } else { spots.filter(at => -length < 2 * at < length) }
+  for at in within {
+    under = unevenness_as_built(coils, coils.map(_ => 0.0), F64(at) / 10.0, 5.0)
+    expect under <= survey.worst()
+    if under > 0.005 { expect not review.passes() and survey.even_percent() < 100 }
+  }
+
+  // These are in 240ths of a millimeter, which makes each a whole number.
+  slices = List.filled_by(25, slice => (slice - 12) * length) + within.map(at => 24 * at)
+  expect survey.checked.size == 9 * Set.of(slices).size
 }
