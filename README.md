@@ -9,9 +9,8 @@ A scale drawing of wire coils around an experiment, which shows how much of the 
 
 ## Open questions for the owner
 
-1. **Should a long sample get more checked points?** There are always 25 slices, so a small coil can fall between two. With a 600 mm sample in a solenoid and one turn just round it, the page says "Passes" and "100%" at a tolerance of 0.5%, though the field under that turn is 5% off. That meets the brief, which speaks of the checked points. The alternative is extra slices at each nearby coil.
-2. **Should a channel have room to spare?** Turns fit if they do at the listed diameter, and a suggested channel is cut to within 0.1 mm of that. The enamel's thickness hasn't been checked against a maker's table, so thicker wire could lose a turn from each layer.
-3. **Should the plan that an example or a file replaces be kept?** Undo brings it back only until the page is reloaded. The alternative is to ask first, or to store it. Likewise, a stored plan that can't be read gives way to the first example with no notice.
+1. **Should a channel have room to spare?** Turns fit if they do at the listed diameter, and a suggested channel is cut to within 0.1 mm of that. The enamel's thickness hasn't been checked against a maker's table, so thicker wire could lose a turn from each layer.
+2. **Should the plan that an example or a file replaces be kept?** Undo brings it back only until the page is reloaded. The alternative is to ask first, or to store it. Likewise, a stored plan that can't be read gives way to the first example with no notice.
 
 ## Using it
 
@@ -28,7 +27,8 @@ The brief leaves these open.
 
 - **Even** means that a point's field differs from the center's by no more than the tolerance, in strength and direction together. The current is whatever gives the paper's field at the center.
 - **Spacing errors** let each coil be off along the axis, by itself and to either side. The worst case adds up the most that each coil could do, so it errs toward failing. It assumes that the current is trimmed after mounting, and the build sheet says by how much.
-- **The checked points** are 225 rings through the sample. A cylinder has 25 slices from end to end and a sphere has 25 spokes from pole to pole, each with 9 points in equal steps out to the surface. The share that's even is an estimate from their volumes, and is 100% only if they all pass.
+- **The checked points** are 225 rings through the sample. A cylinder has 25 slices from end to end and a sphere has 25 spokes from pole to pole, each with 9 points in equal steps out to the surface. A cylinder gets one more slice at the position of each coil that's between its ends, including a pair's twin, unless a slice is already exactly there. **A spot between checked points can still be missed.**
+- **The share that's even** is an estimate from the volumes of the first 225 points. It's 100% only if every point passes, including the added ones.
 - **A layout passes** if it's also clear of everything, within the supply's limits and cool enough. The supply has to manage with every coil misplaced and as hot as is allowed.
 - **"Hottest allowed"** applies to a winding's inside. That's hotter than its surface by P · w · d / (8 · k · L · (w² + d²)), where P is the coil's heat, L is the mean length of its turns, and w and d are the width and depth that its wire takes up. k is assumed to be 0.5 W/m·K. The heat is worked out with the worst-case current, and with all the copper at the inside's temperature.
 - **A suggestion that isn't even enough** is still shown, and says so, if nothing better of its kind was found.
@@ -50,9 +50,10 @@ The brief leaves these open.
 - The coils that are checked, drawn and listed are all of the plan's own, and no others. A pair's twin is its mirror image, with the same radius, winding and direction.
 - Splitting a pair changes no coil. Placing a coil puts it just where it was asked for, and changes only its own set.
 - The 225 points are where "What it decides" puts them, for a sample of any size. They include both rims of a cylinder.
-- A layout passes exactly when every point's worst-case reading is within the tolerance, and the other three checks are met. The checks are all ticked just when it passes.
+- There's a slice of 9 checked points under each coil that's between a cylinder's ends. A sphere has just the 225.
+- A layout passes exactly when every point's worst-case reading is within the tolerance, the added ones included, and the other three checks are met. The checks are all ticked just when it passes.
 
-**Only tested.** The readings themselves (see The physics), whether the coils make a field at all, and the share of the volume when it's under 100%.
+**Only tested.** The readings themselves (see The physics), whether the coils make a field at all, that no slice is added twice or without need, and the share of the volume when it's under 100%.
 
 ### No suggestion exceeds the supply's limits
 
@@ -87,7 +88,7 @@ It's tested and not proved, against a slow model that adds up every turn by Biot
 
 - **The field** agrees with that model to 0.02 parts per million. That's tested on generated coils of every gauge with up to about 1000 turns, right up to their surfaces, and on two of 100,000. The worst case adds an allowance for this error, which is 0.12 ppm for ordinary coils and more if they nearly cancel.
 - **The worst case** is never below a misplaced build's in the tests, which include a full bench of 16 coils, and windings of up to half a million turns. A coil close to a point can do its worst partway through its spacing error, so it's tried all along that range. If the error spans more than two turns, their ripple is allowed for in full and not followed. That errs toward failing, and only shows within about two wires' thickness of a winding. A large winding that touches the sample, with an error of 20 mm, can take 10 seconds to draw.
-- **The outlines** use that same field in and just round the sample. Further out, during a drag and in a suggestion's picture, they use a quicker one that smooths the turns into sheets, as the field lines do. That's good to 1 ppm for short coils and 20 for a long solenoid at a distance, which is why the finest tolerance is 0.01%. It's rougher close to thick wire, and it never decides whether a layout passes.
+- **The outlines** use that same field in and just round the sample. Further out, during a drag and in a suggestion's picture, they use a quicker one that smooths the turns into sheets, as the field lines do. That's good to 1 ppm for short coils and 20 for a long solenoid at a distance, which is why the finest tolerance is 0.01%. It's rougher close to thick wire, and it never decides whether a layout passes. The outlines are traced on a grid of their own, so they can miss a narrow spot that the dots show.
 
 ## The code
 

@@ -3,14 +3,65 @@
 import math { pi }
 import ./coil { Coil }
 import ./experiment { Sample }
-import ./lengths { mm }
+import ./lengths { Position, mm }
 
 // A lattice has this many steps from one end of the sample to the other, and out from its middle.
 pub const steps_along = 24
 pub const steps_out = 8
 
 // `volume` is the part of the sample that's nearer this ring than any other, in cubic millimeters.
+// The lattice shares out all of that, so a point that's added to it has none.
 pub data Point { z: F64, r: F64, volume: F64 }
+
+// A small coil could fall between two of the lattice's slices, so it gets a slice of its own.
+pub fn checked_points(sample: Sample, coils: [Coil]) -> List<Point> {
+  claim result.size >= 225 and identical(result[..225], sample_points(sample)[..])
+  claim every coil in coils { looks_under(result, coil, sample) }
+  claim if sample.shape == :sphere { result.size == 225 }
+
+  var points = sample_points(sample)
+  for at, coil in coils {
+    invariant points.size >= 225 and identical(points[..225], sample_points(sample)[..])
+    invariant every earlier in coils[..at] { looks_under(points, earlier, sample) }
+
+    position = coil.position
+    if not is_between_ends(sample, position) { continue }
+    if coils[..at].any(earlier => earlier.position == position) { continue }
+    if is_on_a_slice(sample, position) {
+      proof lattice_looks_under(points, coil, sample)
+      continue
+    }
+
+    spec before = points
+    points.extend(List.filled_by(steps_out + 1, out => point_under(sample, position, out)))
+    prove every earlier in coils[..at] { looks_under(points, earlier, sample) } by {
+      still_looks_under(before, points, earlier, sample)
+    }
+
+    prove every out in 0..=8 { is_under(points[before.size + out], coil, sample, out) }
+    prove looks_under(points, coil, sample)
+  }
+
+  points
+}
+
+// Only a cylinder has ends.
+pub fn is_between_ends(sample: Sample, position: Position) -> Bool {
+  sample.shape == :cylinder and 2 * position.units.abs() < sample.length.units
+}
+
+// One slice is at the center, and the rest are whole steps from it.
+fn is_on_a_slice(sample: Sample, position: Position) -> Bool {
+  steps_along * position.units % sample.length.units == 0
+}
+
+pub fn point_under(sample: Sample, position: Position, out: Int) -> Point {
+  Point {
+    z: mm(position),
+    r: cell(out, steps_out).middle * (mm(sample.diameter) / 2.0),
+    volume: 0.0,
+  }
+}
 
 pub fn sample_points(sample: Sample) -> List<Point> {
   claim result.size == 225
@@ -47,16 +98,45 @@ spec fn is_at(point: Point, sample: Sample, along: Int, out: Int) -> Bool {
   }
 }
 
-// If the coil is between a cylinder's ends, there are points under it, from the axis to the surface.
+// If the coil is between a cylinder's ends, there are points under it, from the axis to the
+// surface.
 pub spec fn looks_under(points: [Point], coil: Coil, sample: Sample) -> Bool {
-  radius = F64(sample.diameter.units) / 10.0 / 2.0
   sample.shape == :sphere
     or 2 * coil.position.units.abs() >= sample.length.units
     or every out in 0..=8 {
-      any point in points {
-        is_near(point, F64(coil.position.units) / 10.0, F64(out) / 8.0 * radius)
-      }
+      any point in points { is_under(point, coil, sample, out) }
     }
+}
+
+spec fn is_under(point: Point, coil: Coil, sample: Sample, out: Int) -> Bool {
+  require 0 <= out <= 8
+
+  radius = F64(sample.diameter.units) / 10.0 / 2.0
+  (point.z - F64(coil.position.units) / 10.0).abs() <= 1e-8
+    and (point.r - F64(out) / 8.0 * radius).abs() <= 1e-9
+}
+
+proof fn same_slice(length: Int, steps: Int, position: Int) {
+  require 1 <= length <= 20_000 and -12 <= steps <= 12 and length * steps == 24 * position
+  claim (F64(length) * F64(steps) / 240.0 - F64(position) / 10.0).abs() <= 1e-9
+}
+
+proof fn lattice_looks_under(points: [Point], coil: Coil, sample: Sample) {
+  require points.size >= 225 and identical(points[..225], sample_points(sample)[..])
+  require is_between_ends(sample, coil.position) and is_on_a_slice(sample, coil.position)
+  claim looks_under(points, coil, sample)
+
+  along = 12 + 24 * coil.position.units / sample.length.units
+  prove 0 <= along <= 24 and sample.length.units * (along - 12) == 24 * coil.position.units
+  same_slice(sample.length.units, along - 12, coil.position.units)
+  prove every out in 0..=8 { is_at(points[9 * along + out], sample, along, out) }
+  prove every out in 0..=8 { is_under(points[9 * along + out], coil, sample, out) }
+}
+
+proof fn still_looks_under(before: [Point], after: [Point], coil: Coil, sample: Sample) {
+  require after.size >= before.size and identical(after[..before.size], before)
+  require looks_under(before, coil, sample)
+  claim looks_under(after, coil, sample)
 }
 
 spec fn is_near(point: Point, z: F64, r: F64) -> Bool {

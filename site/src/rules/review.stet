@@ -67,7 +67,7 @@ pub fn probe_for(coils: [Coil], experiment: Experiment) -> Probe? {
 fn run(coils: [Coil], probe: Probe, experiment: Experiment) -> Running {
   peak = peak_load(coils, probe, experiment)
   Running {
-    survey: Survey(probe, experiment),
+    survey: Survey(coils, probe, experiment),
     usual: usual_load(coils, probe, experiment),
     celsius: coils.map(coil => steady_celsius(coil, peak.amps, experiment.cooling)).max() else 0.0,
     is_within_supply: peak.is_within(experiment.supply),
@@ -94,5 +94,5 @@ spec fn can_supply(supply: Supply, amps: F64, ohms: F64) -> Bool {
 
 pub spec fn is_even(coils: [Coil], experiment: Experiment) -> Bool {
   probe = probe_for(coils, experiment) else return false
-  is_even_everywhere(probe, experiment)
+  is_even_everywhere(coils, probe, experiment)
 }

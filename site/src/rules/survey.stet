@@ -1,25 +1,26 @@
 // The field's evenness over the whole sample.
+import ./coil { Coil }
 import ./experiment { Experiment }
-import ./points { Point, sample_points }
+import ./points { Point, checked_points }
 import ./probe { Probe, Reading }
 
 pub data Checked { point: Point, reading: Reading }
 
 pub type Survey { pub readonly checked: List<Checked>, pub readonly tolerance: F64 }
 
-pub fn Survey.new(probe: Probe, experiment: Experiment) -> Survey {
-  claim result.is_even() == is_even_everywhere(probe, experiment)
+pub fn Survey.new(coils: [Coil], probe: Probe, experiment: Experiment) -> Survey {
+  claim result.is_even() == is_even_everywhere(coils, probe, experiment)
 
   Survey {
-    checked: sample_points(experiment.sample)
+    checked: checked_points(experiment.sample, coils)
       .map(point => Checked { point, reading: probe.read(point.z, point.r) }),
     tolerance: experiment.allowed_deviation(),
   }
 }
 
 // The tolerance is kept in parts per million.
-pub spec fn is_even_everywhere(probe: Probe, experiment: Experiment) -> Bool {
-  every point in sample_points(experiment.sample) {
+pub spec fn is_even_everywhere(coils: [Coil], probe: Probe, experiment: Experiment) -> Bool {
+  every point in checked_points(experiment.sample, coils) {
     probe.read(point.z, point.r).at_worst <= F64(experiment.tolerance.units) / 1_000_000.0
   }
 }

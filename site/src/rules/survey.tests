@@ -6,7 +6,7 @@ import ./lengths { Length, Position, mm }
 import ./model { extreme_shifts, unevenness_as_built }
 
 fn survey_of(coils: [Coil], experiment: Experiment) -> Survey {
-  Survey(Probe.of(coils, mm(experiment.spacing_error)) else panic("no field"), experiment)
+  Survey(coils, Probe.of(coils, mm(experiment.spacing_error)) else panic("no field"), experiment)
 }
 
 const helmholtz = [coil_at(-42.8, 80), coil_at(42.8, 80)]
@@ -64,13 +64,14 @@ test "and so is a short pair close to the sample" {
 type Span = Int where 1 <= it <= 1600
 
 // The surface's points, worked out without the code's lattice.
-fn surface_of(sample: Sample) -> List<(F64, F64)> {
+fn surface_of(sample: Sample, coils: [Coil]) -> List<(F64, F64)> {
   (radius, end) = (mm(sample.diameter) / 2.0, mm(sample.length) / 2.0)
   steps = List.filled_by(25, step => F64(step) / 24.0)
   match sample.shape {
     :sphere => steps.map(it => (radius * (pi * it).cos(), radius * (pi * it).sin().abs()))
     :cylinder => steps.map(it => (end * (2.0 * it - 1.0), radius))
       + List.filled_by(18, at => (if at < 9 { -end } else { end }, radius * F64(at % 9) / 8.0))
+      + coils.map(coil => (mm(coil.position), radius)).filter(((z, _)) => z.abs() < end)
   }
 }
 
@@ -83,13 +84,12 @@ test "the verdict on a sample of any size agrees with builds that are summed tur
   sample = Sample { shape, diameter: Length(diameter), length: Length(length) }
   experiment = Experiment { ..bare, sample, spacing_error: 2 }
   survey = survey_of(coils, experiment)
+  surface = surface_of(sample, coils)
   worst = extreme_shifts(2, experiment)
-      .flat_map(
-        shifts => surface_of(sample).map(((z, r)) => unevenness_as_built(coils, shifts, z, r))
-      )
+      .flat_map(shifts => surface.map(((z, r)) => unevenness_as_built(coils, shifts, z, r)))
       .max()
     else panic("there are points")
-  as_drawn = surface_of(sample).map(((z, r)) => unevenness_as_built(coils, [0.0, 0.0], z, r)).max()
+  as_drawn = surface.map(((z, r)) => unevenness_as_built(coils, [0.0, 0.0], z, r)).max()
     else panic("there are points")
   expect survey.worst_as_drawn().is_near(as_drawn, 1e-7 * (1.0 + as_drawn))
   expect worst <= survey.worst()

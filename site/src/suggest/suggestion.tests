@@ -1,6 +1,6 @@
 import ../examples
 import ../rules/experiment { Celsius, Experiment, Limit, Rating, Supply, Support }
-import ../rules/fixtures { between }
+import ../rules/fixtures { between, solenoid_and_turn }
 import ../rules/lengths { Allowance, Length, Position, mm }
 import ../rules/model { demand_as_built, extreme_shifts }
 
@@ -75,6 +75,11 @@ test "two pairs that are in each other's way, and in the cold finger's, are pull
   plan.sets[1].coil.position = each(0, 20)
   plan.sets[1].coil.radius = each(101, 135)
   expect Suggestion.of(plan) is none and respaced(plan) is not none
+}
+
+test "a layout with a spot out of tolerance under a small coil isn't suggested as passing" {
+  found = Suggestion.of(solenoid_and_turn(112.5)) else panic("it can be built")
+  expect not found.passes and found.worst.is_near(0.028, 0.0001)
 }
 
 test "a suggestion can't be used once the experiment has changed" {

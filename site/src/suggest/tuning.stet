@@ -5,7 +5,7 @@ import ../rules/experiment { Experiment }
 import ../rules/lengths { mm, nearest_position }
 import ../rules/load { peak_load, stays_cool }
 import ../rules/plan { Plan }
-import ../rules/points { point_at, steps_along, steps_out }
+import ../rules/points { is_between_ends, point_at, point_under, steps_along, steps_out }
 import ../rules/probe { Probe }
 import ../rules/review { probe_for }
 import ../rules/winding { Winding }
@@ -142,6 +142,13 @@ pub fn unevenness(plan: Plan) -> F64 {
       point = point_at(experiment.sample, along, out)
       worst = max(worst, probe.read(point.z, point.r).at_worst)
     }
+  }
+
+  // This skips every other slice, so it also looks under a coil that's on one.
+  for coil in coils {
+    if not is_between_ends(experiment.sample, coil.position) { continue }
+    point = point_under(experiment.sample, coil.position, steps_out)
+    worst = max(worst, probe.read(point.z, point.r).at_worst)
   }
 
   worst
