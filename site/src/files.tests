@@ -1,5 +1,6 @@
-import test_tabs { BrowserTab, css, open_tab }
-import ./pages { enter, finding, notices, outcome }
+import test_tabs { BrowserTab, css, open_tab, role }
+import ./pages { enter, finding, notices, outcome, saved_plan }
+import ./rules/experiment { Millitesla }
 
 with test_tabs
 
@@ -40,9 +41,63 @@ test "a file that's damaged, or whose turns don't fit, is refused" {
   expect tab.is_disabled("Undo")
 }
 
-test "a damaged plan in storage gives way to the first example" {
+const unreadable = "The plan kept in this browser couldn't be read."
+
+test "a damaged plan in storage gives way to the first example, with a notice" {
   tab = open_tab("/")
-  tab.store(:local, "plan", "\{")
+  expect notices(tab) == ""
+  tab.store(
+    :local,
+    "plan",
+    each("\{", "", json.encode(examples.vapor_cell()).replace("168", "169")),
+  )
   tab.reload()
-  expect tab.value("Position") == "57"
+  expect saved_plan(tab) == examples.vapor_cell() and notices(tab) == unreadable
+
+  enter(tab, "Position", "51")
+  tab.reload()
+  expect notices(tab) == ""
+}
+
+const previous = "Your previous plan"
+
+fn menu(tab: BrowserTab) -> List<Text> {
+  tab.click("Examples")
+  items = tab.texts(role(:menuitem))
+  tab.press("escape")
+  items
+}
+
+fn choose_previous(tab: BrowserTab) {
+  tab.click("Examples")
+  tab.click(previous)
+}
+
+fn at_field(example: Example, field: Millitesla) -> Plan {
+  var plan = example.plan()
+  plan.experiment.field = field
+  plan
+}
+
+test "the plan that an example or a file replaces can be brought back after a reload" {
+  set_time_limit(120s)
+  tab = open_tab("/")
+  expect menu(tab) == Example.all.map(it => Text(it.title))
+  tab.click("Sample")
+  enter(tab, "Field", "3")
+  choose(tab, :cryostat)
+  choose(tab, :flow_tube)
+  tab.reload()
+  expect menu(tab).has(previous)
+  choose_previous(tab)
+  expect saved_plan(tab) == at_field(:vapor_cell, 3)
+
+  open_text(tab, json.encode(at_field(:cryostat, 4)))
+  tab.reload()
+  choose_previous(tab)
+  expect saved_plan(tab) == at_field(:vapor_cell, 3)
+  choose_previous(tab)
+  expect saved_plan(tab) == at_field(:cryostat, 4)
+  tab.click("Undo")
+  expect saved_plan(tab) == at_field(:vapor_cell, 3)
 }
