@@ -1,5 +1,5 @@
 import test_tabs { BrowserTab, css, open_tab, role }
-import ./pages { enter, finding, notices, outcome, saved_plan }
+import ./pages { enter, finding, notices, open_with, outcome, saved_plan }
 import ./rules/experiment { Millitesla }
 
 with test_tabs
@@ -100,4 +100,66 @@ test "the plan that an example or a file replaces can be brought back after a re
   expect saved_plan(tab) == at_field(:cryostat, 4)
   tab.click("Undo")
   expect saved_plan(tab) == at_field(:vapor_cell, 3)
+}
+
+// A file may hold an example as it is, or one that has been changed.
+type Step =
+  | edit_it
+  | example(Example)
+  | file(Example, is_changed: Bool)
+  | go_back
+  | undo
+  | reload
+  | swap_tabs
+
+type Steps = List<Step> where it.size <= 8
+
+test "whatever she does in either of two tabs, the last plan of hers to be replaced is kept" (
+  steps: Steps,
+) {
+  set_time_limit(180s)
+  var on_bench = at_field(:empty, 3), kept: Plan? = none
+  var tab = open_with(on_bench), other = open_tab("/")
+  for index, step in steps {
+    before = copy on_bench
+    field = Millitesla(10 + index)
+    match step {
+      :edit_it => {
+        tab.click("Sample")
+        enter(tab, "Field", "{10 + index}")
+        on_bench.experiment.field = field
+      }
+      :example(example) => {
+        choose(tab, example)
+        on_bench = example.plan()
+      }
+      :file(example, is_changed) => {
+        on_bench = if is_changed { at_field(example, 3) } else { example.plan() }
+        open_text(tab, json.encode(on_bench))
+      }
+      :go_back => if kept is some(plan) {
+        choose_previous(tab)
+        on_bench = copy plan
+      }
+      :undo => if tab.is_enabled("Undo") {
+        tab.click("Undo")
+        on_bench = saved_plan(tab)
+      }
+      :reload => tab.reload()
+      :swap_tabs => (tab, other) = (other, tab)
+    }
+
+    is_hers = Example.all.all(example => example.plan() != before)
+    if step is :example(_) | :file(_, _) | :go_back and is_hers and on_bench != before {
+      kept = before
+    }
+
+    expect saved_plan(tab) == on_bench and menu(tab).has(previous) == (kept is not none)
+  }
+
+  tab.reload()
+  if kept is some(plan) {
+    choose_previous(tab)
+    expect saved_plan(tab) == plan
+  }
 }
