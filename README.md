@@ -10,7 +10,6 @@ A scale drawing of wire coils around an experiment, which shows how much of the 
 ## Open questions for the owner
 
 1. **Should a channel have room to spare?** Turns fit if they do at the listed diameter, and a suggested channel is cut to within 0.1 mm of that. The enamel's thickness hasn't been checked against a maker's table, so thicker wire could lose a turn from each layer.
-2. **Should the plan that an example or a file replaces be kept?** Undo brings it back only until the page is reloaded. The alternative is to ask first, or to store it. Likewise, a stored plan that can't be read gives way to the first example with no notice.
 
 ## Using it
 
@@ -19,7 +18,7 @@ A scale drawing of wire coils around an experiment, which shows how much of the 
 3. Or press **Suggest coils**, which respaces your own coils, even if they can't be built where they are, and sizes four classic designs to fit. It may miss a layout that exists, and it doesn't design solenoids.
 4. Print or download the **Build sheet**, which has the positions, wire lengths, current and heat.
 
-The solid green outline is the region that stays even with spacing errors, and the dashed one is the region if every coil is placed exactly. Drag the background to pan, and zoom with the buttons, a pinch or Ctrl and the wheel. When the drawing itself has the focus, the arrow keys pan it, + and - zoom, and 0 shows everything. The plan is kept in the browser, and **Save** and **Open** keep it in a file.
+The solid green outline is the region that stays even with spacing errors, and the dashed one is the region if every coil is placed exactly. Drag the background to pan, and zoom with the buttons, a pinch or Ctrl and the wheel. When the drawing itself has the focus, the arrow keys pan it, + and - zoom, and 0 shows everything. The plan is kept in the browser, and **Save** and **Open** keep it in a file. If you open an example or a file, **Your previous plan** in the **Examples** menu brings back the plan that it replaced, even after a reload.
 
 ## What it decides
 
@@ -34,6 +33,8 @@ The brief leaves these open.
 - **A suggestion that isn't even enough** is still shown, and says so, if nothing better of its kind was found.
 - **Lengths** are kept to 0.1 mm, and the supply's limits to 0.01. An entry with more decimal places is turned down, so that you can round it to the safe side. Only a coil's position and radius are rounded for you.
 - **The coils** are in series, with their layers stacked squarely. There can be eight pairs or single coils. A coil has to clear the cylinder that would hold a spherical sample.
+- **One previous plan** is kept in the browser, when an example or a file replaces a different plan. Choosing it opens it as an example would, so the plan that it replaces is kept in turn. An unchanged example is never kept. If the browser holds your plan but has no room to keep it as the previous one, nothing is opened, and a notice says so.
+- **A stored plan that can't be read** gives way to the first example, with a notice.
 - **It leaves out** tilted or off-axis coils, iron, the Earth's field, the leads, and whether a coil can be slid into place. Temperatures are rough estimates, for a room at 20 °C.
 
 ## The rules, and how they're kept
@@ -75,6 +76,12 @@ The brief leaves these open.
 **Proved.** A layout can only become a suggestion if no point inside a coil or its former is in the sample, a support, the bench or another coil, however they're misplaced within the spacing error.
 
 **Only tested.** Which obstacle is named when a coil is blocked.
+
+### Opening examples never loses the plan that you had before them
+
+**Proved.** A plan is chosen for keeping just when it's neither an unchanged example nor the plan that's being opened.
+
+**Only tested.** That the page asks this each time, stores the plan and brings it back. That's held against a model, for generated edits, examples, files, undos and reloads in two tabs, and is also tried with the browser's storage full.
 
 ### Where the proofs stop
 

@@ -11,6 +11,7 @@ import ./rules/review { Review }
 import ./suggest/suggestion { Suggestion }
 
 live store = storage.slot("plan", examples.vapor_cell(), on.outside_change: start_afresh())
+live previous = storage.slot<Plan?>("previous-plan", none)
 var history = History<Plan>.new(200)
 var chosen_set = 0
 
@@ -29,6 +30,8 @@ var drag: Drag? = none
 
 pub live is_dragging = @drag is not none
 pub live saved_plan = @store.value
+pub live previous_plan = @previous.value
+pub live is_unreadable = @store.is_unreadable
 pub live plan = @drag.map(it => it.applied_to(@saved_plan)) else @saved_plan
 pub live experiment = @plan.experiment
 pub live coils = @plan.named_coils()
@@ -54,9 +57,22 @@ pub fn change(make_change: fn(edit Plan)) {
   @store.set(changed)
 }
 
-pub fn open(take other: Plan) {
+// Returns false, and opens nothing, if that would leave no stored copy of her plan.
+pub fn open(take other: Plan) -> Bool {
+  if examples.is_worth_keeping(@store.value, other) {
+    earlier = copy @previous.value
+    @previous.set(@store.value)
+
+    // If the browser couldn't store her plan in the first place, there's no copy to protect.
+    if @previous.has_failed and not @store.has_failed {
+      @previous.set(earlier)
+      return false
+    }
+  }
+
   change(it => it = copy other)
   select(0)
+  true
 }
 
 pub fn use(suggestion: Suggestion) {

@@ -22,6 +22,18 @@ pub fn Example.plan(self) -> Plan {
   }
 }
 
+// Whether a plan has to be kept when another is opened in its place.
+pub fn is_worth_keeping(replaced: Plan, opened: Plan) -> Bool {
+  // A plan that isn't kept can still be had, from the bench or from the menu.
+  claim result or replaced == opened or any example: Example { replaced == example.plan() }
+
+  // Looking through the examples can't push hers out, and nor can opening the same plan again.
+  claim every example: Example { if replaced == example.plan() { not result } }
+  claim if replaced == opened { not result }
+
+  replaced != opened and Example.all.all(example => example.plan() != replaced)
+}
+
 // The first visit opens on this. Its coils are a little too far apart, which leaves something to
 // do.
 pub fn vapor_cell() -> Plan {

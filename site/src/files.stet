@@ -10,6 +10,13 @@ import ./drawing/viewport
 import ./examples { Example }
 import ./rules/plan { Plan }
 
+// It stays until it's dismissed, since she might take the example for her own plan.
+task report_unreadable_plan {
+  run while bench.is_unreadable
+
+  toasts.show("The plan kept in this browser couldn't be read.", kind: :warning, duration: 0s)
+}
+
 pub view FileButtons() {
   <menus.Menu class="ghost">
     view label() {
@@ -18,6 +25,9 @@ pub view FileButtons() {
     }
     for example in Example.all {
       <menus.MenuItem on.click={open(example.plan())}>{example.title}</menus.MenuItem>
+    }
+    if bench.previous_plan is some(plan) {
+      <menus.MenuItem on.click={open(plan)}>"Your previous plan"</menus.MenuItem>
     }
   </menus.Menu>
   <uploads.FileButton
@@ -32,8 +42,13 @@ pub view FileButtons() {
 }
 
 fn open(take plan: Plan) {
-  if plan != bench.saved_plan { toasts.show("Undo will bring back the plan that you had.") }
-  bench.open(plan)
+  is_different = plan != bench.saved_plan
+  if not bench.open(plan) {
+    toasts.show("This browser has no room to keep your plan, so it wasn't replaced.", kind: :error)
+    return
+  }
+
+  if is_different { toasts.show("Undo will bring back the plan that you had.") }
   viewport.fit()
 }
 

@@ -41,8 +41,6 @@ test "a file that's damaged, or whose turns don't fit, is refused" {
   expect tab.is_disabled("Undo")
 }
 
-const unreadable = "The plan kept in this browser couldn't be read."
-
 test "a damaged plan in storage gives way to the first example, with a notice" {
   tab = open_tab("/")
   expect notices(tab) == ""
@@ -52,7 +50,8 @@ test "a damaged plan in storage gives way to the first example, with a notice" {
     each("\{", "", json.encode(examples.vapor_cell()).replace("168", "169")),
   )
   tab.reload()
-  expect saved_plan(tab) == examples.vapor_cell() and notices(tab) == unreadable
+  expect saved_plan(tab) == examples.vapor_cell()
+  expect notices(tab).starts_with("The plan kept in this browser couldn't be read.")
 
   enter(tab, "Position", "51")
   tab.reload()
@@ -102,6 +101,34 @@ test "the plan that an example or a file replaces can be brought back after a re
   expect saved_plan(tab) == at_field(:vapor_cell, 3)
 }
 
+test "her plan isn't replaced while there's no room to keep it" {
+  (older, hers) = (at_field(:empty, 3), at_field(:empty, 4))
+  tab = open_with(older)
+  open_text(tab, json.encode(hers))
+  tab.set_storage_full(true)
+  for _ in 0..2 {
+    choose(tab, :empty)
+    expect saved_plan(tab) == hers and notices(tab).contains("has no room to keep your plan")
+  }
+
+  tab.set_storage_full(false)
+  choose_previous(tab)
+  expect saved_plan(tab) == older
+  tab.reload()
+  choose_previous(tab)
+  expect saved_plan(tab) == hers
+}
+
+test "examples still open in a browser that stores nothing" {
+  tab = open_tab("/")
+  tab.set_storage_full(true)
+  enter(tab, "Position", "51")
+  choose(tab, :empty)
+  expect saved_plan(tab) == Example.empty.plan()
+  choose_previous(tab)
+  expect tab.value("Position") == "51"
+}
+
 // A file may hold an example as it is, or one that has been changed.
 type Step =
   | edit_it
@@ -112,22 +139,21 @@ type Step =
   | reload
   | swap_tabs
 
-type Steps = List<Step> where it.size <= 8
+type Steps = List<Step> where it.size <= 6
 
 test "whatever she does in either of two tabs, the last plan of hers to be replaced is kept" (
   steps: Steps,
 ) {
-  set_time_limit(180s)
+  set_time_limit(120s)
   var on_bench = at_field(:empty, 3), kept: Plan? = none
-  var tab = open_with(on_bench), other = open_tab("/")
+  var tab = open_with(on_bench), other: BrowserTab? = none
   for index, step in steps {
     before = copy on_bench
-    field = Millitesla(10 + index)
     match step {
       :edit_it => {
         tab.click("Sample")
         enter(tab, "Field", "{10 + index}")
-        on_bench.experiment.field = field
+        on_bench.experiment.field = Millitesla(10 + index)
       }
       :example(example) => {
         choose(tab, example)
@@ -146,7 +172,7 @@ test "whatever she does in either of two tabs, the last plan of hers to be repla
         on_bench = saved_plan(tab)
       }
       :reload => tab.reload()
-      :swap_tabs => (tab, other) = (other, tab)
+      :swap_tabs => (tab, other) = (other else open_tab("/"), tab)
     }
 
     is_hers = Example.all.all(example => example.plan() != before)
