@@ -7,10 +7,6 @@ A scale drawing of wire coils around an experiment, which shows how much of the 
     stet prove
     stet release    # writes the site to site/dist
 
-## Open questions for the owner
-
-1. **Should a channel have room to spare?** Turns fit if they do at the listed diameter, and a suggested channel is cut to within 0.1 mm of that. The enamel's thickness hasn't been checked against a maker's table, so thicker wire could lose a turn from each layer.
-
 ## Using it
 
 1. Under **Sample**, enter the paper's field, the tolerance and the sample's size. Add what's in the way under **Supports**, and the supply's limits under **Power**.
@@ -32,6 +28,7 @@ The brief leaves these open.
 - **"Hottest allowed"** applies to a winding's inside. That's hotter than its surface by P · w · d / (8 · k · L · (w² + d²)), where P is the coil's heat, L is the mean length of its turns, and w and d are the width and depth that its wire takes up. k is assumed to be 0.5 W/m·K. The heat is worked out with the worst-case current, and with all the copper at the inside's temperature.
 - **A suggestion that isn't even enough** is still shown, and says so, if nothing better of its kind was found.
 - **Lengths** are kept to 0.1 mm, and the supply's limits to 0.01. An entry with more decimal places is turned down, so that you can round it to the safe side. Only a coil's position and radius are rounded for you.
+- **Channels get no margin.** Turns fit if they do at the wire's listed outer diameter, and a suggested channel is cut to within 0.1 mm of that. Thicker wire could lose a turn from each layer.
 - **The coils** are in series, with their layers stacked squarely. There can be eight pairs or single coils. A coil has to clear the cylinder that would hold a spherical sample.
 - **One previous plan** is kept in the browser, when an example or a file replaces a different plan. Choosing it opens it as an example would, so the plan that it replaces is kept in turn. An unchanged example is never kept. If the browser holds your plan but has no room to keep it as the previous one, nothing is opened, and a notice says so.
 - **A stored plan that can't be read** gives way to the first example, with a notice.
@@ -43,7 +40,7 @@ The brief leaves these open.
 
 **Proved.** No winding has too many turns, even one read from a file. Its layers hold exactly its turns, and stay within the channel's width and depth. No square stack of turns that fits is turned down.
 
-**Only tested.** The copper's diameters. The enamel's thickness is a typical figure, so check it against your spool.
+**Only tested.** The copper's diameters, and that each of the twelve outer diameters stays as it is, to the micron. The enamel's thickness is a typical figure, so check it against your spool.
 
 ### A layout passes only if all the checked points are within tolerance
 

@@ -16,6 +16,30 @@ test "a winding has from one turn to a full channel" {
   expect wound(1).layers().count() == 1
 }
 
+// A tenth of a millimeter over 100 turns is a micron on each, so this fixes every outer diameter.
+table hundred_turns_wide(wire: Wire) -> Length {
+  :awg10 => 270.3
+  :awg12 => 216.3
+  :awg14 => 173.2
+  :awg16 => 138.4
+  :awg18 => 111.0
+  :awg20 => 89.2
+  :awg22 => 71.4
+  :awg24 => 57.7
+  :awg26 => 46.2
+  :awg28 => 37.3
+  :awg30 => 30.2
+  :awg32 => 24.9
+}
+
+test "a layer holds 100 turns at the listed width, and 99 if it's any narrower" {
+  for wire in Wire.all {
+    width = hundred_turns_wide(wire)
+    expect Channel { width, depth: 3 }.turns_per_layer(wire) == 100
+    expect Channel { width: width - 0.1, depth: 3 }.turns_per_layer(wire) == 99
+  }
+}
+
 test "thicker wire keeps only the turns that fit" {
   expect wound(40).rewound(:awg12, small)?.turns == 10
   expect wound(40).rewound(:awg30, small)?.turns == 40
