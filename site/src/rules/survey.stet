@@ -10,6 +10,7 @@ pub type Survey { pub readonly checked: List<Checked>, pub readonly tolerance: F
 
 pub fn Survey.new(coils: [Coil], probe: Probe, experiment: Experiment) -> Survey {
   claim result.is_even() == is_even_everywhere(coils, probe, experiment)
+  claim identical(result.checked.map(it => it.point), checked_points(experiment.sample, coils))
 
   Survey {
     checked: checked_points(experiment.sample, coils)
