@@ -28,7 +28,10 @@ pub fn is_worth_keeping(replaced: Plan, opened: Plan) -> Bool {
   claim result or replaced == opened or any example: Example { replaced == example.plan() }
 
   // Looking through the examples can't push hers out, and nor can opening the same plan again.
-  claim every example: Example { if replaced == example.plan() { not result } }
+  claim every example: Example {
+    if replaced == example.plan() { not result }
+  }
+
   claim if replaced == opened { not result }
 
   replaced != opened and Example.all.all(example => example.plan() != replaced)

@@ -98,6 +98,10 @@ spec fn is_at(point: Point, sample: Sample, along: Int, out: Int) -> Bool {
   }
 }
 
+spec fn is_near(point: Point, z: F64, r: F64) -> Bool {
+  (point.z - z).abs() <= 1e-9 and (point.r - r).abs() <= 1e-9
+}
+
 // If the coil is between a cylinder's ends, there are points under it, from the axis to the
 // surface.
 pub spec fn looks_under(points: [Point], coil: Coil, sample: Sample) -> Bool {
@@ -116,11 +120,13 @@ spec fn is_under(point: Point, coil: Coil, sample: Sample, out: Int) -> Bool {
     and (point.r - F64(out) / 8.0 * radius).abs() <= 1e-9
 }
 
+// These are two ways to work out one place, and they may round differently.
 proof fn same_slice(length: Int, steps: Int, position: Int) {
   require 1 <= length <= 20_000 and -12 <= steps <= 12 and length * steps == 24 * position
   claim (F64(length) * F64(steps) / 240.0 - F64(position) / 10.0).abs() <= 1e-9
 }
 
+// A coil that's exactly on one of the lattice's slices needs no other.
 proof fn lattice_looks_under(points: [Point], coil: Coil, sample: Sample) {
   require points.size >= 225 and identical(points[..225], sample_points(sample)[..])
   require is_between_ends(sample, coil.position) and is_on_a_slice(sample, coil.position)
@@ -133,14 +139,11 @@ proof fn lattice_looks_under(points: [Point], coil: Coil, sample: Sample) {
   prove every out in 0..=8 { is_under(points[9 * along + out], coil, sample, out) }
 }
 
+// Adding points takes none away.
 proof fn still_looks_under(before: [Point], after: [Point], coil: Coil, sample: Sample) {
   require after.size >= before.size and identical(after[..before.size], before)
   require looks_under(before, coil, sample)
   claim looks_under(after, coil, sample)
-}
-
-spec fn is_near(point: Point, z: F64, r: F64) -> Bool {
-  (point.z - z).abs() <= 1e-9 and (point.r - r).abs() <= 1e-9
 }
 
 // A cylinder's lattice is square. A sphere's runs out along spokes, which all share its center.

@@ -144,7 +144,7 @@ pub fn unevenness(plan: Plan) -> F64 {
     }
   }
 
-  // This skips every other slice, so it also looks under a coil that's on one.
+  // A coil could hide between those slices, even if it's on one that the full survey has.
   for coil in coils {
     if not is_between_ends(experiment.sample, coil.position) { continue }
     point = point_under(experiment.sample, coil.position, steps_out)
