@@ -9,10 +9,10 @@ A scale drawing of wire coils around an experiment, which shows how much of the 
 
 ## Using it
 
-1. Under **Sample**, enter the paper's field, the tolerance and the sample's size. Add what's in the way under **Supports**, and the supply's limits under **Power**.
+1. Under **Sample**, enter the paper's field, the tolerance and the sample's size. Add what's in the way under **Supports**, the supply's limits under **Power**, and any spools that you want to use under **Wire**.
 2. Drag a coil sideways to move it, or up and down to resize it. Escape puts it back. The arrow keys move it by 0.1 mm, or by 1 mm with Shift. Its wire and turns are under **Coils**.
-3. Or press **Suggest coils**, which respaces your own coils, even if they can't be built where they are, and sizes four classic designs to fit. It may miss a layout that exists, and it doesn't design solenoids.
-4. Print or download the **Build sheet**, which has the positions, wire lengths, current and heat.
+3. Or press **Suggest coils**, which respaces your own coils, even if they can't be built where they are, and tries seven designs: four classic ones, a fitted pair, a solenoid, and a solenoid with end coils. **It may miss a layout that exists.**
+4. Print or download the **Build sheet**, which has the positions, wire lengths, current and heat, and says how much of each gauge you need.
 
 The solid green outline is the region that stays even with spacing errors, and the dashed one is the region if every coil is placed exactly. Drag the background to pan, and zoom with the buttons, a pinch or Ctrl and the wheel. When the drawing itself has the focus, the arrow keys pan it, + and - zoom, and 0 shows everything. The plan is kept in the browser, and **Save** and **Open** keep it in a file. If you open an example or a file, **Your previous plan** in the **Examples** menu brings back the plan that it replaced, even after a reload.
 
@@ -27,6 +27,11 @@ The brief leaves these open.
 - **A layout passes** if it's also clear of everything, within the supply's limits and cool enough. The supply has to manage with every coil misplaced and as hot as is allowed.
 - **"Hottest allowed"** applies to a winding's inside. That's hotter than its surface by P · w · d / (8 · k · L · (w² + d²)), where P is the coil's heat, L is the mean length of its turns, and w and d are the width and depth that its wire takes up. k is assumed to be 0.5 W/m·K. The heat is worked out with the worst-case current, and with all the copper at the inside's temperature.
 - **A suggestion that isn't even enough** is still shown, and says so, if nothing better of its kind was found.
+- **A fitted pair** is two matching coils, with whatever spacing, radius and channel suit the room and the field. It's tried only if no Helmholtz pair passes.
+- **A solenoid** is one coil at 0, with every layer full, and a channel at least as wide as its inner diameter. Its former's bore is at least 2 mm wider than the sample. **End coils** are a pair that evens out its ends.
+- **Cards that pass come first** once the search has ended, and the designs that were tried and gave nothing are named.
+- **Spools** belong to the plan. There's at most one for each gauge, with 0.1 to 100,000 m on it, in steps of 0.1. They never change the verdict or the CSV.
+- **The need of a gauge** is the build sheet's length for each coil of that gauge, plus 1 m each for leads. If any spool is listed, the seven designs use only listed gauges, and need no more of each than there is. Exactly enough is enough. Your own coils are respaced whatever the spools, since they may be wound already.
 - **Lengths** are kept to 0.1 mm, and the supply's limits to 0.01. An entry with more decimal places is turned down, so that you can round it to the safe side. Only a coil's position and radius are rounded for you.
 - **Channels get no margin.** Turns fit if they do at the wire's listed outer diameter, and a suggested channel is cut to within 0.1 mm of that. Thicker wire could lose a turn from each layer.
 - **The coils** are in series, with their layers stacked squarely. There can be eight pairs or single coils. A coil has to clear the cylinder that would hold a spherical sample.
