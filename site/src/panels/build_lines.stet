@@ -59,9 +59,6 @@ fn line_for(named: Named, amps: F64?) -> Line {
 
 fn sum_of(title: Str, coils: [Named], amps: F64?) -> Line {
   ohms = coils.sum(it => it.coil.ohms())
-
-  // Each length is rounded up to a whole 10 cm, so that wire which is cut to it is never short.
-  meters = coils.sum(it => (it.coil.wire_meters() * 10.0).ceil()) / 10.0
   Line {
     coil: title,
     position: "",
@@ -70,7 +67,7 @@ fn sum_of(title: Str, coils: [Named], amps: F64?) -> Line {
     wire: "",
     turns: "{coils.sum(it => it.coil.winding.turns)}",
     layers: "",
-    meters: meters.to_fixed(1),
+    meters: "{coils.sum(it => it.coil.cut_length())}",
     ohms: rounded(ohms),
     watts: amps.map(current => rounded(Load { amps: current, ohms }.watts())) else "",
     grams: rounded(coils.sum(it => it.coil.grams())),

@@ -1,7 +1,7 @@
 // Circular coils on the shared axis. They're all wired in series.
 import json { Json }
 import math { tau }
-import ./lengths { Length, Position, mm }
+import ./lengths { Length, Meters, Position, mm }
 import ./winding { Winding }
 
 // The position is the middle of the channel, and the radius is its floor, where the wire begins.
@@ -49,6 +49,11 @@ pub fn Coil.wire_meters(self) -> F64 {
   in_full_layers = full * F64(layers.turns_each) * @layer_radius((full - 1.0) / 2.0)
   in_last_layer = F64(layers.left_over) * @layer_radius(full)
   tau * (in_full_layers + in_last_layer) / 1000.0
+}
+
+// It's rounded up to a whole 10 cm, so that wire which is cut to it is never short.
+pub fn Coil.cut_length(self) -> Meters {
+  Meters.units((@wire_meters() * 10.0).ceil().to_int() else panic("a coil's wire has an end"))
 }
 
 pub fn Coil.mean_radius(self) -> F64 { @wire_meters() * 1000.0 / tau / F64(@winding.turns) }

@@ -1,6 +1,7 @@
 // Everything that's given before any coil is placed.
 import json { Json }
 import ./lengths { Allowance, Distance, Length, Position }
+import ./spools { Spools }
 
 pub type Fine = Decimal(4)
 pub type Rating = Decimal(2)
@@ -63,6 +64,7 @@ pub data Experiment {
   supply: Supply,
   cooling: Cooling,
   hottest: Celsius,  // No winding may get hotter than this.
+  spools: Spools = [],
 }
 
 pub Experiment is Json

@@ -9,6 +9,9 @@ pub type Length = Mm where 0.1 <= it <= 2000
 pub type Distance = Mm where 0 <= it <= 2000
 pub type Allowance = Mm where 0 <= it <= 20
 
+// A length of wire is kept as exact tenths of a meter.
+pub type Meters = Decimal(1)
+
 // Wire is measured in microns, and half of any length is a whole number of them.
 pub fn microns(length: Mm) -> Int { length.units * 100 }
 

@@ -4,6 +4,7 @@ import math { pi }
 import ./coil { Coil }
 import ./experiment { Cooling, Experiment }
 import ./sheet { Field }
+import ./wire { Wire }
 
 // In millimeters. The current is 1, or -1 if it runs backward.
 data Turn { z: F64, radius: F64, current: F64 }
@@ -114,4 +115,16 @@ pub fn extreme_shifts(count: Int, experiment: Experiment) -> List<List<F64>> {
   List.filled_by(1 << count, sides => {
     List.filled_by(count, index => if (sides >> index) % 2 == 0 { -error } else { error })
   })
+}
+
+// In tenths of a meter. Each coil's turns are rounded up to one, and it has a meter of leads.
+pub fn tenths_needed(wire: Wire, coils: [Coil]) -> Int {
+  var tenths = 0
+  for coil in coils {
+    if coil.winding.wire != wire { continue }
+    millimeters = turns_of(coil).sum(turn => 2.0 * pi * turn.radius)
+    tenths += (millimeters / 100.0).ceil().to_int_clamped() + 10
+  }
+
+  tenths
 }

@@ -1,0 +1,47 @@
+// The wire on the person's shelf, and how much of it a layout needs.
+import ./coil { Coil }
+import ./lengths { Meters }
+import ./wire { Wire }
+
+pub type Stock = Meters where 0.1 <= it <= 100_000
+
+pub data Spool { wire: Wire, length: Stock }
+
+pub type Spools = List<Spool> where lists_each_gauge_once(it), "lists a gauge twice"
+
+fn lists_each_gauge_once(spools: [Spool]) -> Bool {
+  spools.all(spool => spools.count(other => other.wire == spool.wire) == 1)
+}
+
+// Each coil takes this much more than its turns do.
+pub const leads: Meters = 1
+
+pub data Need { key wire: Wire, length: Meters }
+
+// There's one for each gauge that's used, with the thickest first.
+pub fn needs(coils: [Coil]) -> List<Need> {
+  Wire.all
+    .filter(wire => coils.any(coil => coil.winding.wire == wire))
+    .map(wire => Need { wire, length: need_of(wire, coils) })
+}
+
+pub fn need_of(wire: Wire, coils: [Coil]) -> Meters {
+  Meters.units(coils.sum(coil => {
+    if coil.winding.wire == wire { coil.cut_length().units + leads.units } else { 0 }
+  }))
+}
+
+pub fn stock_of(wire: Wire, spools: [Spool]) -> Meters {
+  spools.first_where(spool => spool.wire == wire)?.length else 0
+}
+
+// It's none if there's enough.
+pub fn Need.shortfall(self, spools: [Spool]) -> Meters? {
+  stock = stock_of(@wire, spools)
+  if @length > stock { @length - stock } else { none }
+}
+
+// Someone who lists no spools may use any wire.
+pub fn has_wire_for(coils: [Coil], spools: [Spool]) -> Bool {
+  spools.is_empty() or Wire.all.all(wire => need_of(wire, coils) <= stock_of(wire, spools))
+}
