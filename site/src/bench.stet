@@ -21,6 +21,7 @@ pub table Topic | label: Str {
   sample        | "Sample"
   supports      | "Supports"
   power         | "Power"
+  wire          | "Wire"
 }
 
 pub var topic = Topic.coils

@@ -1,5 +1,5 @@
-import test_tabs { BrowserTab, css, open_tab, role }
-import ./pages { enter, finding, notices, open_with, outcome, saved_plan }
+import test_tabs { BrowserTab, open_tab, role }
+import ./pages { enter, finding, notices, open_text, open_with, outcome, saved_plan }
 import ./rules/experiment { Millitesla }
 
 with test_tabs
@@ -7,11 +7,6 @@ with test_tabs
 fn choose(tab: BrowserTab, example: Example) {
   tab.click("Examples")
   tab.click(example.title)
-}
-
-fn open_text(tab: BrowserTab, text: Str) {
-  tab.add_file("plan.json", "application/json", text.bytes)
-  tab.type(css("input[type=file]"), "plan.json")
 }
 
 test "the later examples pass, and opening one can be undone" {

@@ -10,6 +10,11 @@ pub fn open_with(plan: Plan) -> BrowserTab {
   tab
 }
 
+pub fn open_text(tab: BrowserTab, text: Str) {
+  tab.add_file("plan.json", "application/json", text.bytes)
+  tab.type(css("input[type=file]"), "plan.json")
+}
+
 // The plan on the bench, as Save writes it.
 pub fn saved_plan(tab: BrowserTab) -> Plan {
   tab.click("Save")
@@ -33,6 +38,13 @@ pub fn finding(tab: BrowserTab, title: Str) -> List<Text> {
 pub fn enter(tab: BrowserTab, label: Str, text: Str) {
   tab.type(label, text)
   tab.press_in(label, "enter")
+}
+
+pub fn add_spool(tab: BrowserTab, gauge: Str, meters: Str) {
+  tab.click(css("[role=tab]", text: "Wire"))
+  tab.click("Add a spool")
+  tab.type("Gauge", gauge)
+  enter(tab, "Length left", meters)
 }
 
 pub fn notices(tab: BrowserTab) -> Text { tab.texts(css(".toast")).join(" ") }

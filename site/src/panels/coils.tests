@@ -43,7 +43,7 @@ test "a smaller channel or a thicker wire keeps the turns that fit, and says so"
   enter(tab, "Channel width", "11.1")
   expect tab.value("Turns") == "120"
   expect notices(tab).contains("There's only room for 120 of the 168 turns now.")
-  tab.type("Wire", "AWG 14")
+  tab.type(css("select[aria-label=Wire]"), "AWG 14")
   expect tab.value("Turns") == "48"
   enter(tab, "Channel depth", "1.7")
   expect tab.value("Channel depth") == "14"

@@ -1,7 +1,8 @@
 // The fields that the panels are made of.
 import widgets/toasts
 import ../rules/experiment { Celsius, Fine, Limit, Millitesla, Percent, Rating }
-import ../rules/lengths { Allowance, Distance, Length, Mm, Position }
+import ../rules/lengths { Allowance, Distance, Length, Meters, Mm, Position }
+import ../rules/spools { Stock }
 
 // How to read one kind of number, and what to say to an entry that isn't one.
 pub data Quantity<T> { unit: Text, read: fn(Str) -> T?, expected: Text }
@@ -12,6 +13,7 @@ pub const distance = Quantity { unit: "mm", read: read_distance, expected: "from
 pub const allowance = Quantity { unit: "mm", read: read_allowance, expected: "from 0 to 20" }
 pub const field = Quantity { unit: "mT", read: read_field, expected: "from 0.0001 to 2000" }
 pub const percent = Quantity { unit: "%", read: read_percent, expected: "from 0.01 to 20" }
+pub const stock = Quantity { unit: "m", read: read_stock, expected: "from 0.1 to 100000" }
 
 pub const celsius = Quantity {
   unit: "°C",
@@ -33,6 +35,7 @@ fn read_distance(text: Str) -> Distance? { Distance.of(try read_decimal<Mm>(text
 fn read_allowance(text: Str) -> Allowance? { Allowance.of(try read_decimal<Mm>(text)) }
 fn read_field(text: Str) -> Millitesla? { Millitesla.of(try read_decimal<Fine>(text)) }
 fn read_percent(text: Str) -> Percent? { Percent.of(try read_decimal<Fine>(text)) }
+fn read_stock(text: Str) -> Stock? { Stock.of(try read_decimal<Meters>(text)) }
 fn read_limit(text: Str) -> Limit? { Limit.of(try read_decimal<Rating>(text)) }
 fn read_celsius(text: Str) -> Celsius? { Celsius.of(try text.to_int()) }
 fn read_whole(text: Str) -> Int? { text.to_int() }

@@ -4,6 +4,7 @@ import ../bench { Topic }
 import ./coils { CoilsPanel }
 import ./power { PowerPanel }
 import ./sample { SamplePanel }
+import ./spools { SpoolsPanel }
 import ./supports { SupportsPanel }
 
 pub view Sidebar() {
@@ -23,6 +24,7 @@ pub view Sidebar() {
         :sample => <SamplePanel/>
         :supports => <SupportsPanel/>
         :power => <PowerPanel/>
+        :wire => <SpoolsPanel/>
       }
     </tabs.Panel>
   </aside>

@@ -142,13 +142,15 @@ table given_under(topic: Topic) -> List<Text> {
   :sample   => ["Field", "Tolerance", "Diameter", "Length"]
   :supports => ["Axis height", "Position", "Length along axis", "Gap from axis", "Reach outward"]
   :power    => ["Current limit", "Voltage limit", "Power limit", "Hottest allowed"]
+  :wire     => ["Length left"]
 }
 
 test "every number that's given is kept exactly, or else turned down with a notice" {
   set_time_limit(300s)
   topic = each(Topic.all)
   tab = open_tab("/")
-  tab.click(topic.label)
+  tab.click(css("[role=tab]", text: topic.label))
+  if topic == :wire { tab.click("Add a spool") }
   labels = given_under(topic)
   expect tab.count(css(".sidebar .input")) == labels.size + if topic == :coils { 2 } else { 0 }
 
