@@ -35,7 +35,7 @@
 
   header { --gap: 6px }
   h2 { margin: 0; font-size: 15px }
-  .setting { margin: 0 }
+  .setting, .needs * { margin: 0 }
   th, th * { white-space: normal }
   tr { --row-background: var(--card) }
 }

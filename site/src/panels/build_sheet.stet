@@ -5,6 +5,7 @@ import extra/data_table
 import ../bench
 import ../figures { entered, rounded, rounded_up }
 import ../rules/review { Running }
+import ../rules/spools { Need, Spool, needs }
 import ./build_lines { as_csv, build_lines, headings }
 
 pub view BuildSheet() {
@@ -31,9 +32,10 @@ pub view BuildSheet() {
     </header>
     if bench.review.running is some(running) { <Setting running={running}/> }
     <data_table.Table table={@table} label="Coils to wind" empty="There are no coils to wind yet."/>
+    if not bench.coils.is_empty() { <Needs/> }
     <p class="note">
       "Positions are to the middle of each channel. Wind the turns side by side, and keep each layer "
-      "centered in its channel. Lengths leave out the leads, and resistance and heat are at 20 °C."
+      "centered in its channel. The table leaves out the leads, and resistance and heat are at 20 °C."
     </p>
   </section>
 }
@@ -50,4 +52,21 @@ view Setting(running: Running) {
     }
     if not bench.review.passes() { <b class="danger">" This layout doesn't pass yet."</b> }
   </p>
+}
+
+view Needs() {
+  <div class="needs">
+    <p>"With 1 m for each coil's leads, you need:"</p>
+    <ul>
+      for need in needs(bench.plan.coils()) {
+        <li>"{need.label()}{against(need, bench.experiment.spools)}"</li>
+      }
+    </ul>
+  </div>
+}
+
+fn against(need: Need, spools: [Spool]) -> Text {
+  if spools.is_empty() { return "" }
+  short = need.shortfall(spools) else return ", and you have enough"
+  ", and you're {short} m short"
 }

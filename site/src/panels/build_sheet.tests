@@ -1,6 +1,9 @@
 import csv
 import test_tabs { BrowserTab, css, open_tab }
-import ../pages { enter }
+import ../examples { Example }
+import ../pages { add_spool, enter, open_with, outcome }
+import ../rules/coil { CoilSet }
+import ../rules/fixtures { coil_at }
 
 with test_tabs
 
@@ -47,6 +50,7 @@ test "with no coils there's nothing to download" {
   tab = open_tab("/")
   tab.click("Remove")
   expect tab.is_visible("There are no coils to wind yet.") and tab.is_disabled("Download CSV")
+  expect tab.count(css(".needs")) == 0
 }
 
 test "with no spacing error there's nothing to trim" {
@@ -61,4 +65,30 @@ test "reversing a pair reverses both of its coils, and changes no figure" {
   tab.click("Reverse the current")
   expect row(tab, 0).starts_with("A1 (reversed)") and row(tab, 1).starts_with("A2 (reversed)")
   expect tab.texts(css(".verdict")) == before
+}
+
+fn needed(tab: BrowserTab) -> List<Text> { tab.texts(css(".needs li")) }
+
+test "the sheet gives the need of each gauge, and how it compares with her spools" {
+  var plan = Example.vapor_cell.plan()
+  coil = coil_at(100, 50, turns: 10, width: 6, depth: 1, wire: :awg24)
+  plan.sets.push(CoilSet { coil, is_pair: false })
+  tab = open_with(plan)
+  expect needed(tab) == ["216.8 m of AWG 18", "4.2 m of AWG 24"]
+
+  add_spool(tab, "AWG 18", "216.8")
+  expect needed(tab)
+    == ["216.8 m of AWG 18, and you have enough", "4.2 m of AWG 24, and you're 4.2 m short"]
+  enter(tab, "Length left", "216.7")
+  expect needed(tab)[0] == "216.8 m of AWG 18, and you're 0.1 m short"
+}
+
+test "spools change neither the verdict nor the download" {
+  tab = open_with(Example.cryostat.plan())
+  verdict = tab.texts(css(".verdict"))
+  tab.click("Download CSV")
+  add_spool(tab, "AWG 32", "1")
+  tab.click("Download CSV")
+  expect outcome(tab) == "Passes" and tab.texts(css(".verdict")) == verdict
+  expect tab.downloads()[1].body == tab.downloads()[0].body
 }

@@ -18,6 +18,8 @@ pub const leads: Meters = 1
 
 pub data Need { key wire: Wire, length: Meters }
 
+pub fn Need.label(self) -> Text { "{@length} m of {@wire.label()}" }
+
 // There's one for each gauge that's used, with the thickest first.
 pub fn needs(coils: [Coil]) -> List<Need> {
   Wire.all
