@@ -29,7 +29,7 @@ dialog.suggestions {
   }
 
   dt { margin: 0; color: var(--muted-foreground); font-weight: normal }
-  dd { margin: 0; text-align: right }
+  dd { grid-column: 2; margin: 0; text-align: right }
 }
 
 .thumbnail {

@@ -7,7 +7,9 @@ import ../drawing/camera { Camera }
 import ../drawing/thumbnail { Thumbnail, shared_camera }
 import ../drawing/viewport
 import ../figures { entered, percent_up, rounded }
+import ../rules/coil { overall_length }
 import ../rules/lengths { mm }
+import ../rules/spools { needs }
 import ../suggest/families { Family }
 import ../suggest/offer { Offer, find_offer }
 import ../suggest/suggestion { Suggestion }
@@ -93,8 +95,10 @@ view OfferCard(offer: Offer, camera: Camera, on.use) {
       <dd>"{rounded(suggestion.load.watts())} W"</dd>
       <dt>"Diameter"</dt>
       <dd>"{(2.0 * radius).to_fixed(0)} mm"</dd>
+      <dt>"Length"</dt>
+      <dd>"{overall_length(coils)} mm"</dd>
       <dt>"Wire"</dt>
-      <dd>"{coils.sum(coil => coil.wire_meters()).ceil().to_fixed(0)} m"</dd>
+      for need in needs(coils) { <dd>{need.label()}</dd> }
     </dl>
     <button aria-label="Use {offer.title}" on.click={on.use()}>"Use this layout"</button>
   </li>

@@ -1,6 +1,6 @@
 import test_tabs { BrowserTab, css, open_tab, wait }
 import ../examples
-import ../pages { enter, finding, notices, open_with, outcome, saved_plan, unmet }
+import ../pages { add_spool, enter, finding, notices, open_with, outcome, saved_plan, unmet }
 import ../rules/fixtures { water_cooled_pair }
 import ../rules/model { demand_as_built }
 
@@ -19,12 +19,15 @@ test "each suggestion does on the bench what its card said, and can be undone" {
   for title in ["Your coils, respaced", "Helmholtz pair", "Four coils", "Four coils, two sizes"] {
     suggest(tab)
     expect tab.texts(css(".suggestions .badge")) == ["Passes", "Passes", "Passes", "Passes"]
-    card = tab.texts(css(".suggestions li:has([aria-label='Use {title}']) dd"))
+    lines = card(tab, title, "dd")
     tab.click("Use {title}")
     expect outcome(tab) == "Passes" and tab.count(css(".suggestions")) == 0
-    expect finding(tab, "Evenness")[0] == "{card[0]} at worst"
-    expect finding(tab, "Supply")[0] == card[1] and finding(tab, "Heat")[0] == card[2]
-    if title == "Your coils, respaced" { expect card[3..] == ["218 mm", "215 m"] }
+    expect finding(tab, "Evenness")[0] == "{lines[0]} at worst"
+    expect finding(tab, "Supply")[0] == lines[1] and finding(tab, "Heat")[0] == lines[2]
+    if title == "Your coils, respaced" {
+      expect lines[3..] == ["218 mm", "120 mm", "216.8 m of AWG 18"]
+    }
+
     tab.click("Undo")
     expect tab.value("Position") == "57"
   }
@@ -102,4 +105,43 @@ test "closing the dialog in the middle of a search changes nothing" {
   tab.press("escape")
   wait(1s)
   expect tab.count(css(".suggestions")) == 0 and tab.is_disabled("Undo")
+}
+
+fn card(tab: BrowserTab, title: Str, part: Str) -> List<Text> {
+  tab.texts(css(".suggestions li:has([aria-label='Use {title}']) {part}"))
+}
+
+fn titles(tab: BrowserTab) -> List<Text> {
+  tab.texts(css(".suggestions h3"))
+    .map(it => it.replace("Passes", "").replace("Not even enough", "").trim())
+}
+
+test "with one spool, a Helmholtz pair passes, and every new design keeps to that spool" {
+  set_time_limit(120s)
+  (gauge, meters) = each(("AWG 18", 100), ("AWG 22", 250))
+  tab = open_tab("/")
+  add_spool(tab, gauge, "{meters}")
+  spools = saved_plan(tab).experiment.spools
+  suggest(tab)
+  expect card(tab, "Helmholtz pair", ".badge") == ["Passes"]
+  expect card(tab, "Your coils, respaced", "dd")[5..] == ["216.8 m of AWG 18"]
+  for title in titles(tab)[1..] {
+    [need] = card(tab, title, "dd")[5..] else panic("{title} uses two gauges")
+    expect need.ends_with(" m of {gauge}") and (need.cut(' ').0.to_float() else 1e9) <= F64(meters)
+  }
+
+  need = card(tab, "Helmholtz pair", "dd")[5]
+  tab.click("Use Helmholtz pair")
+  expect tab.texts(css(".needs li")) == ["{need}, and you have enough"]
+  expect outcome(tab) == "Passes" and saved_plan(tab).experiment.spools == spools
+}
+
+test "offers are withdrawn when another tab changes the spools" {
+  set_time_limit(120s)
+  (first, second) = (open_tab("/"), open_tab("/"))
+  suggest(first)
+  expect titles(first).has("Helmholtz pair")
+  add_spool(second, "AWG 18", "1")
+  wait(1s)
+  expect titles(first) == ["Your coils, respaced"]
 }

@@ -1,7 +1,7 @@
 // Circular coils on the shared axis. They're all wired in series.
 import json { Json }
 import math { tau }
-import ./lengths { Length, Meters, Position, mm }
+import ./lengths { Length, Meters, Position, microns, mm }
 import ./winding { Winding }
 
 // The position is the middle of the channel, and the radius is its floor, where the wire begins.
@@ -36,6 +36,20 @@ pub spec fn CoilSet.includes(self, coil: Coil) -> Bool {
 }
 
 pub fn coils_of(sets: [CoilSet]) -> List<Coil> { sets.flat_map(set => set.coils()) }
+
+// The distance along the axis over all their channels, to the nearest millimeter.
+pub fn overall_length(coils: [Coil]) -> Int {
+  edges = coils.flat_map(coil => {
+    (middle, reach) = (microns(coil.position), microns(coil.winding.channel.width) / 2)
+    [middle - reach, middle + reach]
+  })
+
+  if (edges.min(), edges.max()) is (some(left), some(right)) {
+    (right - left + 500) / 1000
+  } else {
+    0
+  }
+}
 
 // The radius to the center of the wire, where the first layer is number 0.
 pub fn Coil.layer_radius(self, layer: F64) -> F64 {

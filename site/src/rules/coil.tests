@@ -23,3 +23,11 @@ test "a full coil's resistance and mass come from its 53.75 m of wire" {
   expect coil.ohms().is_near(1.125, 0.001)
   expect coil.grams().is_near(393.5, 0.1)
 }
+
+test "the overall length runs between the furthest edges, whichever coils have them" {
+  (long, short) = (coil_at(0, 20, width: 200), coil_at(96, 40, turns: 10, width: 9))
+  expect overall_length([short, long]) == 201
+  expect overall_length([long, Coil { ..short, position: 95.9 }]) == 200
+  expect overall_length([long, Coil { ..short, position: -50 }]) == 200
+  expect overall_length([short]) == 9 and overall_length([]) == 0
+}

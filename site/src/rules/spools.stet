@@ -44,6 +44,12 @@ pub fn Need.shortfall(self, spools: [Spool]) -> Meters? {
 }
 
 // Someone who lists no spools may use any wire.
+pub fn usable_wires(spools: [Spool]) -> List<Wire> {
+  Wire.all.filter(wire => spools.is_empty() or stock_of(wire, spools) > 0)
+}
+
 pub fn has_wire_for(coils: [Coil], spools: [Spool]) -> Bool {
-  spools.is_empty() or Wire.all.all(wire => need_of(wire, coils) <= stock_of(wire, spools))
+  spools.is_empty() or coils.all(coil => {
+    need_of(coil.winding.wire, coils) <= stock_of(coil.winding.wire, spools)
+  })
 }

@@ -3,6 +3,7 @@ import ../rules/coil { Coil, CoilSet, coils_of }
 import ../rules/experiment { Experiment, Limit, Rating, Supply }
 import ../rules/lengths { Length, Mm, mm, nearest_length, nearest_position }
 import ../rules/review { probe_for }
+import ../rules/spools { has_wire_for, usable_wires }
 import ../rules/winding { Channel, Winding }
 import ../rules/wire { Wire }
 import ./families { Family, Ring }
@@ -27,7 +28,7 @@ fn most_of(limit: Limit) -> Limit { Rating.units(max(limit.units * 4 / 5, 1)) }
 
 // Winding a turn is reckoned to be as much trouble as a gram of copper.
 fn cheapest(family: Family, size: F64, experiment: Experiment) -> List<CoilSet>? {
-  Wire.all
+  usable_wires(experiment.spools)
     .filter_map(wire => fewest_turns(family, size, wire, experiment))
     .min_by(sets => coils_of(sets).sum(coil => coil.grams() + F64(coil.winding.turns)))
 }
@@ -40,6 +41,7 @@ fn fewest_turns(family: Family, size: F64, wire: Wire, experiment: Experiment) -
   while F64(across) * wire.outer_mm() < size / 3.0 {
     sets = family.rings().map(ring => wind(ring, size, wire, across))
     coils = coils_of(sets)
+    if not has_wire_for(coils, experiment.spools) { return none }
     probe = try probe_for(coils, experiment)
     if can_run(coils, probe, experiment) { return sets }
     across += 1 + across / 16

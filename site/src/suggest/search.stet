@@ -50,5 +50,5 @@ fn polished(plan: Plan) -> Suggestion? {
   var best = tuned(plan, knobs)
   for edit set in best.sets { set.coil = trimmed(set.coil) }
 
-  Suggestion.of(best)
+  Suggestion.from_spools(best)
 }

@@ -2,6 +2,7 @@
 import ../rules/load { Load }
 import ../rules/plan { Plan }
 import ../rules/review { Review, can_be_built, is_even }
+import ../rules/spools { has_wire_for }
 import ./tuning { is_only_moved, position_knobs, tuned }
 
 // It carries the experiment that it was checked against, so it can't be used with another.
@@ -24,7 +25,15 @@ pub fn Suggestion.of(plan: Plan) -> Suggestion? {
   Suggestion { plan, passes: review.passes(), worst: running.survey.worst(), load: running.usual }
 }
 
-// Replaces a plan's coils. It does nothing if they were checked against some other experiment.
+// The same, for coils that have yet to be wound from her spools.
+pub fn Suggestion.from_spools(plan: Plan) -> Suggestion? {
+  claim if result is some(it) { identical(it.plan, plan) }
+
+  if has_wire_for(plan.coils(), plan.experiment.spools) { Suggestion.of(plan) } else { none }
+}
+
+// Replaces a plan's coils. It does nothing if they were checked against some other experiment, and
+// that includes its spools.
 pub fn Suggestion.apply_to(self, edit plan: Plan) {
   claim identical(plan.experiment, old plan.experiment)
   claim identical(plan, if @plan.experiment == plan.experiment { @plan } else { old plan })

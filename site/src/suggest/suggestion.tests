@@ -3,6 +3,7 @@ import ../rules/experiment { Celsius, Experiment, Limit, Rating, Supply, Support
 import ../rules/fixtures { between, solenoid_and_turn }
 import ../rules/lengths { Allowance, Length, Position, mm }
 import ../rules/model { demand_as_built, extreme_shifts }
+import ../rules/spools { Spool }
 
 test "respacing finds the best spacing, and then has nothing more to offer" {
   found = respaced(examples.vapor_cell()) else panic("the example can be bettered")
@@ -89,6 +90,23 @@ test "a suggestion can't be used once the experiment has changed" {
   before = plan
   found.apply_to(edit plan)
   expect plan == before
+}
+
+test "a suggestion can't be used with other spools than it was found for" {
+  var plan = examples.vapor_cell()
+  found = respaced(plan) else panic("the example can be bettered")
+  plan.experiment.spools = [Spool { wire: :awg18, length: 500 }]
+  before = plan
+  found.apply_to(edit plan)
+  expect plan == before
+}
+
+test "her own coils are respaced the same, whatever her spools" {
+  var plan = examples.vapor_cell()
+  usual = respaced(plan) else panic("the example can be bettered")
+  plan.experiment.spools = [Spool { wire: :awg32, length: 1 }]
+  expect respaced(plan)?.plan.sets == usual.plan.sets
+  expect Suggestion.from_spools(plan) is none
 }
 
 fn limit_of(needed: F64, hundredths_over: Int) -> Limit {

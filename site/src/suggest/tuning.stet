@@ -8,6 +8,7 @@ import ../rules/plan { Plan }
 import ../rules/points { is_between_ends, point_at, point_under, steps_along, steps_out }
 import ../rules/probe { Probe }
 import ../rules/review { probe_for }
+import ../rules/spools { has_wire_for }
 import ../rules/winding { Winding }
 import ./simplex { minimize }
 
@@ -35,10 +36,17 @@ pub fn tuned(plan: Plan, knobs: [Knob]) -> Plan {
   var values = starting_values(plan, knobs)
   for share in [0.06, 0.015] {
     steps = knobs.map(knob => share * size_of(plan, knob))
-    values = minimize(values, steps, 15 * knobs.size, it => unevenness(turned(plan, knobs, it)))
+    values = minimize(values, steps, 15 * knobs.size, it => cost(turned(plan, knobs, it), knobs))
   }
 
   turned(plan, knobs, values)
+}
+
+// Moving coils takes no wire, so the spools only matter if turns may be added.
+fn cost(plan: Plan, knobs: [Knob]) -> F64 {
+  is_rewound = knobs.any(knob => knob is :turns(_))
+  if is_rewound and not has_wire_for(plan.coils(), plan.experiment.spools) { return F64.infinity() }
+  unevenness(plan)
 }
 
 const places_scanned = 40
