@@ -6,6 +6,7 @@ dialog.suggestions {
 
   h2 { flex: 1; margin: 0 }
   > p { margin: 0 0 14px; color: var(--muted-foreground) }
+  > ul + p { margin: 18px 0 0 }
 
   ul {
     display: grid;

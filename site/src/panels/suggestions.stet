@@ -9,26 +9,32 @@ import ../drawing/viewport
 import ../figures { entered, percent_up, rounded }
 import ../rules/coil { overall_length }
 import ../rules/lengths { mm }
-import ../rules/spools { needs }
+import ../rules/spools { Spool, needs }
 import ../suggest/families { Family }
 import ../suggest/offer { Offer, find_offer }
 import ../suggest/suggestion { Suggestion }
 
 pub view Suggestions(on.close) {
   var offers = List<Offer>()
+  var not_found = List<Text>()
   var is_searching = true
 
   // Another tab may change the plan while this is open, and then the offers no longer apply.
   task look {
     restart on bench.saved_plan
 
-    (@offers, @is_searching) = ([], true)
+    (@offers, @not_found, @is_searching) = ([], [], true)
     plan = copy bench.saved_plan
     for family in [none] + Family.all.map(it => some(it)) {
       found = await worker.run(() => find_offer(family, plan)) else find_offer(family, plan)
-      if found is some(offer) { @offers.push(offer) }
+      if found is some(offer) {
+        @offers.push(offer)
+      } else if family is some(it) {
+        @not_found.push(it.title)
+      }
     }
 
+    @offers.sort_by(offer => not offer.suggestion.passes)
     @is_searching = false
   }
 
@@ -48,7 +54,7 @@ pub view Suggestions(on.close) {
       </button>
     </header>
     <p role="status" aria-busy={@is_searching}>
-      if @is_searching { "Searching…" } else { {advice(@offers)} }
+      if @is_searching { "Searching…" } else { {advice(@offers, bench.experiment.spools)} }
     </p>
     if shared_camera(@offers.map(offer => offer.suggestion.plan)) is some(camera) {
       <ul>
@@ -57,17 +63,24 @@ pub view Suggestions(on.close) {
         }
       </ul>
     }
+    if not @is_searching and not @not_found.is_empty() {
+      <p class="not-found">"Nothing was found for: {@not_found.join("; ")}."</p>
+    }
   </dialog.Dialog>
 }
 
-fn advice(offers: [Offer]) -> Str {
-  if offers.is_empty() {
+fn advice(offers: [Offer], spools: [Spool]) -> Text {
+  if offers.any(offer => offer.suggestion.passes) {
+    return "Each of these clears everything and stays within the supply's limits, even with spacing errors."
+  }
+
+  usual = if offers.is_empty() {
     "No layout was found that clears everything and stays within the supply's limits and the temperature. Try a weaker field, a stronger supply, better cooling or more room."
-  } else if offers.any(offer => offer.suggestion.passes) {
-    "Each of these clears everything and stays within the supply's limits, even with spacing errors."
   } else {
     "These can be built, but none is even enough. Try a smaller spacing error, a higher axis or a looser tolerance."
   }
+
+  if spools.is_empty() { usual } else { "{usual} Other wire, or more of it, may help." }
 }
 
 view OfferCard(offer: Offer, camera: Camera, on.use) {

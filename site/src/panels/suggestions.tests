@@ -11,7 +11,7 @@ fn suggest(tab: BrowserTab) {
   wait(1s)
 }
 
-fn status(tab: BrowserTab) -> Text { tab.texts(css(".suggestions > p")).join("") }
+fn status(tab: BrowserTab) -> Text { tab.texts(css(".suggestions [role=status]")).join("") }
 
 test "each suggestion does on the bench what its card said, and can be undone" {
   set_time_limit(120s)
@@ -82,6 +82,7 @@ test "a near miss is called one, and fails only on evenness" {
   tab = open_with(plan)
   suggest(tab)
   expect status(tab).starts_with("These can be built, but none is even enough.")
+  expect status(tab).ends_with("a looser tolerance.")
   expect tab.texts(css(".suggestions .badge")).all(badge => badge == "Not even enough")
   tab.click("Use Four coils")
   expect unmet(tab) == ["Evenness"]
@@ -144,4 +145,52 @@ test "offers are withdrawn when another tab changes the spools" {
   add_spool(second, "AWG 18", "1")
   wait(1s)
   expect titles(first) == ["Your coils, respaced"]
+}
+
+fn not_found(tab: BrowserTab) -> Text { tab.texts(css(".not-found")).join("") }
+
+test "the vapor cell gets its four cards, and the designs that gave nothing are named" {
+  tab = open_tab("/")
+  suggest(tab)
+  expect titles(tab)
+    == ["Your coils, respaced", "Helmholtz pair", "Four coils", "Four coils, two sizes"]
+  expect tab.texts(css(".suggestions dd:first-of-type")) == ["0.338%", "0.475%", "0.486%", "0.430%"]
+  expect not_found(tab) == "Nothing was found for: Three coils."
+}
+
+test "cards that pass come before those that don't" {
+  set_time_limit(120s)
+  var plan = examples.vapor_cell()
+  plan.experiment.tolerance = 0.1
+  plan.experiment.spacing_error = 0.1
+  tab = open_with(plan)
+  suggest(tab)
+  expect titles(tab)
+    == ["Helmholtz pair", "Four coils", "Four coils, two sizes", "Your coils, respaced"]
+  expect tab.texts(css(".suggestions .badge")).find("Not even enough") == 3
+}
+
+test "with too little wire for any design, each is named, and more wire is advised" {
+  set_time_limit(120s)
+  advice = " Other wire, or more of it, may help."
+  all_named =
+    "Nothing was found for: Helmholtz pair; Three coils; Four coils; Four coils, two sizes."
+  tab = open_tab("/")
+  add_spool(tab, "AWG 18", "1")
+  suggest(tab)
+  expect titles(tab) == ["Your coils, respaced"] and not_found(tab) == all_named
+  expect not status(tab).contains(advice)
+
+  tab.press("escape")
+  tab.click("Sample")
+  enter(tab, "Tolerance", "0.1")
+  suggest(tab)
+  expect status(tab).ends_with("a looser tolerance.{advice}")
+
+  tab.press("escape")
+  tab.click("Coils")
+  tab.click("Remove")
+  suggest(tab)
+  expect titles(tab) == [] and not_found(tab) == all_named
+  expect status(tab).ends_with("or more room.{advice}")
 }
