@@ -8,12 +8,12 @@ import ./lengths { Allowance, microns }
 pub data Box { left: Int, right: Int, inner: Int, outer: Int }
 
 // Boxes that only touch don't overlap.
-fn Box.overlaps(self, other: Box) -> Bool {
+pub fn Box.overlaps(self, other: Box) -> Bool {
   @left < other.right and other.left < @right and @inner < other.outer and other.inner < @outer
 }
 
 // The channel, with a margin along the axis and another across it.
-fn channel_box(coil: Coil, along: Allowance, across: Allowance) -> Box {
+pub fn channel_box(coil: Coil, along: Allowance, across: Allowance) -> Box {
   channel = coil.winding.channel
   reach = microns(channel.width) / 2 + microns(along) + microns(across)
   Box {

@@ -72,4 +72,4 @@ pub fn trimmed(coil: Coil) -> Coil {
   Coil { ..coil, winding: winding.rewound(winding.wire, channel) else panic("a layer fits") }
 }
 
-fn room_for(wires: Int, wire: Wire) -> Length { Mm.units((wires * wire.outer).ceil_div(100)) }
+pub fn room_for(wires: Int, wire: Wire) -> Length { Mm.units((wires * wire.outer).ceil_div(100)) }
