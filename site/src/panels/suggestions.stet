@@ -10,8 +10,8 @@ import ../figures { entered, percent_up, rounded }
 import ../rules/coil { overall_length }
 import ../rules/lengths { mm }
 import ../rules/spools { Spool, needs }
-import ../suggest/families { Family }
-import ../suggest/offer { Offer, find_offer }
+import ../suggest/designs { all_designs }
+import ../suggest/offer { Offer, find_offer, is_worth_trying }
 import ../suggest/suggestion { Suggestion }
 
 pub view Suggestions(on.close) {
@@ -25,12 +25,13 @@ pub view Suggestions(on.close) {
 
     (@offers, @not_found, @is_searching) = ([], [], true)
     plan = copy bench.saved_plan
-    for family in [none] + Family.all.map(it => some(it)) {
-      found = await worker.run(() => find_offer(family, plan)) else find_offer(family, plan)
+    for design in [none] + all_designs().map(it => some(it)) {
+      if not is_worth_trying(design, @offers) { continue }
+      found = await worker.run(() => find_offer(design, plan)) else find_offer(design, plan)
       if found is some(offer) {
         @offers.push(offer)
-      } else if family is some(it) {
-        @not_found.push(it.title)
+      } else if design is some(it) {
+        @not_found.push(it.title())
       }
     }
 

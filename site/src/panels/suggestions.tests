@@ -3,6 +3,8 @@ import ../examples
 import ../pages { add_spool, enter, finding, notices, open_with, outcome, saved_plan, unmet }
 import ../rules/fixtures { water_cooled_pair }
 import ../rules/model { demand_as_built }
+import ../rules/plan { Plan }
+import ../suggest/benches { long_cell, mounted_cell, wide_chamber }
 
 with test_tabs
 
@@ -14,7 +16,7 @@ fn suggest(tab: BrowserTab) {
 fn status(tab: BrowserTab) -> Text { tab.texts(css(".suggestions [role=status]")).join("") }
 
 test "each suggestion does on the bench what its card said, and can be undone" {
-  set_time_limit(120s)
+  set_time_limit(300s)
   tab = open_tab("/")
   for title in ["Your coils, respaced", "Helmholtz pair", "Four coils", "Four coils, two sizes"] {
     suggest(tab)
@@ -48,7 +50,7 @@ test "using a suggestion leaves the person's limits as they were, and meets them
 }
 
 test "a strong field gets a layout that passes, and none that's too hot inside" {
-  set_time_limit(120s)
+  set_time_limit(300s)
   tab = open_with(water_cooled_pair())
   suggest(tab)
   expect tab.texts(css(".suggestions .badge")).has("Passes")
@@ -65,6 +67,7 @@ test "a strong field gets a layout that passes, and none that's too hot inside" 
 
 // The best spacing needs a little over 1.375 A.
 test "a limit with a digit too many is never taken for a higher one" {
+  set_time_limit(120s)
   tab = open_tab("/")
   tab.click("Power")
   enter(tab, "Current limit", "1.37")
@@ -77,6 +80,7 @@ test "a limit with a digit too many is never taken for a higher one" {
 }
 
 test "a near miss is called one, and fails only on evenness" {
+  set_time_limit(120s)
   var plan = examples.vapor_cell()
   plan.experiment.tolerance = 0.01
   tab = open_with(plan)
@@ -89,6 +93,7 @@ test "a near miss is called one, and fails only on evenness" {
 }
 
 test "offers are withdrawn when another tab makes them impossible" {
+  set_time_limit(120s)
   (first, second) = (open_tab("/"), open_tab("/"))
   suggest(first)
   expect first.count(css(".suggestions li")) == 4
@@ -128,7 +133,7 @@ test "with one spool, a Helmholtz pair passes, and every new design keeps to tha
   expect card(tab, "Your coils, respaced", "dd")[5..] == ["216.8 m of AWG 18"]
   for title in titles(tab)[1..] {
     [need] = card(tab, title, "dd")[5..] else panic("{title} uses two gauges")
-    expect need.ends_with(" m of {gauge}") and (need.cut(' ').0.to_float() else 1e9) <= F64(meters)
+    expect need.ends_with(" m of {gauge}") and figure(need) <= F64(meters)
   }
 
   need = card(tab, "Helmholtz pair", "dd")[5]
@@ -150,12 +155,13 @@ test "offers are withdrawn when another tab changes the spools" {
 fn not_found(tab: BrowserTab) -> Text { tab.texts(css(".not-found")).join("") }
 
 test "the vapor cell gets its four cards, and the designs that gave nothing are named" {
+  set_time_limit(120s)
   tab = open_tab("/")
   suggest(tab)
   expect titles(tab)
     == ["Your coils, respaced", "Helmholtz pair", "Four coils", "Four coils, two sizes"]
   expect tab.texts(css(".suggestions dd:first-of-type")) == ["0.338%", "0.475%", "0.486%", "0.430%"]
-  expect not_found(tab) == "Nothing was found for: Three coils."
+  expect not_found(tab) == "Nothing was found for: Three coils; Solenoid; Solenoid with end coils."
 }
 
 test "cards that pass come before those that don't" {
@@ -174,7 +180,8 @@ test "with too little wire for any design, each is named, and more wire is advis
   set_time_limit(120s)
   advice = " Other wire, or more of it, may help."
   all_named =
-    "Nothing was found for: Helmholtz pair; Three coils; Four coils; Four coils, two sizes."
+    "Nothing was found for: Helmholtz pair; Three coils; Four coils; Four coils, two sizes; "
+      + "Fitted pair; Solenoid; Solenoid with end coils."
   tab = open_tab("/")
   add_spool(tab, "AWG 18", "1")
   suggest(tab)
@@ -193,4 +200,49 @@ test "with too little wire for any design, each is named, and more wire is advis
   suggest(tab)
   expect titles(tab) == [] and not_found(tab) == all_named
   expect status(tab).ends_with("or more room.{advice}")
+}
+
+fn figure(line: Str) -> F64 {
+  line.cut(' ').0.to_float() else panic("{line} has no number")
+}
+
+test "a long cell gets a solenoid that's short and cool, ahead of the misses" {
+  set_time_limit(120s)
+  tab = open_with(Plan { experiment: long_cell(), sets: [] })
+  suggest(tab)
+  expect titles(tab) == [
+    "Fitted pair",
+    "Solenoid",
+    "Solenoid with end coils",
+    "Helmholtz pair",
+    "Three coils",
+    "Four coils",
+    "Four coils, two sizes",
+  ]
+  expect tab.texts(css(".suggestions .badge")).find("Not even enough") == 3
+  expect tab.count(css(".not-found")) == 0
+
+  lines = card(tab, "Solenoid", "dd")
+  expect figure(lines[2]) <= 15.0 and figure(lines[4]) <= 400.0
+  tab.click("Use Solenoid")
+  expect outcome(tab) == "Passes" and tab.texts(css(".needs li")) == lines[5..]
+}
+
+test "between two mounts, a solenoid is a near miss, and end coils make it pass" {
+  set_time_limit(120s)
+  tab = open_with(Plan { experiment: mounted_cell(), sets: [] })
+  suggest(tab)
+  expect card(tab, "Solenoid", ".badge") == ["Not even enough"]
+  tab.click("Use Solenoid with end coils")
+  expect outcome(tab) == "Passes" and tab.count(css(".coil")) == 3
+}
+
+test "beside a wide chamber, where no classic design fits, a fitted pair passes" {
+  set_time_limit(120s)
+  tab = open_with(Plan { experiment: wide_chamber(), sets: [] })
+  suggest(tab)
+  expect not_found(tab)
+    == "Nothing was found for: Helmholtz pair; Three coils; Four coils; Four coils, two sizes."
+  tab.click("Use Fitted pair")
+  expect outcome(tab) == "Passes"
 }

@@ -30,7 +30,7 @@ pub fn former_box(coil: Coil, experiment: Experiment) -> Box {
 }
 
 // Everywhere that the coil and its former could end up, given the spacing error.
-fn swept_box(coil: Coil, experiment: Experiment) -> Box {
+pub fn swept_box(coil: Coil, experiment: Experiment) -> Box {
   channel_box(coil, experiment.spacing_error, experiment.former_wall)
 }
 

@@ -54,6 +54,14 @@ pub fn steady_celsius(coil: Coil, amps: F64, cooling: Cooling) -> F64 {
   room_celsius + watts / watts_per_kelvin
 }
 
+// How much of the allowed rise in temperature a winding takes up. It's over 1 if it's too hot, but
+// never infinite, so a search can tell which of two such windings is nearer to staying cool.
+pub fn heat_share(coil: Coil, amps: F64, experiment: Experiment) -> F64 {
+  rise = F64(experiment.hottest) - room_celsius
+  watts = Load { amps, ohms: coil.ohms() * (1.0 + resistance_rise * rise) }.watts()
+  watts * kelvin_per_watt(coil, experiment.cooling) / rise
+}
+
 // This is assumed for enameled turns and the gaps between them, in watts per meter and kelvin.
 const conductivity = 0.5
 

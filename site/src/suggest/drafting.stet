@@ -26,12 +26,14 @@ fn with_headroom(experiment: Experiment) -> Experiment {
 
 fn most_of(limit: Limit) -> Limit { Rating.units(max(limit.units * 4 / 5, 1)) }
 
-// Winding a turn is reckoned to be as much trouble as a gram of copper.
 fn cheapest(family: Family, size: F64, experiment: Experiment) -> List<CoilSet>? {
   usable_wires(experiment.spools)
     .filter_map(wire => fewest_turns(family, size, wire, experiment))
-    .min_by(sets => coils_of(sets).sum(coil => coil.grams() + F64(coil.winding.turns)))
+    .min_by(sets => effort(coils_of(sets)))
 }
+
+// Winding a turn is reckoned to be as much trouble as a gram of copper.
+pub fn effort(coils: [Coil]) -> F64 { coils.sum(coil => coil.grams() + F64(coil.winding.turns)) }
 
 // Fewer turns than this across a channel couldn't be shared out in a family's ratios.
 const fewest_across = 5

@@ -1,10 +1,11 @@
 // The free space round the experiment, and how a coil is fitted into it. A new design is symmetric,
 // so only the right half is looked at, with the supports from the left mirrored onto it.
-import ../rules/clearance { Box, channel_box, sample_box, support_box }
+import ../rules/clearance { Box, channel_box, sample_box, support_box, swept_box }
 import ../rules/coil { Coil }
 import ../rules/experiment { Experiment }
 import ../rules/lengths { Mm, microns }
 import ../rules/winding { Channel, Winding }
+import ./designs { least_radius }
 import ./drafting { room_for }
 
 // The largest boxes that a channel could fill. They overlap, and any channel that's clear on both
@@ -12,19 +13,41 @@ import ./drafting { room_for }
 pub type Rooms { boxes: List<Box>, along: Int, across: Int }
 
 // No position or length can be more than this many microns.
-const furthest = 2_000_000
+pub const furthest = 2_000_000
 
 // A pair's coils have to keep off the center, or they'd meet.
 pub fn Rooms.for_pair(experiment: Experiment) -> Rooms {
-  across = microns(experiment.former_wall)
-  along = across + microns(experiment.spacing_error)
-  whole = Box {
-    left: along,
-    right: furthest,
-    inner: across + 100,
-    outer: microns(experiment.axis_height),
+  Rooms.beyond(microns(experiment.former_wall) + microns(experiment.spacing_error), experiment)
+}
+
+// These reach equally far to each side of the center, and at least as far as their inner radius.
+pub fn Rooms.for_solenoid(experiment: Experiment) -> Rooms {
+  var rooms = Rooms.beyond(0, experiment).round_the_sample(experiment)
+  rooms.boxes.retain(box => box.left == 0 and box.inner <= box.right)
+  for edit box in rooms.boxes {
+    box.right = min(box.right, furthest / 2)
+    box.left = -box.right
   }
 
+  rooms
+}
+
+// These leave a bore for the sample to slide along.
+pub fn Rooms.round_the_sample(take self, experiment: Experiment) -> Rooms {
+  outer = microns(least_radius(experiment)) - @across
+  @leave_out(Box { left: -furthest, right: furthest, inner: 0, outer })
+  self
+}
+
+// What's left once a coil is in place. It's only used once, so it isn't worth tidying.
+pub fn Rooms.beside(self, coil: Coil, experiment: Experiment) -> Rooms {
+  Rooms { boxes: @parts_around(swept_box(coil, experiment)), along: @along, across: @across }
+}
+
+fn Rooms.beyond(left: Int, experiment: Experiment) -> Rooms {
+  across = microns(experiment.former_wall)
+  along = across + microns(experiment.spacing_error)
+  whole = Box { left, right: furthest, inner: across + 100, outer: microns(experiment.axis_height) }
   var rooms = Rooms { boxes: [whole], along, across }
   rooms.leave_out(sample_box(experiment.sample))
   for support in experiment.supports {
@@ -36,8 +59,13 @@ pub fn Rooms.for_pair(experiment: Experiment) -> Rooms {
   rooms
 }
 
-// A channel has to leave room for its former and its spacing error.
 fn Rooms.leave_out(edit self, obstacle: Box) {
+  parts = @parts_around(obstacle)
+  @boxes = parts.filter(part => not parts.any(other => holds(other, part) and other != part))
+}
+
+// A channel has to leave room for its former and its spacing error.
+fn Rooms.parts_around(self, obstacle: Box) -> List<Box> {
   taken = Box {
     left: obstacle.left - @along,
     right: obstacle.right + @along,
@@ -45,8 +73,7 @@ fn Rooms.leave_out(edit self, obstacle: Box) {
     outer: obstacle.outer + @across,
   }
 
-  parts = @boxes.flat_map(box => around(taken, box))
-  @boxes = parts.filter(part => not parts.any(other => other != part and holds(other, part)))
+  @boxes.flat_map(box => around(taken, box))
 }
 
 // What's left of a box on each side of something that's in it.

@@ -1,7 +1,7 @@
 // Small changes to a layout that make its field more even.
 import ../rules/clearance { is_clear, obstacle_for }
 import ../rules/coil { Coil, CoilSet }
-import ../rules/experiment { Experiment }
+import ../rules/experiment { Experiment, Sample }
 import ../rules/lengths { mm, nearest_position }
 import ../rules/load { peak_load, stays_cool }
 import ../rules/plan { Plan }
@@ -142,20 +142,24 @@ pub fn unevenness(plan: Plan) -> F64 {
   if not is_clear(coils, experiment) { return F64.infinity() }
   probe = probe_for(coils, experiment) else return F64.infinity()
   if not can_run(coils, probe, experiment) { return F64.infinity() }
+  worst_on_surface(coils, probe, experiment.sample)
+}
 
+// It looks at every other slice, from the first to the sample's right end.
+pub fn worst_on_surface(coils: [Coil], probe: Probe, sample: Sample, first_slice: Int = 0) -> F64 {
   var worst = 0.0
-  for along in 0..=steps_along by 2 {
+  for along in first_slice..=steps_along by 2 {
     first = if along == 0 or along == steps_along { 0 } else { steps_out }
     for out in first..=steps_out by 2 {
-      point = point_at(experiment.sample, along, out)
+      point = point_at(sample, along, out)
       worst = max(worst, probe.read(point.z, point.r).at_worst)
     }
   }
 
   // A coil could hide between those slices, even if it's on one that the full survey has.
   for coil in coils {
-    if not is_between_ends(experiment.sample, coil.position) { continue }
-    point = point_under(experiment.sample, coil.position, steps_out)
+    if not is_between_ends(sample, coil.position) { continue }
+    point = point_under(sample, coil.position, steps_out)
     worst = max(worst, probe.read(point.z, point.r).at_worst)
   }
 

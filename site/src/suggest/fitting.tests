@@ -1,0 +1,110 @@
+import random { Rng }
+import ../examples { Example }
+import ../rules/clearance { is_clear }
+import ../rules/coil { overall_length }
+import ../rules/experiment { Fine, Rating, Sample, Supply }
+import ../rules/lengths { Meters, nearest_length, nearest_position }
+import ../rules/review { Review }
+import ../rules/spools { Spool, needs }
+import ../rules/wire { Wire }
+import ./benches {
+  around, flanged_chamber, long_cell, mounted_cell, strong_field, usual, wide_chamber,
+}
+
+fn passing(design: Design, experiment: Experiment) -> Suggestion {
+  found = fit(design, experiment) else panic("nothing was found")
+  expect found.passes
+  found
+}
+
+// Each comes with the heat and the need of wire of a layout that passed when it was made by hand.
+const made_by_hand = [
+  (Design.solenoid, long_cell(), 6.0, Spool { wire: :awg18, length: 59.1 }),
+  (Design.solenoid_with_ends, mounted_cell(), 6.65, Spool { wire: :awg18, length: 67 }),
+  (Design.fitted_pair, wide_chamber(), 17.9, Spool { wire: :awg14, length: 206.6 }),
+  (Design.fitted_pair, flanged_chamber(), 25.3, Spool { wire: :awg16, length: 119.6 }),
+  (Design.fitted_pair, strong_field(), 190.0, Spool { wire: :awg12, length: 117 }),
+]
+
+test "each bench gets a layout that's no hotter than one made by hand, nor twice as heavy" {
+  (design, experiment, watts, spool) = made_by_hand[each(0..5)]
+  found = passing(design, experiment)
+  expect found.load.watts() <= watts
+  grams = F64(spool.length.units) / 10.0 * spool.wire.grams_per_meter()
+  expect found.plan.coils().sum(coil => coil.grams()) <= 2.0 * grams
+}
+
+test "each bench can be met from just the wire that the layout made by hand needs" {
+  (design, experiment, _, spool) = made_by_hand[each(0..5)]
+  _ = passing(design, Experiment { ..experiment, spools: [spool] })
+}
+
+test "a solenoid is no longer than it has to be" {
+  expect overall_length(passing(:solenoid, long_cell()).plan.coils()) <= 300
+  expect overall_length(passing(:solenoid, Example.flow_tube.plan().experiment).plan.coils()) <= 300
+}
+
+test "end coils even out a solenoid that would miss without them" {
+  var plan = passing(:solenoid_with_ends, mounted_cell()).plan
+  plan.sets.truncate(1)
+  expect Suggestion.of(plan)?.passes == false
+}
+
+// The solenoid's one layer takes over 21 m, and the end coils' leads alone take 2 m.
+test "end coils come from a second spool if the solenoid uses up the first" {
+  spools: List<Spool> = [Spool { wire: :awg20, length: 23 }, Spool { wire: :awg18, length: 4 }]
+  found = passing(:solenoid_with_ends, Experiment { ..mounted_cell(), spools })
+  expect found.plan.sets.map(set => set.coil.winding.wire) == [:awg20, :awg18]
+}
+
+test "thick wire is kept far enough from the sample for its ripple to fade" {
+  spools: List<Spool> = [Spool { wire: :awg10, length: 1000 }]
+  _ = passing(:solenoid, Experiment { ..usual, tolerance: 0.05, former_wall: 0, spools })
+}
+
+fn between(low: F64, high: F64, edit rng: Rng) -> F64 { low * (high / low).pow(rng.float()) }
+
+// A bench that's built round a random layout, with 5% to spare in evenness, current, voltage and
+// wire.
+fn bench_round(design: Design, edit rng: Rng) -> Experiment? {
+  var experiment = Experiment {
+    ..usual,
+    sample: Sample {
+      shape: if rng.chance(0.3) { :sphere } else { :cylinder },
+      diameter: nearest_length(between(2.0, 60.0, edit rng)),
+      length: nearest_length(between(5.0, 200.0, edit rng)),
+    },
+  }
+
+  sketcher = Sketcher(design, experiment)
+  coils = coils_of(try sketcher.sketch(List.filled_by(sketcher.gene_count(), _ => rng.float())))
+  for _ in 0..10 {
+    sizes = List.filled_by(3, _ => nearest_length(between(5.0, 200.0, edit rng)))
+    position = nearest_position(400.0 * rng.float() - 200.0)
+    experiment.supports.push(around(position, sizes[0], sizes[1], sizes[2]))
+    if not is_clear(coils, experiment) { _ = experiment.supports.pop() }
+  }
+
+  review = Review(coils, experiment)
+  running = try review.running
+  if not review.is_buildable() or running.survey.worst() > 0.03 { return none }
+  spare = (1.05 * 1e6 * running.survey.worst()).ceil().to_int_clamped()
+  experiment.tolerance = Fine.units(max(spare, 100))
+  experiment.supply.amps = Rating.units((105.0 * running.peak.amps).ceil().to_int_clamped())
+  experiment.supply.volts = Rating.units((105.0 * running.peak.volts()).ceil().to_int_clamped())
+  experiment.spools = needs(coils).map(need => {
+    Spool { wire: need.wire, length: Meters.units(min(need.length.units * 21 / 20, 1_000_000)) }
+  })
+
+  experiment
+}
+
+test "a layout is found on benches that are cluttered and tight, but are known to have one" {
+  set_time_limit(120s)
+  design = each(Design.fitted_pair, Design.solenoid, Design.solenoid_with_ends)
+  var rng = random.new(each(0..12))
+  loop {
+    _ = passing(design, bench_round(design, edit rng) else continue)
+    return
+  }
+}

@@ -1,0 +1,126 @@
+// Turns a few numbers from 0 to 1, called genes, into the coils of a design. Each coil is fitted
+// into the room that there is, so a search spends little time on layouts that are blocked.
+import ../rules/coil { Coil, CoilSet }
+import ../rules/experiment { Experiment }
+import ../rules/lengths { mm, nearest_length, nearest_position }
+import ../rules/spools { usable_wires }
+import ../rules/winding { Channel, Winding }
+import ../rules/wire { Wire }
+import ./designs { Design, least_radius }
+import ./drafting { room_for }
+import ./rooms { Rooms, furthest }
+
+pub type Sketcher {
+  design: Design,
+  experiment: Experiment,
+  wires: List<Wire>,
+  for_solenoid: Rooms,
+  for_pair: Rooms,
+}
+
+pub fn Sketcher.new(design: Design, experiment: Experiment) -> Sketcher {
+  rooms = Rooms.for_pair(experiment)
+  Sketcher {
+    design,
+    experiment,
+    wires: usable_wires(experiment.spools),
+    for_solenoid: Rooms.for_solenoid(experiment),
+    for_pair: if design == :solenoid_with_ends {
+      rooms.round_the_sample(experiment)
+    } else {
+      rooms
+    },
+  }
+}
+
+pub fn Sketcher.gene_count(self) -> Int {
+  match @design {
+    :classic(_) => 1
+    :fitted_pair => 5
+    :solenoid => 4
+    :solenoid_with_ends => 9
+  }
+}
+
+pub fn Sketcher.sketch(self, genes: [F64]) -> List<CoilSet>? {
+  claim if result is some(sets) { @design.describes(sets, @experiment) }
+
+  sets: List<CoilSet> = match @design {
+    :classic(_) => return none
+    :fitted_pair => [try @pair(genes)]
+    :solenoid => [try @solenoid(genes)]
+    :solenoid_with_ends => {
+      middle = try @solenoid(genes)
+      ends = try @end_coils(middle.coil, genes[4..])
+      [middle, ends]
+    }
+  }
+
+  if @design.describes(sets, @experiment) { sets } else { none }
+}
+
+fn Sketcher.pair(self, genes: [F64]) -> CoilSet? {
+  radius = @radius(genes[1])
+  wanted = wound(
+    @wire(genes[0]),
+    position: radius * between(0.2, 20.0, genes[2]),
+    radius: radius,
+    width: radius * between(0.005, 20.0, genes[3]),
+    depth: radius * between(0.005, 3.0, genes[4]),
+  )
+
+  CoilSet { coil: try @for_pair.fit(wanted), is_pair: true }
+}
+
+fn Sketcher.solenoid(self, genes: [F64]) -> CoilSet? {
+  (wire, radius) = (@wire(genes[0]), @radius(genes[1]))
+  layers = between(1.0, 2.0 * max(radius, 10.0) / wire.outer_mm(), genes[3]).floor()
+  wanted = wound(
+    wire,
+    position: 0.0,
+    radius: radius,
+    width: between(2.0 * radius, F64(furthest) / 1000.0, genes[2]),
+    depth: layers * wire.outer_mm(),
+  )
+
+  CoilSet { coil: try @for_solenoid.fit(wanted), is_pair: false }
+}
+
+// They may sit on the solenoid or beyond it. One gauge is simpler, unless her spools call for two.
+fn Sketcher.end_coils(self, solenoid: Coil, genes: [F64]) -> CoilSet? {
+  (end, radius) = (mm(solenoid.winding.channel.width) / 2.0, mm(solenoid.radius))
+  width = radius * between(0.02, 3.0, genes[3])
+  wanted = wound(
+    if @experiment.spools.is_empty() { solenoid.winding.wire } else { @wire(genes[0]) },
+    position: end - width / 2.0 + radius * (3.0 * genes[2] - 1.5),
+    radius: radius * between(1.0, 5.0, genes[1]),
+    width: width,
+    depth: radius * between(0.005, 2.0, genes[4]),
+  )
+
+  CoilSet { coil: try @for_pair.beside(solenoid, @experiment).fit(wanted), is_pair: true }
+}
+
+fn Sketcher.wire(self, gene: F64) -> Wire {
+  @wires[(gene * F64(@wires.size)).to_int_clamped(0, @wires.size - 1)]
+}
+
+fn Sketcher.radius(self, gene: F64) -> F64 {
+  between(mm(least_radius(@experiment)), mm(@experiment.axis_height), gene)
+}
+
+// Equal steps in a gene make equal ratios.
+fn between(low: F64, high: F64, gene: F64) -> F64 { low * (high / low).pow(gene) }
+
+// The nearest coil to this size that has a whole layer, in a channel that's cut to fit.
+fn wound(wire: Wire, position: F64, radius: F64, width: F64, depth: F64) -> Coil {
+  most = furthest / wire.outer
+  across = (width / wire.outer_mm()).ceil().to_int_clamped(1, most)
+  turns = (F64(across) * depth / wire.outer_mm()).round().to_int_clamped(across, across * most)
+  channel = Channel { width: room_for(across, wire), depth: room_for(turns.ceil_div(across), wire) }
+  Coil {
+    position: nearest_position(position),
+    radius: nearest_length(radius),
+    winding: Winding.of(wire, channel, turns) else panic("they fit"),
+  }
+}
