@@ -1,4 +1,5 @@
 // A suggestion, with the words that introduce it.
+import ../rules/experiment { Experiment }
 import ../rules/plan { Plan }
 import ./designs { Design }
 import ./fitting { fit }
@@ -12,17 +13,22 @@ pub fn find_offer(design: Design?, plan: Plan) -> Offer? {
   claim if result is some(it) { identical(it.suggestion.plan.experiment, plan.experiment) }
 
   if design is some(it) {
-    found = if it is :classic(family) {
-      search(family, plan.experiment)
-    } else {
-      fit(it, plan.experiment)
-    }
-
-    return Offer { title: it.title(), summary: it.summary(), suggestion: try found }
+    suggestion = try find_design(it, plan.experiment)
+    return Offer { title: it.title(), summary: it.summary(), suggestion }
   }
 
   summary = "The same windings, moved along the axis."
   Offer { title: "Your coils, respaced", summary, suggestion: try respaced(plan) }
+}
+
+// A classic design's own search takes large steps in size and turns, with one gauge throughout, so
+// it can step over all that a short spool allows. The finer search then has a try.
+fn find_design(design: Design, experiment: Experiment) -> Suggestion? {
+  :classic(family) = design else return fit(design, experiment)
+  usual = search(family, experiment)
+  if experiment.spools.is_empty() or usual?.passes == true { return usual }
+  finer = fit(design, experiment) else return usual
+  if finer.worst < (usual?.worst else F64.infinity()) { finer } else { usual }
 }
 
 // A fitted pair is only wanted if no Helmholtz pair has passed.

@@ -28,7 +28,7 @@ test "nothing is suggested for a field that the supply can't make, or where no c
   expect Family.all.all(family => search(family, experiment) is none)
 }
 
-fn experiment_from(bytes: [u8]) -> Experiment {
+pub fn experiment_from(bytes: [u8]) -> Experiment {
   support = Support {
     name: "Mount",
     side: :below,

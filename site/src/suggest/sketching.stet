@@ -1,6 +1,7 @@
 // Turns a few numbers from 0 to 1, called genes, into the coils of a design. Each coil is fitted
 // into the room that there is, so a search spends little time on layouts that are blocked.
-import ../rules/coil { Coil, CoilSet }
+import ../rules/clearance { is_clear }
+import ../rules/coil { Coil, CoilSet, coils_of }
 import ../rules/experiment { Experiment }
 import ../rules/lengths { mm, nearest_length, nearest_position }
 import ../rules/spools { usable_wires }
@@ -8,6 +9,7 @@ import ../rules/winding { Channel, Winding }
 import ../rules/wire { Wire }
 import ./designs { Design, least_radius }
 import ./drafting { room_for }
+import ./families { Family }
 import ./rooms { Rooms, furthest }
 
 pub type Sketcher {
@@ -35,7 +37,7 @@ pub fn Sketcher.new(design: Design, experiment: Experiment) -> Sketcher {
 
 pub fn Sketcher.gene_count(self) -> Int {
   match @design {
-    :classic(_) => 1
+    :classic(family) => 2 + 3 * family.rings().size
     :fitted_pair => 5
     :solenoid => 4
     :solenoid_with_ends => 9
@@ -46,7 +48,7 @@ pub fn Sketcher.sketch(self, genes: [F64]) -> List<CoilSet>? {
   claim if result is some(sets) { @design.describes(sets, @experiment) }
 
   sets: List<CoilSet> = match @design {
-    :classic(_) => return none
+    :classic(family) => try @classic(family, genes)
     :fitted_pair => [try @pair(genes)]
     :solenoid => [try @solenoid(genes)]
     :solenoid_with_ends => {
@@ -57,6 +59,33 @@ pub fn Sketcher.sketch(self, genes: [F64]) -> List<CoilSet>? {
   }
 
   if @design.describes(sets, @experiment) { sets } else { none }
+}
+
+// One gene gives the size and one the turns. Each ring then has a wire, and may stray a little from
+// its ideal turns and position. Fitting it into a room could spoil the design, so it isn't.
+fn Sketcher.classic(self, family: Family, genes: [F64]) -> List<CoilSet>? {
+  size = between(mm(least_radius(@experiment)) / 2.0, mm(@experiment.axis_height), genes[0])
+  most_turns = between(1.0, 100_000.0, genes[1])
+  stray = if family == :helmholtz { 0.1 } else { 0.4 }
+  var sets = List<CoilSet>()
+  for index, ring in family.rings() {
+    own = genes[2 + 3 * index..]
+    (wire, is_pair) = (@wire(own[0]), ring.position != 0.0)
+    side = (most_turns * ring.turns * between(0.7, 1.4, own[1])).sqrt() * wire.outer_mm()
+    width = (side / wire.outer_mm()).ceil() * wire.outer_mm()
+    depth = side * side / width
+    coil = wound(
+      wire,
+      position: if is_pair { size * (ring.position + stray * (2.0 * own[2] - 1.0)).abs() } else { 0.0 },
+      radius: size * ring.radius - depth / 2.0,
+      width: side,
+      depth: depth,
+    )
+
+    sets.push(CoilSet { coil, is_pair })
+  }
+
+  if is_clear(coils_of(sets), @experiment) { sets } else { none }
 }
 
 fn Sketcher.pair(self, genes: [F64]) -> CoilSet? {

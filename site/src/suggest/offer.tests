@@ -1,0 +1,68 @@
+import ../examples
+import ../rules/coil { coils_of }
+import ../rules/experiment { Celsius, Cooling }
+import ../rules/fixtures { between }
+import ../rules/lengths { Meters }
+import ../rules/model { demand_as_built, extreme_shifts, inside_celsius, tenths_needed }
+import ../rules/spools { Spool, needs }
+import ../rules/wire { Wire }
+import ./designs { all_designs }
+import ./families { Family }
+import ./search { experiment_from }
+
+fn vapor_cell_with(spools: [Spool]) -> Experiment {
+  Experiment { ..examples.vapor_cell().experiment, spools }
+}
+
+test "a classic design passes on exactly the wire that it needs with no spools listed" {
+  design = Design.classic(each(Family.helmholtz, Family.lee_whiting, Family.braunbek))
+  usual = find_design(design, vapor_cell_with([])) else panic("the example has one")
+  spools = needs(usual.plan.coils()).map(it => Spool { wire: it.wire, length: it.length })
+  expect find_design(design, vapor_cell_with(spools))?.passes == true
+}
+
+// The usual search's square windings have 81 turns, which are too many, or 64, which are too few.
+test "a winding is found between the usual steps, if that's all that a spool allows" {
+  experiment = vapor_cell_with([Spool { wire: :awg18, length: 88 }])
+  expect search(:helmholtz, experiment)?.passes != true
+  expect find_design(:classic(:helmholtz), experiment)?.passes == true
+}
+
+test "four coils are wound from two spools if neither is enough alone" {
+  spools: List<Spool> = [Spool { wire: :awg16, length: 48 }, Spool { wire: :awg18, length: 48 }]
+  found = find_design(:classic(:braunbek), vapor_cell_with(spools)) else panic("there's enough")
+  expect found.passes and needs(found.plan.coils()).size == 2
+}
+
+test "whatever the design, it keeps to the spools, the supply and the temperature" (
+  choice: u8,
+  shelf: List<(Wire, u8)>,
+  cooling: Cooling,
+  hottest: Celsius,
+  bytes: [u8; 9],
+) {
+  set_time_limit(120s)
+  spools = Wire.all.filter_map(wire => {
+    (_, byte) = try shelf.first_where(((listed, _)) => listed == wire)
+    Spool { wire, length: Meters.units(between(5000.0, 20.0, byte)) }
+  })
+
+  experiment = Experiment { ..experiment_from(bytes), cooling, hottest, spools }
+  found = find_design(all_designs()[Int(choice) % 7], experiment) else return
+  coils = found.plan.coils()
+  for wire in Wire.all {
+    if spools.is_empty() { break }
+    expect tenths_needed(wire, coils)
+      <= spools.filter(it => it.wire == wire).sum(it => it.length.units)
+  }
+
+  for shifts in extreme_shifts(coils.size, experiment) {
+    demand = demand_as_built(coils, experiment, shifts, hottest)
+    expect 100.0 * demand.amps <= F64(experiment.supply.amps.units)
+    expect 100.0 * demand.volts <= F64(experiment.supply.volts.units)
+    expect 100.0 * demand.watts <= F64(experiment.supply.watts.units)
+    for coil in coils {
+      expect inside_celsius(coil, demand.amps, cooling, F64(hottest)) <= F64(hottest)
+    }
+  }
+}
