@@ -14,7 +14,7 @@ fn lists_each_gauge_once(spools: [Spool]) -> Bool {
 }
 
 // Each coil takes this much more than its turns do.
-pub const leads: Meters = 1
+const leads: Meters = 1
 
 pub data Need { key wire: Wire, length: Meters }
 
@@ -27,7 +27,9 @@ pub fn needs(coils: [Coil]) -> List<Need> {
     .map(wire => Need { wire, length: need_of(wire, coils) })
 }
 
-pub fn need_of(wire: Wire, coils: [Coil]) -> Meters {
+fn need_of(wire: Wire, coils: [Coil]) -> Meters {
+  claim result.units == tenths_for(wire, coils)
+
   Meters.units(coils.sum(coil => {
     if coil.winding.wire == wire { coil.cut_length().units + leads.units } else { 0 }
   }))
@@ -49,7 +51,24 @@ pub fn usable_wires(spools: [Spool]) -> List<Wire> {
 }
 
 pub fn has_wire_for(coils: [Coil], spools: [Spool]) -> Bool {
+  claim result == (spools.is_empty() or can_be_wound(coils, spools))
+
   spools.is_empty() or coils.all(coil => {
-    need_of(coil.winding.wire, coils) <= stock_of(coil.winding.wire, spools)
+    wire = coil.winding.wire
+    spools.any(spool => spool.wire == wire and need_of(wire, coils) <= spool.length)
   })
+}
+
+// Each coil's gauge is on a spool, which has enough for all the coils of that gauge.
+pub spec fn can_be_wound(coils: [Coil], spools: [Spool]) -> Bool {
+  every coil in coils {
+    any spool in spools {
+      spool.wire == coil.winding.wire and tenths_for(spool.wire, coils) <= spool.length.units
+    }
+  }
+}
+
+// Each coil takes the length that the build sheet gives it, and ten tenths of a meter for leads.
+spec fn tenths_for(wire: Wire, coils: [Coil]) -> Int {
+  coils.filter(coil => coil.winding.wire == wire).sum(coil => coil.cut_length().units + 10)
 }

@@ -37,6 +37,14 @@ pub fn least_radius(experiment: Experiment) -> Mm {
 // Whether the coils are what a card with this design's title promises. A classic design is tuned
 // away from its ideal, so it has no exact shape.
 pub fn Design.describes(self, sets: [CoilSet], experiment: Experiment) -> Bool {
+  claim if result and self == :fitted_pair { sets.size == 1 and sets[0].is_pair }
+  claim if result and self is :solenoid | :solenoid_with_ends {
+    sets.size == (if self == :solenoid { 1 } else { 2 })
+      and is_full_and_long(sets[0])
+      and sets[1..].all(set => set.is_pair)
+      and every set in sets { lets_sample_in(set.coil, experiment) }
+  }
+
   match (self, sets) {
     (:classic(_), _) => true
     (:fitted_pair, [pair]) => pair.is_pair
@@ -61,4 +69,19 @@ fn is_end_pair(set: CoilSet, solenoid: Coil, experiment: Experiment) -> Bool {
   set.is_pair
     and 4 * set.coil.position.units >= solenoid.winding.channel.width.units
     and set.coil.radius >= least_radius(experiment)
+}
+
+// It's one coil at 0, with no part layer, in a channel that's as wide as its inner diameter or
+// more.
+spec fn is_full_and_long(set: CoilSet) -> Bool {
+  winding = set.coil.winding
+  not set.is_pair
+    and set.coil.position == 0
+    and winding.layers().left_over == 0
+    and winding.channel.width.units >= 2 * set.coil.radius.units
+}
+
+// The former's bore is at least 2 mm wider than the sample.
+spec fn lets_sample_in(coil: Coil, experiment: Experiment) -> Bool {
+  2 * (coil.radius.units - experiment.former_wall.units) >= experiment.sample.diameter.units + 20
 }

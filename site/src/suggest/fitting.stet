@@ -7,7 +7,7 @@ import ./designs { Design }
 import ./evolution { evolve }
 import ./scoring { Aim, rough_unevenness, score }
 import ./sketching { Sketcher }
-import ./suggestion { Suggestion }
+import ./suggestion { Suggestion, keeps_to_spools }
 
 // There's a try for each of these. The first puts the limits before all else, so that it ends with
 // something that can be built. That draws it toward small coils, so the rest may stray over them.
@@ -18,10 +18,14 @@ const margin = 0.99
 
 // If no try passes, it gives the nearest miss that can be built, if there is one.
 pub fn fit(design: Design, experiment: Experiment) -> Suggestion? {
+  claim if result is some(it) { is_answer(it, design, experiment) }
+
   sketcher = Sketcher(design, experiment)
   wanted = margin * experiment.allowed_deviation()
   var unevenness = wanted, nearest: Suggestion? = none
   for seed, strictness in strictnesses {
+    invariant if nearest is some(it) { is_answer(it, design, experiment) }
+
     aim = Aim { unevenness, strictness }
     genes = evolve(sketcher.gene_count(), seed, (it, to_beat) => {
       sets = sketcher.sketch(it) else return F64.infinity()
@@ -38,6 +42,13 @@ pub fn fit(design: Design, experiment: Experiment) -> Suggestion? {
   }
 
   nearest
+}
+
+// It's for her experiment and from her spools, and it's of the design that was asked for.
+pub spec fn is_answer(found: Suggestion, design: Design, experiment: Experiment) -> Bool {
+  identical(found.plan.experiment, experiment)
+    and keeps_to_spools(found.plan)
+    and design.describes(found.plan.sets, experiment)
 }
 
 fn estimate_for(plan: Plan) -> F64 {

@@ -6,7 +6,6 @@ import ../rules/experiment { Fine, Rating, Sample, Supply }
 import ../rules/lengths { Meters, nearest_length, nearest_position }
 import ../rules/review { Review }
 import ../rules/spools { Spool, needs }
-import ../rules/wire { Wire }
 import ./benches {
   around, flanged_chamber, long_cell, mounted_cell, strong_field, usual, wide_chamber,
 }

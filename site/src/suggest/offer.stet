@@ -2,7 +2,7 @@
 import ../rules/experiment { Experiment }
 import ../rules/plan { Plan }
 import ./designs { Design }
-import ./fitting { fit }
+import ./fitting { fit, is_answer }
 import ./search { search }
 import ./suggestion { Suggestion, respaced }
 
@@ -11,6 +11,9 @@ pub data Offer { key title: Text, summary: Text, suggestion: Suggestion }
 // Without a design, it's the person's own coils that are tried.
 pub fn find_offer(design: Design?, plan: Plan) -> Offer? {
   claim if result is some(it) { identical(it.suggestion.plan.experiment, plan.experiment) }
+  claim if (design, result) is (some(asked), some(it)) {
+    is_answer(it.suggestion, asked, plan.experiment)
+  }
 
   if design is some(it) {
     suggestion = try find_design(it, plan.experiment)
@@ -24,6 +27,8 @@ pub fn find_offer(design: Design?, plan: Plan) -> Offer? {
 // A classic design's own search takes large steps in size and turns, with one gauge throughout, so
 // it can step over all that a short spool allows. The finer search then has a try.
 fn find_design(design: Design, experiment: Experiment) -> Suggestion? {
+  claim if result is some(it) { is_answer(it, design, experiment) }
+
   :classic(family) = design else return fit(design, experiment)
   usual = search(family, experiment)
   if experiment.spools.is_empty() or usual?.passes == true { return usual }

@@ -1,5 +1,4 @@
 import ../examples
-import ../rules/coil { coils_of }
 import ../rules/experiment { Celsius, Cooling }
 import ../rules/fixtures { between }
 import ../rules/lengths { Meters }

@@ -4,7 +4,7 @@ import ../rules/lengths { mm }
 import ../rules/plan { Plan }
 import ./drafting { draft, trimmed }
 import ./families { Family }
-import ./suggestion { Suggestion }
+import ./suggestion { Suggestion, keeps_to_spools }
 import ./tuning { position_knobs, tuned, unevenness }
 
 // Tuning seldom helps by more than this factor, so a draft that's further off is passed over.
@@ -13,6 +13,7 @@ const within_reach = 3.0
 // If no size passes, it gives the nearest miss that can be built, if there is one.
 pub fn search(family: Family, experiment: Experiment) -> Suggestion? {
   claim if result is some(it) { identical(it.plan.experiment, experiment) }
+  claim if result is some(it) { keeps_to_spools(it.plan) }
 
   var drafts = List<(F64, Plan)>()
   for size in sizes(experiment) {
@@ -44,6 +45,7 @@ fn sizes(experiment: Experiment) -> List<F64> {
 // Tunes the positions, and the turns of the second set against those of the first.
 fn polished(plan: Plan) -> Suggestion? {
   claim if result is some(it) { identical(it.plan.experiment, plan.experiment) }
+  claim if result is some(it) { keeps_to_spools(it.plan) }
 
   var knobs = position_knobs(plan.sets)
   if plan.sets.size > 1 { knobs.push(:turns(1)) }

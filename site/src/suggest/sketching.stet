@@ -13,14 +13,16 @@ import ./families { Family }
 import ./rooms { Rooms, furthest }
 
 pub type Sketcher {
-  design: Design,
-  experiment: Experiment,
+  pub readonly design: Design,
+  pub readonly experiment: Experiment,
   wires: List<Wire>,
   for_solenoid: Rooms,
   for_pair: Rooms,
 }
 
 pub fn Sketcher.new(design: Design, experiment: Experiment) -> Sketcher {
+  claim result.design == design and identical(result.experiment, experiment)
+
   rooms = Rooms.for_pair(experiment)
   Sketcher {
     design,
@@ -76,7 +78,11 @@ fn Sketcher.classic(self, family: Family, genes: [F64]) -> List<CoilSet>? {
     depth = side * side / width
     coil = wound(
       wire,
-      position: if is_pair { size * (ring.position + stray * (2.0 * own[2] - 1.0)).abs() } else { 0.0 },
+      position: if is_pair {
+        size * (ring.position + stray * (2.0 * own[2] - 1.0)).abs()
+      } else {
+        0.0
+      },
       radius: size * ring.radius - depth / 2.0,
       width: side,
       depth: depth,

@@ -2,7 +2,7 @@
 import ../rules/load { Load }
 import ../rules/plan { Plan }
 import ../rules/review { Review, can_be_built, is_even }
-import ../rules/spools { has_wire_for }
+import ../rules/spools { can_be_wound, has_wire_for }
 import ./tuning { is_only_moved, position_knobs, tuned }
 
 // It carries the experiment that it was checked against, so it can't be used with another.
@@ -27,9 +27,15 @@ pub fn Suggestion.of(plan: Plan) -> Suggestion? {
 
 // The same, for coils that have yet to be wound from her spools.
 pub fn Suggestion.from_spools(plan: Plan) -> Suggestion? {
+  claim (result is not none)
+    == (can_be_built(plan.coils(), plan.experiment) and keeps_to_spools(plan))
   claim if result is some(it) { identical(it.plan, plan) }
 
   if has_wire_for(plan.coils(), plan.experiment.spools) { Suggestion.of(plan) } else { none }
+}
+
+pub spec fn keeps_to_spools(plan: Plan) -> Bool {
+  plan.experiment.spools.is_empty() or can_be_wound(plan.coils(), plan.experiment.spools)
 }
 
 // Replaces a plan's coils. It does nothing if they were checked against some other experiment, and
