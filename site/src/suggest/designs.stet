@@ -25,7 +25,7 @@ pub fn Design.summary(self) -> Str {
     :classic(family) => family.summary
     :fitted_pair => "Two matching coils, shaped to the room and the field."
     :solenoid => "One long coil, which the sample slides into."
-    :solenoid_with_ends => "A shorter solenoid, with a pair that evens out its ends."
+    :solenoid_with_ends => "A solenoid, with a pair that evens out its ends."
   }
 }
 

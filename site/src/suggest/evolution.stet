@@ -10,6 +10,9 @@ const rounds_per_gene = 20
 // The share of a trial's genes that are new.
 const crossover = 0.85
 
+// Once the members' costs are all this close, there's nothing left to learn from them.
+const settled = 0.001
+
 // Every gene is from 0 to 1, and the same seed gives the same result. `cost` is also given the cost
 // to beat, and may give any higher one as soon as it knows that it won't.
 pub fn evolve(count: Int, seed: Int, cost: fn([F64], F64) -> F64) -> List<F64> {
@@ -23,8 +26,10 @@ pub fn evolve(count: Int, seed: Int, cost: fn([F64], F64) -> F64) -> List<F64> {
 
   rounds = rounds_per_gene * count
   for round in 0..rounds {
-    // At first any member may lead, which keeps the search wide, and at last only the best.
     members.sort_by(it => it.cost)
+    if members[members.size - 1].cost - members[0].cost < settled { break }
+
+    // At first any member may lead, which keeps the search wide, and at last only the best.
     leaders = 1 + (members.size - 1) * (rounds - 1 - round) / rounds
     for index in 0..members.size {
       genes = trial(members, index, leaders, edit rng)

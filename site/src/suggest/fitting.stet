@@ -13,6 +13,9 @@ import ./suggestion { Suggestion, keeps_to_spools }
 // something that can be built. That draws it toward small coils, so the rest may stray over them.
 const strictnesses = [1e6, 1.0, 2.0, 0.5]
 
+// If this many tries give nothing that can be built, it gives up.
+const tries_to_build = 2
+
 // The rough estimate is a little off the full survey, so it has to do better than the tolerance.
 const margin = 0.99
 
@@ -26,6 +29,7 @@ pub fn fit(design: Design, experiment: Experiment) -> Suggestion? {
   for seed, strictness in strictnesses {
     invariant if nearest is some(it) { is_answer(it, design, experiment) }
 
+    if seed == tries_to_build and nearest is none { break }
     aim = Aim { unevenness, strictness }
     genes = evolve(sketcher.gene_count(), seed, (it, to_beat) => {
       sets = sketcher.sketch(it) else return F64.infinity()
