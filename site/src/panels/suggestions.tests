@@ -1,7 +1,9 @@
 import test_tabs { BrowserTab, css, open_tab, wait }
 import ../examples
 import ../pages { add_spool, enter, finding, notices, open_with, outcome, saved_plan, unmet }
-import ../rules/fixtures { water_cooled_pair }
+import ../rules/coil { CoilSet }
+import ../rules/fixtures { coil_at, water_cooled_pair }
+import ../rules/lengths { mm }
 import ../rules/model { demand_as_built }
 import ../rules/plan { Plan }
 import ../suggest/benches { long_cell, mounted_cell, wide_chamber }
@@ -245,4 +247,23 @@ test "beside a wide chamber, where no classic design fits, a fitted pair passes"
     == "Nothing was found for: Helmholtz pair; Three coils; Four coils; Four coils, two sizes."
   tab.click("Use Fitted pair")
   expect outcome(tab) == "Passes"
+}
+
+test "a card gives the need of each gauge, thickest first, and the length over all its channels" {
+  set_time_limit(120s)
+  var plan = examples.vapor_cell()
+  plan.sets.insert(0, CoilSet {
+    coil: coil_at(100, 50, turns: 10, width: 6, depth: 1, wire: :awg24),
+    is_pair: false,
+  })
+
+  tab = open_with(plan)
+  suggest(tab)
+  lines = card(tab, "Your coils, respaced", "dd")
+  expect lines[5..] == ["216.8 m of AWG 18", "4.2 m of AWG 24"]
+
+  tab.click("Use Your coils, respaced")
+  [small, pair] =
+    saved_plan(tab).sets.map(set => mm(set.coil.position).abs()) else panic("two sets")
+  expect figure(lines[4]).is_near(max(small + 3.0, pair + 8.0) + pair + 8.0, 0.5)
 }
