@@ -28,10 +28,12 @@ The brief leaves these open.
 - **"Hottest allowed"** applies to a winding's inside. That's hotter than its surface by P · w · d / (8 · k · L · (w² + d²)), where P is the coil's heat, L is the mean length of its turns, and w and d are the width and depth that its wire takes up. k is assumed to be 0.5 W/m·K. The heat is worked out with the worst-case current, and with all the copper at the inside's temperature.
 - **A suggestion that isn't even enough** is still shown, and says so, if nothing better of its kind was found.
 - **A fitted pair** is two matching coils, with whatever spacing, radius and channel suit the room and the field. It's tried only if no Helmholtz pair passes.
-- **A solenoid** is one coil at 0, with every layer full, and a channel at least as wide as its inner diameter. Its former's bore is at least 2 mm wider than the sample. **End coils** are a pair that evens out its ends.
+- **A solenoid** is one coil at 0, with every layer full, and a channel at least as wide as its inner diameter. Its former's bore is at least 2 mm wider than the sample. **End coils** are a pair that evens out its ends. They sit on its outer half or beyond it, and let the sample through too.
+- **No bigger or hotter than the job needs** means that those three designs look for the least copper, turns and heat that pass. A turn counts as a gram of copper, and a watt as 100 g. They leave a fifth of each limit to spare if that costs little.
 - **Cards that pass come first** once the search has ended, and the designs that were tried and gave nothing are named.
 - **Spools** belong to the plan. There's at most one for each gauge, with 0.1 to 100,000 m on it, in steps of 0.1. They never change the verdict or the CSV.
 - **The need of a gauge** is the build sheet's length for each coil of that gauge, plus 1 m each for leads. If any spool is listed, the seven designs use only listed gauges, and need no more of each than there is. Exactly enough is enough. Your own coils are respaced whatever the spools, since they may be wound already.
+- **If the spools rule out a classic design's usual windings,** a finer search looks for others. A design with two sets of coils may then take each set from a different spool, and so may a solenoid and its end coils. The two coils of a pair always match.
 - **Lengths** are kept to 0.1 mm, and the supply's limits to 0.01. An entry with more decimal places is turned down, so that you can round it to the safe side. Only a coil's position and radius are rounded for you.
 - **Channels get no margin.** Turns fit if they do at the wire's listed outer diameter, and a suggested channel is cut to within 0.1 mm of that. Thicker wire could lose a turn from each layer.
 - **The coils** are in series, with their layers stacked squarely. There can be eight pairs or single coils. A coil has to clear the cylinder that would hold a spherical sample.
@@ -63,7 +65,7 @@ The brief leaves these open.
 **Proved.**
 - A layout can only become a suggestion if its current, voltage and power are within the limits. That's with the weakest center that was worked out for the spacing errors, and with the copper at "Hottest allowed".
 - Every suggestion is for the experiment that the search was given, with its limits unchanged. Respacing changes nothing but the coils' positions.
-- Putting a suggestion into a plan replaces only the coils, and does nothing if the experiment has changed since.
+- Putting a suggestion into a plan replaces only the coils, and does nothing if the experiment or its spools have changed since.
 
 **Only tested.** Working out that weakest center, and the resistance at 20 °C. Generated suggestions are also held against their limits by a separate model, hot and with each coil at each end of its spacing error.
 
@@ -79,6 +81,18 @@ The brief leaves these open.
 
 **Only tested.** Which obstacle is named when a coil is blocked.
 
+### If you list spools, no new design needs wire that you don't have
+
+**Proved.** Whichever of the seven designs is suggested, each of its gauges is on a listed spool. That spool has at least the build sheet's length plus 1 m for every coil of that gauge. A layout that can be built is never turned down for wire if there's exactly enough.
+
+**Only tested.** A coil's length of wire, which is held against a separate model for generated coils and suggestions. So are the needs and shortfalls that the cards and the build sheet show. It's also only tested that the search finds a winding that the spools allow, and that a gauge can't be listed twice.
+
+### A solenoid is what its card says
+
+**Proved.** A suggested solenoid, with or without end coils, is one coil at 0 with no part layer, in a channel at least as wide as its inner diameter. Its former's bore, and its end coils', is at least 2 mm wider than the sample. A fitted pair is one pair.
+
+**Only tested.** That end coils make the field more even, that a design is no bigger or hotter than it needs to be, and the order of the cards.
+
 ### Opening examples never loses the plan that you had before them
 
 **Proved.** A plan is chosen for keeping just when it's neither an unchanged example nor the plan that's being opened.
@@ -87,7 +101,7 @@ The brief leaves these open.
 
 ### Where the proofs stop
 
-The search itself isn't proved. Each layout that it proposes is checked when it's made, and that check is what's proved. That the search finds anything is only tested. The proofs are about calls that return, so they don't rule out a panic or a long wait.
+The search itself isn't proved. Each layout that it proposes is checked when it's made, and that check is what's proved. That the search finds anything is only tested, which includes cluttered benches that are built round a known layout. It's likeliest to miss when the room, the supply and the wire are all within a few percent of the least that would do. It takes a few seconds, and can take 20 if spools are listed and little passes. The proofs are about calls that return, so they don't rule out a panic or a long wait.
 
 No proof covers a view or a handler. Page tests check that what's typed reaches the plan, that the verdict is for that plan, and that **Use this layout** leaves the experiment alone. They also read back the drawing, the charts and the build sheet.
 
@@ -101,7 +115,7 @@ It's tested and not proved, against a slow model that adds up every turn by Biot
 
 ## The code
 
-In site/src, rules/ has the windings, the clearance, the physics and the verdict, and suggest/ has the search. Neither has any state or views. The slow model is rules/model.tests. bench.stet holds the plan and its history, drawing/ draws it, and panels/ edits it and reports on it.
+In site/src, rules/ has the windings, the clearance, the physics and the verdict, and suggest/ has the search. Neither has any state or views. There, search.stet scales the classic designs, and fitting.stet is the finer search that makes the other three. The slow model is rules/model.tests. bench.stet holds the plan and its history, drawing/ draws it, and panels/ edits it and reports on it.
 
 It uses Stet's look, data table, dialog, menus, tabs, toasts, tooltips, shortcuts, icons, file button, undo, gestures and zoom buttons. It leaves these:
 
