@@ -83,7 +83,7 @@ The brief leaves these open.
 
 ### If you list spools, no new design needs wire that you don't have
 
-**Proved.** Whichever of the seven designs is suggested, each of its gauges is on a listed spool. That spool has at least the build sheet's length plus 1 m for every coil of that gauge. A layout that can be built is never turned down for wire if there's exactly enough.
+**Proved.** Whichever of the seven designs is suggested, each of its gauges is on a listed spool. That spool has at least the build sheet's length plus 1 m for every coil of that gauge. That check accepts exactly enough.
 
 **Only tested.** A coil's length of wire, which is held against a separate model for generated coils and suggestions. So are the needs and shortfalls that the cards and the build sheet show. It's also only tested that the search finds a winding that the spools allow, and that a gauge can't be listed twice.
 

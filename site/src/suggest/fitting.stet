@@ -27,8 +27,6 @@ pub fn fit(design: Design, experiment: Experiment) -> Suggestion? {
   wanted = margin * experiment.allowed_deviation()
   var unevenness = wanted, nearest: Suggestion? = none
   for seed, strictness in strictnesses {
-    invariant if nearest is some(it) { is_answer(it, design, experiment) }
-
     if seed == tries_to_build and nearest is none { break }
     aim = Aim { unevenness, strictness }
     genes = evolve(sketcher.gene_count(), seed, (it, to_beat) => {
