@@ -9,7 +9,7 @@ A scale drawing of wire coils around an experiment, which shows how much of the 
 
 ## Using it
 
-1. Under **Sample**, enter the paper's field, the tolerance and the sample's size. Add what's in the way under **Supports**, the supply's limits under **Power**, and any spools that you want to use under **Wire**.
+1. Under **Sample**, enter the paper's field, the tolerance, any background that you've measured, and the sample's size. Add what's in the way under **Supports**, the supply's limits under **Power**, and any spools that you want to use under **Wire**.
 2. Drag a coil sideways to move it, or up and down to resize it. Escape puts it back. The arrow keys move it by 0.1 mm, or by 1 mm with Shift. Its wire and turns are under **Coils**.
 3. Or press **Suggest coils**, which respaces your own coils, even if they can't be built where they are, and tries seven designs: four classic ones, a fitted pair, a solenoid, and a solenoid with end coils. **It may miss a layout that exists.**
 4. Print or download the **Build sheet**, which has the positions, wire lengths, current and heat, and says how much of each gauge you need.
@@ -20,7 +20,9 @@ The solid green outline is the region that stays even with spacing errors, and t
 
 The brief leaves these open.
 
-- **Even** means that a point's field differs from the center's by no more than the tolerance, in strength and direction together. The current is whatever gives the paper's field at the center.
+- **Even** means that a point's field differs from the center's by no more than the tolerance, in strength and direction together. The current is whatever gives the paper's field at the center, together with the background.
+- **The background** is the steady field along the axis with the coils off, such as the Earth's, and it's the same everywhere. It's positive if it points the same way as the coils' field at the center, whichever way their current runs. The coils make only the difference. It's kept to 0.0001 mT, and has to be weaker than Field, whatever its sign. It belongs to the plan, and is 0 in the examples and in older plans. **Any part across the axis is left out.**
+- **Evenness counts the background,** since the sample feels the whole field. A background against the coils makes them work harder, so their unevenness is a larger share of the paper's field, and **a layout that only just passed can fail.** One along them does the opposite. The verdict, the outlines, the close-up and the search all follow, and so does the total in "The fields add up". The field lines show the coils alone.
 - **Spacing errors** let each coil be off along the axis, by itself and to either side. The worst case adds up the most that each coil could do, so it errs toward failing. It assumes that the current is trimmed after mounting, and the build sheet says by how much.
 - **The checked points** are 225 rings through the sample. A cylinder has 25 slices from end to end and a sphere has 25 spokes from pole to pole, each with 9 points in equal steps out to the surface. A cylinder gets one more slice at the position of each coil that's between its ends, including a pair's twin, unless a slice is already exactly there. **A spot between checked points can still be missed.**
 - **The share that's even** is an estimate from the volumes of the first 225 points. It's 100% only if every point passes, including the added ones.
@@ -39,7 +41,7 @@ The brief leaves these open.
 - **The coils** are in series, with their layers stacked squarely. There can be eight pairs or single coils. A coil has to clear the cylinder that would hold a spherical sample.
 - **One previous plan** is kept in the browser, when an example or a file replaces a different plan. Choosing it opens it as an example would, so the plan that it replaces is kept in turn. An unchanged example is never kept. If the browser holds your plan but has no room to keep it as the previous one, nothing is opened, and a notice says so.
 - **A stored plan that can't be read** gives way to the first example, with a notice.
-- **It leaves out** tilted or off-axis coils, iron, the Earth's field, the leads, and whether a coil can be slid into place. Temperatures are rough estimates, for a room at 20 °C.
+- **It leaves out** tilted or off-axis coils, iron, any background across the axis, the leads, and whether a coil can be slid into place. Temperatures are rough estimates, for a room at 20 °C.
 
 ## The rules, and how they're kept
 
