@@ -39,7 +39,10 @@ view SumChart(plan: Plan, probe: Probe) {
   <figure class="chart sum">
     <figcaption>
       <b>"The fields add up"</b>
-      <span>"Each coil and their total along the axis, in mT"</span>
+      <span>
+        "Each coil and their total along the axis, in mT"
+        if plan.experiment.background != 0 { ". The total includes the background." }
+      </span>
     </figcaption>
     <Axes plot={plot} plan={plan} label="Each coil's field along the axis, and their total">
       for i, part in @sum.parts key i { <path class="part" d={plot.path(part)}/> }

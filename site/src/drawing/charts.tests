@@ -1,5 +1,7 @@
 import test_tabs { BrowserTab, css, open_tab }
-import ../pages { number, points_of }
+import ../examples
+import ../pages { number, open_with, points_of }
+import ../rules/experiment { Fine }
 
 with test_tabs
 
@@ -21,6 +23,24 @@ test "each coil gives half of the 2 mT at the center, and more at its own middle
   expect value_at(tab, ".sum", ".total", 0.0).is_near(2.0, 0.005)
   expect value_at(tab, ".sum", ".part:first-of-type", 0.0).is_near(1.0, 0.005)
   expect value_at(tab, ".sum", ".part:first-of-type", -57.0).is_near(1.507, 0.01)
+  expect tab.texts(css(".sum figcaption span"))
+    == ["Each coil and their total along the axis, in mT"]
+}
+
+test "the total includes the background, whichever way the current runs" {
+  (background, each_coil) = each((Fine(0.5), 0.75), (-0.5, 1.25))
+  var plan = examples.vapor_cell()
+  plan.sets[0].coil.position = 52
+  plan.sets[0].coil.is_reversed = each(false, true)
+  plan.experiment.background = background
+  tab = open_with(plan)
+  expect value_at(tab, ".sum", ".total", 0.0).is_near(2.0, 0.005)
+  expect value_at(tab, ".sum", ".part:first-of-type", 0.0).is_near(each_coil, 0.005)
+  expect tab.texts(css(".sum figcaption span"))[0].ends_with("The total includes the background.")
+
+  // The pair is symmetric, so the second coil gives at 120 what the first does at -120.
+  coils = [-120.0, 120.0].sum(z => value_at(tab, ".sum", ".part:first-of-type", z))
+  expect (value_at(tab, ".sum", ".total", 120.0) - coils).is_near(2.0 - 2.0 * each_coil, 0.005)
 }
 
 // Summing the turns gives 0.887% more field at each end of the sample's axis.

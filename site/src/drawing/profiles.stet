@@ -13,13 +13,15 @@ fn places(reach: F64) -> List<F64> {
 
 fn curve(reach: F64, height: fn(F64) -> F64) -> Curve { places(reach).map(z => (z, height(z))) }
 
-// In millitesla, at the current that gives the experiment's field.
+// In millitesla, at the current that gives the experiment's field. The parts are the coils', and
+// the total includes the background too.
 pub data Sum { parts: List<Curve>, total: Curve }
 
 pub fn Sum.new(probe: Probe, experiment: Experiment, reach: F64) -> Sum {
-  scale = 1000.0 * experiment.tesla() / probe.center
+  scale = 1000.0 * experiment.coil_tesla() / probe.center
+  background = F64(experiment.background.units) / 10_000.0
   parts = probe.sources.map(source => curve(reach, z => scale * source.field_at(z, 0.0).axial))
-  total = List.filled_by(steps + 1, at => (parts[0][at].0, parts.sum(part => part[at].1)))
+  total = List.filled_by(steps + 1, at => (parts[0][at].0, background + parts.sum(part => part[at].1)))
   Sum { parts, total }
 }
 

@@ -65,11 +65,32 @@ pub data Experiment {
   cooling: Cooling,
   hottest: Celsius,  // No winding may get hotter than this.
   spools: Spools = [],
+
+  // The field along the axis with the coils off, in millitesla. It's positive if it points the same
+  // way as the coils' field at the center.
+  background: Fine = 0,
 }
+  where is_weaker(background, field), "has a background that isn't weaker than its field"
 
 pub Experiment is Json
 
-pub fn Experiment.tesla(self) -> F64 { F64(@field.units) / 1e7 }
+pub fn is_weaker(background: Fine, field: Millitesla) -> Bool {
+  claim result == (background.units.abs() < field.units)
+
+  -field < background < field
+}
+
+// What the coils have to make at the center.
+pub fn Experiment.coil_field(self) -> Fine {
+  claim result + @background == @field
+
+  // They're never asked for no field, or for one that points backward.
+  claim result > 0
+
+  @field - @background
+}
+
+pub fn Experiment.coil_tesla(self) -> F64 { F64(@coil_field().units) / 1e7 }
 
 // The tolerance as a fraction of the field.
 pub fn Experiment.allowed_deviation(self) -> F64 { F64(@tolerance.units) / 1e6 }

@@ -1,6 +1,6 @@
 // Coils and an experiment for the tests of the rules.
 import ./coil { Coil, CoilSet }
-import ./experiment { Experiment, Sample, Supply }
+import ./experiment { Experiment, Fine, Sample, Supply }
 import ./lengths { Length, Mm, Position }
 import ./plan { Plan }
 import ./winding { Channel, Winding }
@@ -59,6 +59,13 @@ pub const bare = Experiment {
   supply: Supply { amps: 5, volts: 30, watts: 150 },
   cooling: :still_air,
   hottest: 60,
+}
+
+// From the strongest background that's allowed against the coils, through 0, to the strongest along
+// them.
+pub fn with_background(experiment: Experiment, strength: i8) -> Experiment {
+  units = (experiment.field.units - 1) * Int(strength) / if strength < 0 { 128 } else { 127 }
+  Experiment { ..experiment, background: Fine.units(units) }
 }
 
 // A strong field from a small pair, whose inside is far hotter than its water-cooled surface.

@@ -11,9 +11,11 @@ pub fn Load.volts(self) -> F64 { @amps * @ohms }
 
 pub fn Load.watts(self) -> F64 { @amps * @amps * @ohms }
 
-// The coils as drawn, at room temperature, giving the experiment's field at the center.
+// The coils as drawn, at room temperature, bringing the center up to the experiment's field.
 pub fn usual_load(coils: [Coil], probe: Probe, experiment: Experiment) -> Load {
-  Load { amps: experiment.tesla() / probe.center.abs(), ohms: coils.sum(coil => coil.ohms()) }
+  claim identical(result.amps, amps_for(experiment, probe.center.abs()))
+
+  Load { amps: experiment.coil_tesla() / probe.center.abs(), ohms: coils.sum(coil => coil.ohms()) }
 }
 
 // The supply has to manage more than that. Misplaced coils may need more current for the same
@@ -24,14 +26,15 @@ pub fn peak_load(coils: [Coil], probe: Probe, experiment: Experiment) -> Load {
 
   warming = 1.0 + resistance_rise * (F64(experiment.hottest) - room_celsius)
   Load {
-    amps: experiment.tesla() / probe.weakest_center,
+    amps: experiment.coil_tesla() / probe.weakest_center,
     ohms: coils.sum(coil => coil.ohms()) * warming,
   }
 }
 
-// The current that gives the experiment's field, from coils that give `tesla_per_amp`.
+// The current that makes up the difference between the background and the experiment's field, from
+// coils that give `tesla_per_amp`.
 pub spec fn amps_for(experiment: Experiment, tesla_per_amp: F64) -> F64 {
-  F64(experiment.field.units) / 10_000_000.0 / tesla_per_amp
+  F64(experiment.field.units - experiment.background.units) / 10_000_000.0 / tesla_per_amp
 }
 
 // Every coil is in series, and copper's resistance rises by 0.393% for each degree over 20 °C.

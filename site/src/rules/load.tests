@@ -1,5 +1,6 @@
-import ./fixtures { any_coil, bare, coil_at }
-import ./model { inside_celsius }
+import ./experiment { Millitesla }
+import ./fixtures { any_coil, bare, coil_at, with_background }
+import ./model { field_as_built, inside_celsius }
 import ./wire { Wire }
 
 const helmholtz = [coil_at(-42.8, 80), coil_at(42.8, 80)]
@@ -13,6 +14,21 @@ test "the usual load follows from the field that's asked for" {
   expect load.amps.is_near(0.952, 0.0001)
   expect load.volts().is_near(0.952 * 2.250, 0.004)
   expect load.watts().is_near(0.952 * 0.952 * 2.250, 0.006)
+}
+
+test "at the usual current, any coil and the background together give the paper's field" (
+  wire: Wire,
+  shape: [u8; 6],
+  field: Millitesla,
+  strength: i8,
+) {
+  coils = [any_coil(wire, shape)]
+  experiment = with_background(Experiment { ..bare, field }, strength)
+  amps = usual_load(coils, Probe.of(coils, 0.0) else panic("it has a field"), experiment).amps
+
+  // These are in the ten-thousandths of a millitesla that the plan keeps.
+  made = 1e7 * amps * field_as_built(coils, [0.0], 0.0, 0.0).axial.abs()
+  expect (made + F64(experiment.background.units)).is_near(F64(field.units), 1e-7 * made)
 }
 
 // Moving each coil out by 1 mm weakens the field by 1.2 × 1 / 85.55, which is 1.4%.

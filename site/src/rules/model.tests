@@ -74,7 +74,8 @@ pub fn demand_as_built(
   shifts: [F64],
   celsius: Int,
 ) -> Demand {
-  amps = F64(experiment.field.units) * 1e-7 / field_as_built(coils, shifts, 0.0, 0.0).axial.abs()
+  tesla = F64(experiment.field.units) * 1e-7 - F64(experiment.background.units) * 1e-7
+  amps = tesla / field_as_built(coils, shifts, 0.0, 0.0).axial.abs()
   ohms = coils.sum(coil => ohms_of(coil, F64(celsius)))
   Demand { amps, volts: amps * ohms, watts: amps * amps * ohms }
 }

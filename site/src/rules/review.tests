@@ -17,6 +17,17 @@ test "a sound layout passes, and any one fault fails it" {
   expect not Review(helmholtz, faulty).passes()
 }
 
+// With no background, these need 0.952 A and warm by about 5 °C.
+test "the supply and the heat are judged by the current that the background leaves" {
+  tight = each(
+    Experiment { ..bare, supply: Supply { ..bare.supply, amps: 1 } },
+    Experiment { ..bare, hottest: 25 },
+  )
+
+  expect Review(helmholtz, Experiment { ..tight, background: 0.1 }).is_buildable()
+  expect not Review(helmholtz, Experiment { ..tight, background: -0.1 }).is_buildable()
+}
+
 test "no coils is a failure" {
   review = Review([], bare)
   expect review.running is none and not review.passes()
