@@ -52,6 +52,12 @@ test "the close-up shows the ends of the sample rising out of the tolerance" {
   expect number(tab, band, "y").is_near(half, 0.01)
 }
 
+test "a background against the coils makes the close-up's change a larger share of the field" {
+  var plan = examples.vapor_cell()
+  plan.experiment.background = -0.5
+  expect value_at(open_with(plan), ".close-up", ".total", 25.0).is_near(1.25 * 0.887, 0.005)
+}
+
 test "with no field there are no charts" {
   tab = open_tab("/")
   expect tab.count(css(".chart")) == 2

@@ -1,7 +1,7 @@
 import ../examples
 import ../pages { points_of }
 import ../rules/coil { CoilSet }
-import ../rules/experiment { Experiment }
+import ../rules/experiment { Experiment, Fine, Percent }
 import ../rules/fixtures { bare, coil_at }
 import ../rules/review { probe_for }
 
@@ -16,6 +16,19 @@ test "each outline runs where its deviation equals the tolerance" {
   expect even.size > 50 and as_drawn.size > 50
   expect even.all(((z, y)) => probe.read(z, y.abs()).at_worst.is_near(0.005, 0.00005))
   expect as_drawn.all(((z, y)) => probe.read(z, y.abs()).as_drawn.is_near(0.005, 0.00005))
+}
+
+fn outlines_with(background: Fine, tolerance: Percent) -> (Text, Text) {
+  var plan = examples.vapor_cell()
+  plan.experiment = Experiment { ..plan.experiment, background, tolerance }
+  regions = Regions(plan, probe_for(plan.coils(), plan.experiment) else panic("it has a field"))
+  (regions.even, regions.even_as_drawn)
+}
+
+// 0.5% of the 2 mT is 0.4% of the coils' 2.5, or 1% of their 1.
+test "with a background, the outlines run where the whole field is off by the tolerance" {
+  expect outlines_with(-0.5, 0.5) == outlines_with(0, 0.4)
+  expect outlines_with(1, 0.5) == outlines_with(0, 1)
 }
 
 // By the separate turns, the field is 0.1% off at 9.94 mm from the axis, well inside the sample.

@@ -92,6 +92,9 @@ pub fn Experiment.coil_field(self) -> Fine {
 
 pub fn Experiment.coil_tesla(self) -> F64 { F64(@coil_field().units) / 1e7 }
 
+// The same, as a fraction of the whole field. It's over 1 if the background is against the coils.
+pub fn Experiment.coil_share(self) -> F64 { F64(@coil_field().units) / F64(@field.units) }
+
 // The tolerance as a fraction of the field.
 pub fn Experiment.allowed_deviation(self) -> F64 { F64(@tolerance.units) / 1e6 }
 

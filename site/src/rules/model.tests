@@ -65,6 +65,16 @@ pub fn unevenness_as_built(coils: [Coil], shifts: [F64], z: F64, r: F64) -> F64 
   (here.axial - center.axial).hypot(here.radial) / center.axial.abs()
 }
 
+// The same for the whole field that the sample feels, once the current has been trimmed. The axis
+// is taken to point the way that the coils' field does at the center.
+pub fn unevenness_as_felt(coils: [Coil], experiment: Experiment, shifts: [F64], z: F64, r: F64) -> F64 {
+  (center, here) = (field_as_built(coils, shifts, 0.0, 0.0), field_as_built(coils, shifts, z, r))
+  amps = center.axial / center.axial.abs() * demand_as_built(coils, experiment, shifts, 20).amps
+  background = F64(experiment.background.units) * 1e-7
+  (at_center, at_point) = (amps * center.axial + background, amps * here.axial + background)
+  (at_point - at_center).hypot(amps * here.radial) / at_center
+}
+
 // What one build asks of the supply, with its copper at some temperature.
 pub data Demand { amps: F64, volts: F64, watts: F64 }
 

@@ -65,6 +65,7 @@ fn Placed.doubt(self) -> F64 { 3.0 * accuracy * @drawn.strength() }
 pub type Probe {
   pub readonly sources: List<Source>,
   pub readonly error: F64,
+  pub readonly coil_share: F64,  // The coils make this fraction of the field at the center.
   at_center: List<Placed>,
   pub readonly center: F64,          // It's negative if the field points to the left.
   pub readonly weakest_center: F64,  // The least strength that spacing errors could leave.
@@ -72,9 +73,10 @@ pub type Probe {
   claim @weakest_center > 0.0
 
 // It's none if there could be no field at the center, as when there are no coils or they cancel.
-pub fn Probe.of(coils: [Coil], spacing_error: F64) -> Probe? {
+pub fn Probe.of(coils: [Coil], spacing_error: F64, coil_share: F64 = 1.0) -> Probe? {
   claim if result is some(it) { it.sources.map(source => source.coil) == coils }
   claim if result is some(it) { identical(it.error, spacing_error) }
+  claim if result is some(it) { identical(it.coil_share, coil_share) }
 
   sources = coils.map(coil => Source(coil))
   at_center = sources.map(source => placed(source, spacing_error, 0.0, 0.0))
@@ -86,7 +88,7 @@ pub fn Probe.of(coils: [Coil], spacing_error: F64) -> Probe? {
   }
 
   if not (weakest_center > 0.0) { return none }
-  Probe { sources, error: spacing_error, at_center, center, weakest_center }
+  Probe { sources, error: spacing_error, coil_share, at_center, center, weakest_center }
 }
 
 // A quicker probe for drawing, whose readings are rougher close to a winding.
@@ -95,7 +97,7 @@ pub fn Probe.smoothed(self) -> Probe {
   Probe { ..self, at_center: sources.map(source => placed(source, @error, 0.0, 0.0)), sources }
 }
 
-// Deviations are fractions of the field at the center.
+// Deviations are fractions of the whole field at the center, which includes any background.
 pub data Reading {
   change: F64,  // The part along the axis, as drawn. It's positive where the field is stronger.
   as_drawn: F64,
@@ -113,9 +115,10 @@ pub fn Probe.read(self, z: F64, r: F64) -> Reading {
     slack += own.swing(:difference(z, r), source, @error) + here.doubt() + center.doubt()
   }
 
+  // A background is the same everywhere, so only the coils' share of the field is uneven.
   Reading {
-    change: difference.axial / @center,
-    as_drawn: difference.strength() / @center.abs(),
-    at_worst: (difference.strength() + slack) / @weakest_center,
+    change: @coil_share * difference.axial / @center,
+    as_drawn: @coil_share * difference.strength() / @center.abs(),
+    at_worst: @coil_share * (difference.strength() + slack) / @weakest_center,
   }
 }

@@ -60,8 +60,12 @@ pub fn Review.passes(self) -> Bool {
 pub fn probe_for(coils: [Coil], experiment: Experiment) -> Probe? {
   claim if result is some(it) { it.sources.map(source => source.coil) == coils }
   claim if result is some(it) { it.error == F64(experiment.spacing_error.units) / 10.0 }
+  claim if result is some(it) {
+    from_coils = experiment.field.units - experiment.background.units
+    identical(it.coil_share, F64(from_coils) / F64(experiment.field.units))
+  }
 
-  Probe.of(coils, mm(experiment.spacing_error))
+  Probe.of(coils, mm(experiment.spacing_error), coil_share: experiment.coil_share())
 }
 
 fn run(coils: [Coil], probe: Probe, experiment: Experiment) -> Running {

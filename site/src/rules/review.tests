@@ -1,7 +1,7 @@
 import ./experiment { Sample, Shape, Supply }
-import ./fixtures { bare, coil_at }
+import ./fixtures { bare, coil_at, with_background }
 import ./lengths { Mm }
-import ./model { unevenness_as_built }
+import ./model { extreme_shifts, unevenness_as_built, unevenness_as_felt }
 
 const helmholtz = [coil_at(-42.8, 80), coil_at(42.8, 80)]
 
@@ -26,6 +26,30 @@ test "the supply and the heat are judged by the current that the background leav
 
   expect Review(helmholtz, Experiment { ..tight, background: 0.1 }).is_buildable()
   expect not Review(helmholtz, Experiment { ..tight, background: -0.1 }).is_buildable()
+}
+
+// This pair does its worst at the ends of the sample.
+test "with any background, evenness is that of the whole field that the sample feels" (
+  strength: i8,
+  is_reversed: Bool,
+) {
+  coils =
+    [coil_at(-47, 80, turns: 10), coil_at(47, 80, turns: 10)].map(it => Coil { ..it, is_reversed })
+  experiment = with_background(Experiment { ..bare, spacing_error: 0.5, tolerance: 0.5 }, strength)
+  survey = Review(coils, experiment).running?.survey else panic("these have a field")
+  points = survey.checked.map(it => it.point).filter(it => it.z.abs() == 10.0)
+
+  as_drawn = points.map(it => unevenness_as_felt(coils, experiment, [0.0, 0.0], it.z, it.r)).max()
+    else panic("there are points")
+  worst = extreme_shifts(2, experiment)
+      .flat_map(
+        shifts => points.map(it => unevenness_as_felt(coils, experiment, shifts, it.z, it.r))
+      )
+      .max()
+    else panic("there are points")
+  expect survey.worst_as_drawn().is_near(as_drawn, 1e-4 * as_drawn)
+  expect worst <= survey.worst() <= 1.1 * worst
+  if survey.is_even() { expect worst <= 0.005 }
 }
 
 test "no coils is a failure" {

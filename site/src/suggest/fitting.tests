@@ -4,6 +4,7 @@ import ../rules/clearance { is_clear }
 import ../rules/coil { overall_length }
 import ../rules/experiment { Fine, Rating, Sample, Supply }
 import ../rules/lengths { Meters, nearest_length, nearest_position }
+import ../rules/model { extreme_shifts, unevenness_as_felt }
 import ../rules/review { Review }
 import ../rules/spools { Spool, needs }
 import ./benches {
@@ -41,6 +42,16 @@ test "each bench can be met from just the wire that the layout made by hand need
 test "a solenoid is no longer than it has to be" {
   expect overall_length(passing(:solenoid, long_cell()).plan.coils()) <= 300
   expect overall_length(passing(:solenoid, Example.flow_tube.plan().experiment).plan.coils()) <= 300
+}
+
+test "a solenoid is made just even enough for the whole field, with a background either way" {
+  experiment = Experiment { ..long_cell(), background: each(-2.5, 2.5) }
+  coils = passing(:solenoid, experiment).plan.coils()
+  at_the_end = extreme_shifts(1, experiment)
+      .map(shifts => unevenness_as_felt(coils, experiment, shifts, 75.0, 0.0))
+      .max()
+    else panic("there are two")
+  expect 0.009 <= at_the_end <= 0.01
 }
 
 test "end coils even out a solenoid that would miss without them" {

@@ -68,5 +68,5 @@ pub fn rough_unevenness(coils: [Coil], probe: Probe, experiment: Experiment) -> 
   })
 
   smooth = worst_on_surface(coils, probe.smoothed(), sample, first_slice: steps_along / 2)
-  smooth + ripple / probe.weakest_center
+  smooth + probe.coil_share * ripple / probe.weakest_center
 }

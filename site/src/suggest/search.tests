@@ -1,6 +1,6 @@
 import ../examples
 import ../rules/experiment { Celsius, Cooling, Fine, Rating, Sample, Supply, Support }
-import ../rules/fixtures { bare, between, water_cooled_pair }
+import ../rules/fixtures { bare, between, water_cooled_pair, with_background }
 import ../rules/lengths { Mm }
 import ../rules/model { demand_as_built, extreme_shifts, inside_celsius }
 
@@ -58,9 +58,11 @@ test "a suggestion keeps within the person's supply, even with its coils hot and
   cooling: Cooling,
   hottest: Celsius,
   bytes: [u8; 9],
+  background: i8?,
 ) {
   set_time_limit(120s)
-  experiment = Experiment { ..experiment_from(bytes), cooling, hottest }
+  experiment =
+    with_background(Experiment { ..experiment_from(bytes), cooling, hottest }, background else 0)
   found = search(family, experiment) else return
   expect found.plan.experiment == experiment
 
@@ -82,10 +84,12 @@ test "no winding of a suggestion is too hot inside, however the coils are mispla
   cooling: Cooling,
   hottest: Celsius,
   strength: u8,
+  background: i8?,
 ) {
   set_time_limit(120s)
   field = Fine.units(between(500_000.0, 50_000.0, strength))
-  experiment = Experiment { ..water_cooled_pair().experiment, field, cooling, hottest }
+  usual = Experiment { ..water_cooled_pair().experiment, field, cooling, hottest }
+  experiment = with_background(usual, background else 0)
   coils = search(family, experiment)?.plan.coils() else return
   for shifts in extreme_shifts(coils.size, experiment) {
     amps = demand_as_built(coils, experiment, shifts, hottest).amps

@@ -101,6 +101,15 @@ test "a suggestion can't be used with other spools than it was found for" {
   expect plan == before
 }
 
+test "a suggestion can't be used with another background than it was found for" {
+  var plan = examples.vapor_cell()
+  found = respaced(plan) else panic("the example can be bettered")
+  plan.experiment.background = -0.05
+  before = plan
+  found.apply_to(edit plan)
+  expect plan == before
+}
+
 test "her own coils are respaced the same, whatever her spools" {
   var plan = examples.vapor_cell()
   usual = respaced(plan) else panic("the example can be bettered")
