@@ -32,6 +32,8 @@ test "the smallest and the largest experiments" with test_tabs {
   set_time_limit(120s)
   experiment = each(
     Experiment { ..bare, field: 2000 },
+    Experiment { ..bare, field: 2000, background: -1999.9999 },
+    Experiment { ..bare, field: 2000, background: 1999.9999, axis_height: 0.1 },
     Experiment { ..bare, field: 0.0001, axis_height: 0.1 },
     Experiment { ..bare, sample: Sample { shape: :sphere, diameter: 2000, length: 0.1 } },
     Experiment { ..bare, sample: Sample { shape: :cylinder, diameter: 0.1, length: 2000 } },

@@ -15,6 +15,12 @@ pub const field = Quantity { unit: "mT", read: read_field, expected: "from 0.000
 pub const percent = Quantity { unit: "%", read: read_percent, expected: "from 0.01 to 20" }
 pub const stock = Quantity { unit: "m", read: read_stock, expected: "from 0.1 to 100000" }
 
+pub const background = Quantity {
+  unit: "mT",
+  read: read_fine,
+  expected: "a number that's weaker than the field",
+}
+
 pub const celsius = Quantity {
   unit: "°C",
   read: read_celsius,
@@ -34,6 +40,7 @@ fn read_length(text: Str) -> Length? { Length.of(try read_decimal<Mm>(text)) }
 fn read_distance(text: Str) -> Distance? { Distance.of(try read_decimal<Mm>(text)) }
 fn read_allowance(text: Str) -> Allowance? { Allowance.of(try read_decimal<Mm>(text)) }
 fn read_field(text: Str) -> Millitesla? { Millitesla.of(try read_decimal<Fine>(text)) }
+fn read_fine(text: Str) -> Fine? { read_decimal<Fine>(text) }
 fn read_percent(text: Str) -> Percent? { Percent.of(try read_decimal<Fine>(text)) }
 fn read_stock(text: Str) -> Stock? { Stock.of(try read_decimal<Meters>(text)) }
 fn read_limit(text: Str) -> Limit? { Limit.of(try read_decimal<Rating>(text)) }

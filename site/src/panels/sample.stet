@@ -1,7 +1,8 @@
 // The field that the paper gives, and the sample that has to sit in it.
+import widgets/toasts
 import ../bench
 import ../figures
-import ../rules/experiment { Shape }
+import ../rules/experiment { Experiment, Fine, Millitesla, Shape, is_weaker }
 import ./inputs { NumberField }
 
 pub view SamplePanel() {
@@ -13,7 +14,7 @@ pub view SamplePanel() {
       label="Field"
       kind={inputs.field}
       number={bench.experiment.field}
-      on.set={bench.change_experiment(it => it.field = value)}
+      on.set={set_fields(value, bench.experiment.background)}
       hint="That's {figures.entered(bench.experiment.field * 10)} gauss"
     />
     <NumberField
@@ -23,10 +24,21 @@ pub view SamplePanel() {
       on.set={bench.change_experiment(it => it.tolerance = value)}
       hint="That's {figures.entered(bench.experiment.tolerance * 10_000)} ppm"
     />
+    <NumberField
+      label="Background"
+      kind={inputs.background}
+      number={bench.experiment.background}
+      on.set={set_fields(bench.experiment.field, value)}
+      hint="That's {figures.entered(bench.experiment.background * 10)} gauss"
+    />
   </div>
   <p class="note">
     "The current is set to give this field at the center. A point is even if its field differs from "
     "the center's by no more than the tolerance, in strength and direction together."
+  </p>
+  <p class="note">
+    "The background is the field along the axis with the coils off, and they make only the "
+    "difference. It's negative if it points against their field at the center."
   </p>
   <h2>"The sample"</h2>
   <div class="fields">
@@ -56,4 +68,12 @@ pub view SamplePanel() {
     }
   </div>
   <p class="note">"Every position is measured along the axis from the sample's center."</p>
+}
+
+fn set_fields(field: Millitesla, background: Fine) {
+  if is_weaker(background, field) {
+    bench.change_experiment(it => it = Experiment { ..it, field, background })
+  } else {
+    toasts.show("The background has to be weaker than the field.", kind: :warning)
+  }
 }

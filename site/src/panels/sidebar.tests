@@ -139,7 +139,7 @@ test "the smallest and the largest entries reach the plan as they were typed" {
 // A coil's position and radius are left out. Those are the person's choice, and are built as shown.
 table given_under(topic: Topic) -> List<Text> {
   :coils    => ["Channel width", "Channel depth", "Turns", "Spacing error", "Former wall"]
-  :sample   => ["Field", "Tolerance", "Diameter", "Length"]
+  :sample   => ["Field", "Tolerance", "Background", "Diameter", "Length"]
   :supports => ["Axis height", "Position", "Length along axis", "Gap from axis", "Reach outward"]
   :power    => ["Current limit", "Voltage limit", "Power limit", "Hottest allowed"]
   :wire     => ["Length left"]
