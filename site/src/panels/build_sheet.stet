@@ -42,11 +42,16 @@ pub view BuildSheet() {
 
 view Setting(running: Running) {
   trim = running.peak.amps / running.usual.amps - 1.0
+  background = bench.experiment.background
 
   <p class="setting">
     "Wire the coils in series, and set the supply to "
     <b>"{rounded(running.usual.amps, 4)} A"</b>
     " for {entered(bench.experiment.field)} mT at the center."
+    if background != 0 {
+      direction = if background > 0 { "along" } else { "against" }
+      " That allows for a background of {entered(background.abs())} mT {direction} the coils' field."
+    }
     if bench.experiment.spacing_error > 0 {
       " Spacing errors could change that current by {rounded_up(100.0 * trim)}%, so trim it once they're mounted."
     }

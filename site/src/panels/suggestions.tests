@@ -37,6 +37,26 @@ test "each suggestion does on the bench what its card said, and can be undone" {
   }
 }
 
+test "with a background, each card gives what the bench then does, and the background stays" {
+  set_time_limit(300s)
+  tab = open_tab("/")
+  tab.click("Sample")
+  enter(tab, "Background", "0.05")
+  suggest(tab)
+  expect card(tab, "Helmholtz pair", ".badge") == ["Passes"]
+  offered = titles(tab)
+  tab.press("escape")
+  for title in offered {
+    suggest(tab)
+    lines = card(tab, title, "dd")
+    tab.click("Use {title}")
+    expect finding(tab, "Evenness")[0] == "{lines[0]} at worst"
+    expect finding(tab, "Supply")[0] == lines[1] and finding(tab, "Heat")[0] == lines[2]
+    expect saved_plan(tab).experiment.background == 0.05
+    tab.click("Undo")
+  }
+}
+
 test "using a suggestion leaves the person's limits as they were, and meets them" {
   set_time_limit(120s)
   var plan = examples.vapor_cell()
