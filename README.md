@@ -60,14 +60,22 @@ The brief leaves these open.
 - There's a slice of 9 checked points under each coil that's between a cylinder's ends. A sphere has just the 225.
 - A layout passes exactly when every point's worst-case reading is within the tolerance, the added ones included, and the other three checks are met. The checks are all ticked just when it passes.
 
-**Only tested.** The readings themselves (see The physics), whether the coils make a field at all, that no slice is added twice or without need, and the share of the volume when it's under 100%.
+**Only tested.** The readings themselves (see The physics) and how a background changes them, whether the coils make a field at all, that no slice is added twice or without need, and the share of the volume when it's under 100%.
+
+### The coils and the background together give the paper's field
+
+**Proved.** What the coils are asked for and the background add up to exactly the paper's field, and the coils are never asked for nothing or for a backward field. The usual current is that difference divided by their field for one ampere. The supply and the heat are checked for the same difference. With a background of 0, the coils' share of the field is exactly 1.
+
+**Checked on every change.** No plan holds a background that isn't weaker than its field, even one read from a file.
+
+**Only tested.** The field for one ampere, and that the build sheet, the CSV and the cards show that current, to four digits. The current and the evenness are held against the slow model for generated backgrounds, up to the strongest of either sign. That a background of 0 changes no answer rests on the tests from before there was one, whose figures are unchanged.
 
 ### No suggestion exceeds the supply's limits
 
 **Proved.**
 - A layout can only become a suggestion if its current, voltage and power are within the limits. That's with the weakest center that was worked out for the spacing errors, and with the copper at "Hottest allowed".
 - Every suggestion is for the experiment that the search was given, with its limits unchanged. Respacing changes nothing but the coils' positions.
-- Putting a suggestion into a plan replaces only the coils, and does nothing if the experiment or its spools have changed since.
+- Putting a suggestion into a plan replaces only the coils, and does nothing if the experiment, its background or its spools have changed since.
 
 **Only tested.** Working out that weakest center, and the resistance at 20 °C. Generated suggestions are also held against their limits by a separate model, hot and with each coil at each end of its spacing error.
 
@@ -111,9 +119,9 @@ No proof covers a view or a handler. Page tests check that what's typed reaches 
 
 It's tested and not proved, against a slow model that adds up every turn by Biot and Savart. Both treat a turn as a thin ring at the center of its wire, so neither knows about a real winding's helix or its slips.
 
-- **The field** agrees with that model to 0.02 parts per million. That's tested on generated coils of every gauge with up to about 1000 turns, right up to their surfaces, and on two of 100,000. The worst case adds an allowance for this error, which is 0.12 ppm for ordinary coils and more if they nearly cancel.
+- **The field** agrees with that model to 0.02 parts per million. That's tested on generated coils of every gauge with up to about 1000 turns, right up to their surfaces, and on two of 100,000. The worst case adds an allowance for this error, which is 0.12 ppm for ordinary coils and more if they nearly cancel. These errors, and the outlines' below, are shares of the coils' own field, so a background against them can make them up to twice as large a share of the paper's.
 - **The worst case** is never below a misplaced build's in the tests, which include a full bench of 16 coils, and windings of up to half a million turns. A coil close to a point can do its worst partway through its spacing error, so it's tried all along that range. If the error spans more than two turns, their ripple is allowed for in full and not followed. That errs toward failing, and only shows within about two wires' thickness of a winding. A large winding that touches the sample, with an error of 20 mm, can take 10 seconds to draw.
-- **The outlines** use that same field in and just round the sample. Further out, during a drag and in a suggestion's picture, they use a quicker one that smooths the turns into sheets, as the field lines do. That's good to 1 ppm for short coils and 20 for a long solenoid at a distance, which is why the finest tolerance is 0.01%. It's rougher close to thick wire, and it never decides whether a layout passes. The outlines are traced on a grid of their own, so they can miss a narrow spot that the dots show.
+- **The outlines** use that same field in and just round the sample. Further out, during a drag and in a suggestion's picture, they use a quicker one that smooths the turns into sheets, as the field lines do. That's good to 1 ppm for short coils and 20 for a long solenoid at a distance, which is why the finest tolerance is 0.01%. It's rougher close to thick wire, and it never decides whether a layout passes. The outlines are traced on a grid of their own, so they can miss a narrow spot that the dots show. If the background is nearly the whole field, the even region can reach the edge of that grid, and its outline stops there.
 
 ## The code
 

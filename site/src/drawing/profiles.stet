@@ -21,7 +21,8 @@ pub fn Sum.new(probe: Probe, experiment: Experiment, reach: F64) -> Sum {
   scale = 1000.0 * experiment.coil_tesla() / probe.center
   background = F64(experiment.background.units) / 10_000.0
   parts = probe.sources.map(source => curve(reach, z => scale * source.field_at(z, 0.0).axial))
-  total = List.filled_by(steps + 1, at => (parts[0][at].0, background + parts.sum(part => part[at].1)))
+  total =
+    List.filled_by(steps + 1, at => (parts[0][at].0, background + parts.sum(part => part[at].1)))
   Sum { parts, total }
 }
 

@@ -33,8 +33,8 @@ pub view SamplePanel() {
     />
   </div>
   <p class="note">
-    "The current is set to give this field at the center. A point is even if its field differs from "
-    "the center's by no more than the tolerance, in strength and direction together."
+    "The current is set to give the paper's field at the center. A point is even if its field "
+    "differs from the center's by no more than the tolerance, in strength and direction together."
   </p>
   <p class="note">
     "The background is the field along the axis with the coils off, and they make only the "

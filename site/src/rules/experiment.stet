@@ -69,8 +69,7 @@ pub data Experiment {
   // The field along the axis with the coils off, in millitesla. It's positive if it points the same
   // way as the coils' field at the center.
   background: Fine = 0,
-}
-  where is_weaker(background, field), "has a background that isn't weaker than its field"
+} where is_weaker(background, field), "has a background that isn't weaker than its field"
 
 pub Experiment is Json
 
@@ -93,7 +92,11 @@ pub fn Experiment.coil_field(self) -> Fine {
 pub fn Experiment.coil_tesla(self) -> F64 { F64(@coil_field().units) / 1e7 }
 
 // The same, as a fraction of the whole field. It's over 1 if the background is against the coils.
-pub fn Experiment.coil_share(self) -> F64 { F64(@coil_field().units) / F64(@field.units) }
+pub fn Experiment.coil_share(self) -> F64 {
+  claim if @background == 0 { result == 1.0 }
+
+  F64(@coil_field().units) / F64(@field.units)
+}
 
 // The tolerance as a fraction of the field.
 pub fn Experiment.allowed_deviation(self) -> F64 { F64(@tolerance.units) / 1e6 }

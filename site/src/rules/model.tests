@@ -67,7 +67,13 @@ pub fn unevenness_as_built(coils: [Coil], shifts: [F64], z: F64, r: F64) -> F64 
 
 // The same for the whole field that the sample feels, once the current has been trimmed. The axis
 // is taken to point the way that the coils' field does at the center.
-pub fn unevenness_as_felt(coils: [Coil], experiment: Experiment, shifts: [F64], z: F64, r: F64) -> F64 {
+pub fn unevenness_as_felt(
+  coils: [Coil],
+  experiment: Experiment,
+  shifts: [F64],
+  z: F64,
+  r: F64,
+) -> F64 {
   (center, here) = (field_as_built(coils, shifts, 0.0, 0.0), field_as_built(coils, shifts, z, r))
   amps = center.axial / center.axial.abs() * demand_as_built(coils, experiment, shifts, 20).amps
   background = F64(experiment.background.units) * 1e-7
