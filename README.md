@@ -24,7 +24,7 @@ The brief leaves these open.
 - **The background** is the steady field along the axis with the coils off, such as the Earth's, and it's the same everywhere. It's positive if it points the same way as the coils' field at the center, whichever way their current runs. The coils make only the difference. It's kept to 0.0001 mT, and has to be weaker than Field, whatever its sign. It belongs to the plan, and is 0 in the examples and in older plans. **Any part across the axis is left out.**
 - **Evenness counts the background,** since the sample feels the whole field. A background against the coils makes them work harder, so their unevenness is a larger share of the paper's field, and **a layout that only just passed can fail.** One along them does the opposite. The verdict, the outlines, the close-up and the search all follow, and so does the total in "The fields add up". The field lines show the coils alone.
 - **Spacing errors** let each coil be off along the axis, by itself and to either side. The worst case adds up the most that each coil could do, so it errs toward failing. It assumes that the current is trimmed after mounting, and the build sheet says by how much.
-- **The checked points** are 225 rings through the sample. A cylinder has 25 slices from end to end and a sphere has 25 spokes from pole to pole, each with 9 points in equal steps out to the surface. A cylinder gets one more slice at the position of each coil that's between its ends, including a pair's twin, unless a slice is already exactly there. **A spot between checked points can still be missed.**
+- **The checked points** are 225 rings through the sample. A cylinder has 25 slices from end to end and a sphere has 25 spokes from pole to pole, each with 9 points in equal steps out to the surface. A cylinder gets one more slice under the middle of each coil, including a pair's twin, if that's between its ends, unless a slice is already exactly there. **A spot between checked points can still be missed.**
 - **The share that's even** is an estimate from the volumes of the first 225 points. It's 100% only if every point passes, including the added ones.
 - **A layout passes** if it's also clear of everything, within the supply's limits and cool enough. The supply has to manage with every coil misplaced and as hot as is allowed.
 - **"Hottest allowed"** applies to a winding's inside. That's hotter than its surface by P · w · d / (8 · k · L · (w² + d²)), where P is the coil's heat, L is the mean length of its turns, and w and d are the width and depth that its wire takes up. k is assumed to be 0.5 W/m·K. The heat is worked out with the worst-case current, and with all the copper at the inside's temperature.
@@ -41,7 +41,7 @@ The brief leaves these open.
 - **The coils** are in series, with their layers stacked squarely. There can be eight pairs or single coils. A coil has to clear the cylinder that would hold a spherical sample.
 - **One previous plan** is kept in the browser, when an example or a file replaces a different plan. Choosing it opens it as an example would, so the plan that it replaces is kept in turn. An unchanged example is never kept. If the browser holds your plan but has no room to keep it as the previous one, nothing is opened, and a notice says so.
 - **A stored plan that can't be read** gives way to the first example, with a notice.
-- **It leaves out** tilted or off-axis coils, iron, any background across the axis, the leads, and whether a coil can be slid into place. Temperatures are rough estimates, for a room at 20 °C.
+- **It leaves out** tilted or off-axis coils, iron, any background across the axis, the leads, one coil warming another, and whether a coil can be slid into place. Temperatures are rough estimates, for a room at 20 °C.
 
 ## The rules, and how they're kept
 
@@ -57,33 +57,37 @@ The brief leaves these open.
 - The coils that are checked, drawn and listed are all of the plan's own, and no others. A pair's twin is its mirror image, with the same radius, winding and direction.
 - Splitting a pair changes no coil. Placing a coil puts it just where it was asked for, and changes only its own set.
 - The 225 points are where "What it decides" puts them, for a sample of any size. They include both rims of a cylinder.
-- There's a slice of 9 checked points under each coil that's between a cylinder's ends. A sphere has just the 225.
-- A layout passes exactly when every point's worst-case reading is within the tolerance, the added ones included, and the other three checks are met. The checks are all ticked just when it passes.
+- If a coil's middle is between a cylinder's ends, there's a slice of 9 checked points under it. A sphere has just the 225.
+- A layout passes exactly when every point's worst-case reading is within the tolerance, the added ones included, and Clearance, Supply and Heat are met. The checks are all ticked just when it passes.
 
 **Only tested.** The readings themselves (see The physics) and how a background changes them, whether the coils make a field at all, that no slice is added twice or without need, and the share of the volume when it's under 100%.
 
+**Not checked.** The field between those points, even when the page says 100%. In a long, thin sample it can be far out of tolerance near a coil's end, or at a joint between two coils. That happens in a suggested "Solenoid with end coils" too. REVIEWS.md has examples.
+
 ### The coils and the background together give the paper's field
 
-**Proved.** What the coils are asked for and the background add up to exactly the paper's field, and the coils are never asked for nothing or for a backward field. The usual current is that difference divided by their field for one ampere. The supply and the heat are checked for the same difference. With a background of 0, the coils' share of the field is exactly 1.
+**Proved.** The coils are asked for exactly the paper's field less the background, which is always more than 0. The current is worked out as that difference divided by their field for one ampere. The supply and the heat are checked for the same difference.
 
 **Checked on every change.** No plan holds a background that isn't weaker than its field, even one read from a file.
 
-**Only tested.** The field for one ampere, and that the build sheet, the CSV and the cards show that current, to four digits. The current and the evenness are held against the slow model for generated backgrounds, up to the strongest of either sign. That a background of 0 changes no answer rests on the tests from before there was one, whose figures are unchanged.
+**Only tested.** The field for one ampere, and that the verdict, the build sheet, the CSV and the cards show that current, to four digits, and the voltage and heat that go with it. The current and the evenness are held against the slow model for generated backgrounds, up to the strongest of either sign. It's also only tested that a background of 0 changes no answer.
 
 ### No suggestion exceeds the supply's limits
 
 **Proved.**
-- A layout can only become a suggestion if its current, voltage and power are within the limits. That's with the weakest center that was worked out for the spacing errors, and with the copper at "Hottest allowed".
+- A layout can only become a suggestion if its current, voltage and power are within the limits. That's with the copper at "Hottest allowed", and with the worst-case current, which is the most that spacing errors could call for.
 - Every suggestion is for the experiment that the search was given, with its limits unchanged. Respacing changes nothing but the coils' positions.
 - Putting a suggestion into a plan replaces only the coils, and does nothing if the experiment, its background or its spools have changed since.
 
-**Only tested.** Working out that weakest center, and the resistance at 20 °C. Generated suggestions are also held against their limits by a separate model, hot and with each coil at each end of its spacing error.
+**Only tested.** Working out how much spacing errors could weaken the field, and the coils' resistance at 20 °C. Generated suggestions are also held against their limits by a separate model, hot and with each coil at each end of its spacing error.
 
 ### No layout passes or is suggested if a winding's inside is too hot
 
-**Proved.** A layout can only pass, or become a suggestion, if the estimate for every one of its windings is within "Hottest allowed". That's with the current for the weakest center.
+**Proved.** A layout can only pass, or become a suggestion, if the estimate for every one of its windings is within "Hottest allowed". That's with the worst-case current.
 
 **Only tested.** The estimate itself. It's held against a separate model for generated coils of every gauge, with each kind of cooling, and so are generated suggestions. It hasn't been compared with a real coil.
+
+**Not checked.** Coils that cover or touch each other. The estimate and its model both take each coil to be alone, and cooled on all four sides. So coils that are stacked can pass and still run far too hot.
 
 ### No suggestion puts a coil through another object
 
@@ -105,9 +109,11 @@ The brief leaves these open.
 
 ### Opening examples never loses the plan that you had before them
 
-**Proved.** A plan is chosen for keeping just when it's neither an unchanged example nor the plan that's being opened.
+That holds only while you leave the examples unchanged. If you change one at all and then open another, the changed one is kept in place of your plan, so **Save** yours first.
 
-**Only tested.** That the page asks this each time, stores the plan and brings it back. That's held against a model, for generated edits, examples, files, undos and reloads in two tabs, and is also tried with the browser's storage full.
+**Proved.** The choice of what to keep: the plan that's being replaced, unless it's an unchanged example or the same as the one that's being opened.
+
+**Only tested.** That the page makes this choice each time, stores the plan and brings it back. That's held against a model, for generated edits, examples, files, undos and reloads in two tabs, and is also tried with the browser's storage full.
 
 ### Where the proofs stop
 
