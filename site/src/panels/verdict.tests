@@ -3,9 +3,9 @@ import test_tabs { BrowserTab, css, open_tab }
 import ../examples { Example }
 import ../pages { enter, finding, open_with, outcome, unmet }
 import ../rules/coil { Coil, CoilSet }
-import ../rules/experiment { Experiment, Sample }
+import ../rules/experiment { Experiment, Sample, Supply }
 import ../rules/fixtures { bare, coil_at, solenoid_and_turn, water_cooled_pair }
-import ../rules/lengths { Position }
+import ../rules/lengths { Length, Position }
 import ../rules/plan { Plan }
 
 with test_tabs
@@ -95,6 +95,52 @@ test "the same winding passes in a weaker field, and burns in a stronger one" {
   expect finding(tab, "Heat")[1] == "Warms to about 65 °C inside, and the limit is 80 °C."
   enter(tab, "Field", "100")
   expect finding(tab, "Heat")[1] == "A coil would keep heating until it burned."
+}
+
+const empty = Example.empty.plan().experiment
+
+fn single(coil: Coil) -> CoilSet { CoilSet { coil, is_pair: false } }
+
+fn celsius(tab: BrowserTab) -> Int {
+  finding(tab, "Heat")[1].words().list()[3].to_int() else panic("it would burn")
+}
+
+test "a winding that's too hot still fails when it's entered as five coils on top of each other" {
+  whole = water_cooled_pair()
+  experiment = Experiment { ..whole.experiment, tolerance: 2, former_wall: 0, spacing_error: 0 }
+  tab = open_with(Plan { ..whole, experiment })
+  expect unmet(tab) == ["Heat"] and celsius(tab) == 185
+
+  sets = [Length(22), 24.3, 26.6, 28.9, 31.2].map(radius => {
+    CoilSet { coil: coil_at(13.9, radius, turns: 20, depth: 2.3), is_pair: true }
+  })
+
+  expect unmet(open_with(Plan { experiment, sets })) == ["Heat"]
+}
+
+test "a solenoid that's covered by another is too hot" {
+  experiment = Experiment {
+    ..empty,
+    field: 20,
+    sample: Sample { shape: :cylinder, diameter: 16, length: 110 },
+    axis_height: 76,
+    supply: Supply { amps: 5, volts: 60, watts: 200 },
+  }
+
+  sets = [Length(12), 17.4].map(it => single(coil_at(0, it, turns: 810, width: 300, depth: 3.4)))
+  tab = open_with(Plan { experiment, sets })
+  expect unmet(tab) == ["Heat"] and celsius(tab) >= 80
+}
+
+test "a solenoid isn't cooled through its bore" {
+  coil = coil_at(0, 15.5, turns: 1287, width: 198, depth: 12.5, wire: :awg16)
+  tab = open_with(Plan { experiment: Experiment { ..empty, field: 20 }, sets: [single(coil)] })
+  expect unmet(tab) == ["Heat"] and celsius(tab) >= 67
+}
+
+test "a pair that's well apart keeps its temperature" {
+  tab = open_with(spaced(52))
+  expect outcome(tab) == "Passes" and celsius(tab) == 33
 }
 
 test "a solenoid of thick wire fails a tolerance that its smoothed field would meet" {
