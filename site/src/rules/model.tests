@@ -96,28 +96,34 @@ pub fn demand_as_built(
   Demand { amps, volts: amps * ohms, watts: amps * amps * ohms }
 }
 
-fn ohms_of(coil: Coil, celsius: F64) -> F64 {
+pub fn ohms_of(coil: Coil, celsius: F64) -> F64 {
   ohm_millimeters = 1.724e-5 * (1.0 + 0.00393 * (celsius - 20.0))
   area = pi * (F64(coil.winding.wire.copper) / 2000.0).powi(2)
   turns_of(coil).sum(turn => ohm_millimeters * 2.0 * pi * turn.radius / area)
 }
 
-// How hot a winding's inside would get if its copper stayed at `celsius`. It settles where the two
-// agree, so it stays under a limit just if this does with the copper at that limit.
+// How hot a lone winding's inside would get if its copper stayed at `celsius`. It settles where the
+// two agree, so it stays under a limit just if this does with the copper at that limit.
 pub fn inside_celsius(coil: Coil, amps: F64, cooling: Cooling, celsius: F64) -> F64 {
   turns = turns_of(coil)
   width = span(turns.map(turn => turn.z), coil)
   depth = span(turns.map(turn => turn.radius), coil)
   length = turns.sum(turn => 2.0 * pi * turn.radius / 1000.0) / F64(turns.size)
   watts = amps * amps * ohms_of(coil, celsius)
-  transfer = match cooling {
-    :still_air => 10.0
-    :fan => 30.0
-    :water => 300.0
+  if coil.winding.channel.width.units < 2 * coil.radius.units {
+    surface = 20.0 + watts / (transfer_of(cooling) * 2.0 * (width + depth) * length)
+    return surface + watts * width * depth / (8.0 * 0.5 * length * (width * width + depth * depth))
   }
 
-  surface = 20.0 + watts / (transfer * 2.0 * (width + depth) * length)
-  surface + watts * width * depth / (8.0 * 0.5 * length * (width * width + depth * depth))
+  area = width * (length + pi * depth) + 2.0 * depth * length
+  surface = 20.0 + watts / (transfer_of(cooling) * area)
+  surface + watts * width * depth / (2.0 * 0.5 * length * (width * width + 4.0 * depth * depth))
+}
+
+pub table transfer_of(cooling: Cooling) -> F64 {
+  :still_air => 10.0
+  :fan       => 30.0
+  :water     => 300.0
 }
 
 // The meters that wires take up, if their centers are at these millimeters.
