@@ -28,6 +28,10 @@ The brief leaves these open.
 - **The share that's even** is an estimate from the volumes of the first 225 points. It's 100% only if every point passes, including the added ones.
 - **A layout passes** if it's also clear of everything, within the supply's limits and cool enough. The supply has to manage with every coil misplaced and as hot as is allowed.
 - **"Hottest allowed"** applies to a winding's inside. That's hotter than its surface by P · w · d / (8 · k · L · (w² + d²)), where P is the coil's heat, L is the mean length of its turns, and w and d are the width and depth that its wire takes up. k is assumed to be 0.5 W/m·K. The heat is worked out with the worst-case current, and with all the copper at the inside's temperature.
+- **A long bore sheds no heat.** That's any coil whose channel is at least as wide as its inner diameter. It's cooled from its outside and its ends, and its heat has to cross its whole depth, so P and d count double in that formula.
+- **Coils that lie on or against each other are a stack.** Two do if their formers could come within 5 mm, or within a tenth of the length over which they face each other. Other coils don't warm each other.
+- **A coil in a stack has to shed the heat of all the wire over and under it,** as well as its own. For that it has a surface the size of its own outside, the open ends that are within its width, and the stack's bore if that isn't a long one. The heat crosses the whole stack's depth, and the rise that this takes is doubled. No coil counts as cooler than it would be alone.
+- **That rule errs toward hot.** A stack's rise is often one and a half times what it would really be, and can be many times that if it's water-cooled or uneven. So enter one winding as one coil. It takes formers and gaps to carry heat as a winding does, and **a real gap of still air inside a stack can be worse.** A small coil that stands free in another's long bore is still counted as cooled, and so is a face that's against the sample or a support.
 - **A suggestion that isn't even enough** is still shown, and says so, if nothing better of its kind was found.
 - **A fitted pair** is two matching coils, with whatever spacing, radius and channel suit the room and the field. It's tried only if no Helmholtz pair passes.
 - **A solenoid** is one coil at 0, with every layer full, and a channel at least as wide as its inner diameter. Its former's bore is at least 2 mm wider than the sample. **End coils** are a pair that evens out its ends. They sit on its outer half or beyond it, and let the sample through too.
@@ -41,7 +45,7 @@ The brief leaves these open.
 - **The coils** are in series, with their layers stacked squarely. There can be eight pairs or single coils. A coil has to clear the cylinder that would hold a spherical sample.
 - **One previous plan** is kept in the browser, when an example or a file replaces a different plan. Choosing it opens it as an example would, so the plan that it replaces is kept in turn. An unchanged example is never kept. If the browser holds your plan but has no room to keep it as the previous one, nothing is opened, and a notice says so.
 - **A stored plan that can't be read** gives way to the first example, with a notice.
-- **It leaves out** tilted or off-axis coils, iron, any background across the axis, the leads, one coil warming another, and whether a coil can be slid into place. Temperatures are rough estimates, for a room at 20 °C.
+- **It leaves out** tilted or off-axis coils, iron, any background across the axis, the leads, one coil warming another that's apart from it, and whether a coil can be slid into place. Temperatures are rough estimates, for a room at 20 °C.
 
 ## The rules, and how they're kept
 
@@ -83,11 +87,9 @@ The brief leaves these open.
 
 ### No layout passes or is suggested if a winding's inside is too hot
 
-**Proved.** A layout can only pass, or become a suggestion, if the estimate for every one of its windings is within "Hottest allowed". That's with the worst-case current.
+**Proved.** A layout can only pass, or become a suggestion, if the estimate for every one of its windings is within "Hottest allowed". That's with the worst-case current, and with all the layout's other coils in place.
 
-**Only tested.** The estimate itself. It's held against a separate model for generated coils of every gauge, with each kind of cooling, and so are generated suggestions. It hasn't been compared with a real coil.
-
-**Not checked.** Coils that cover or touch each other. The estimate and its model both take each coil to be alone, and cooled on all four sides. So coils that are stacked can pass and still run far too hot.
+**Only tested.** The estimate itself, including which faces are covered. For a lone coil, it's held against a separate model for generated coils of every gauge, with each kind of cooling, and so is each coil of a generated suggestion. A generated winding is never cooler for being cut into as many as 16 coils. Generated stacks of up to three are held against a model that solves for the flow of their heat, and the estimated rise is never under four fifths of that model's. A lone coil's can be nearly that far under. None of it has been compared with a real coil.
 
 ### No suggestion puts a coil through another object
 
@@ -131,7 +133,7 @@ It's tested and not proved, against a slow model that adds up every turn by Biot
 
 ## The code
 
-In site/src, rules/ has the windings, the clearance, the physics and the verdict, and suggest/ has the search. Neither has any state or views. There, search.stet scales the classic designs, and fitting.stet is the finer search that makes the other three. The slow model is rules/model.tests. bench.stet holds the plan and its history, drawing/ draws it, and panels/ edits it and reports on it.
+In site/src, rules/ has the windings, the clearance, the physics and the verdict, and suggest/ has the search. Neither has any state or views. There, search.stet scales the classic designs, and fitting.stet is the finer search that makes the other three. The slow models are rules/model.tests and rules/heat_flow.tests. bench.stet holds the plan and its history, drawing/ draws it, and panels/ edits it and reports on it.
 
 It uses Stet's look, data table, dialog, menus, tabs, toasts, tooltips, shortcuts, icons, file button, undo, gestures and zoom buttons. It leaves these:
 

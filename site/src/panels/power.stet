@@ -52,5 +52,6 @@ pub view PowerPanel() {
   </div>
   <p class="note">
     "Temperatures are rough estimates for a winding's inside, where it's hottest, in a room at 20 °C."
+    " A long bore sheds no heat, and coils that lie on or against each other run hotter."
   </p>
 }

@@ -56,7 +56,7 @@ test "and so does the flow tube" {
     == ["0.219% at worst", "All 225 points are within 0.5%. It's 0.0512% if placed exactly."]
   expect finding(tab, "Supply")
     == ["1.809 A at 7.71 V", "Needs up to 1.81 of 3 A, 9.24 of 30 V, 16.8 of 90 W."]
-  expect finding(tab, "Heat") == ["14.0 W", "Warms to about 34 °C inside, and the limit is 70 °C."]
+  expect finding(tab, "Heat") == ["14.0 W", "Warms to about 61 °C inside, and the limit is 70 °C."]
 }
 
 test "an even field doesn't pass if the supply is too weak" {
@@ -129,7 +129,7 @@ test "a solenoid that's covered by another is too hot" {
 
   sets = [Length(12), 17.4].map(it => single(coil_at(0, it, turns: 810, width: 300, depth: 3.4)))
   tab = open_with(Plan { experiment, sets })
-  expect unmet(tab) == ["Heat"] and celsius(tab) >= 80
+  expect unmet(tab) == ["Heat"] and celsius(tab) == 255
 }
 
 test "a solenoid isn't cooled through its bore" {

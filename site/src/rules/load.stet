@@ -1,7 +1,7 @@
 // What the coils ask of the power supply, and how warm they get.
-import math { tau }
 import ./coil { Coil }
-import ./experiment { Celsius, Cooling, Experiment, Supply, float }
+import ./cooling { kelvin_per_watt }
+import ./experiment { Celsius, Experiment, Supply, float }
 import ./probe { Probe }
 import ./wire { resistance_rise, room_celsius }
 
@@ -49,41 +49,33 @@ pub fn Load.is_within(self, supply: Supply) -> Bool {
 }
 
 // Estimates the temperature of a winding's inside, once it sheds heat as fast as it makes it, with
-// all its copper that hot. That's infinite if the copper's rising resistance outruns the cooling.
-pub fn steady_celsius(coil: Coil, amps: F64, cooling: Cooling) -> F64 {
-  watts = Load { amps, ohms: coil.ohms() }.watts()
-  watts_per_kelvin = 1.0 / kelvin_per_watt(coil, cooling) - watts * resistance_rise
+// all the copper that hot. That's infinite if the copper's rising resistance outruns the cooling.
+fn steady_celsius(coils: [Coil], index: Int, amps: F64, experiment: Experiment) -> F64 {
+  watts = Load { amps, ohms: coils[index].ohms() }.watts()
+  watts_per_kelvin = 1.0 / kelvin_per_watt(coils, index, experiment) - watts * resistance_rise
   if watts_per_kelvin <= 0.0 { return F64.infinity() }
   room_celsius + watts / watts_per_kelvin
 }
 
-// How much of the allowed rise in temperature a winding takes up. It's over 1 if it's too hot, but
-// never infinite, so a search can tell which of two such windings is nearer to staying cool.
-pub fn heat_share(coil: Coil, amps: F64, experiment: Experiment) -> F64 {
-  rise = F64(experiment.hottest) - room_celsius
-  watts = Load { amps, ohms: coil.ohms() * (1.0 + resistance_rise * rise) }.watts()
-  watts * kelvin_per_watt(coil, experiment.cooling) / rise
+// Each coil's, in order.
+pub fn temperatures(coils: [Coil], amps: F64, experiment: Experiment) -> List<F64> {
+  List.filled_by(coils.size, index => steady_celsius(coils, index, amps, experiment))
 }
 
-// This is assumed for enameled turns and the gaps between them, in watts per meter and kelvin.
-const conductivity = 0.5
-
-// Heat has to get from the inside to the surface, and then from there to the room.
-fn kelvin_per_watt(coil: Coil, cooling: Cooling) -> F64 {
-  layers = coil.winding.layers()
-  pitch = coil.winding.wire.outer_mm() / 1000.0
-  width = F64(min(coil.winding.turns, layers.turns_each)) * pitch
-  depth = F64(layers.count()) * pitch
-  length = tau * coil.mean_radius() / 1000.0
-  to_surface = width * depth / (8.0 * conductivity * length * (width * width + depth * depth))
-  to_room = 1.0 / (cooling.transfer * 2.0 * (width + depth) * length)
-  to_surface + to_room
+// How much of the allowed rise in temperature each winding takes up. It's over 1 if it's too hot,
+// but never infinite, so a search can tell which of two such windings is nearer to staying cool.
+pub fn heat_shares(coils: [Coil], amps: F64, experiment: Experiment) -> List<F64> {
+  rise = F64(experiment.hottest) - room_celsius
+  List.filled_by(coils.size, index => {
+    watts = Load { amps, ohms: coils[index].ohms() * (1.0 + resistance_rise * rise) }.watts()
+    watts * kelvin_per_watt(coils, index, experiment) / rise
+  })
 }
 
 pub fn stays_cool(coils: [Coil], amps: F64, experiment: Experiment) -> Bool {
-  claim result == every coil in coils {
-    steady_celsius(coil, amps, experiment.cooling) <= F64(experiment.hottest)
+  claim result == every index in 0..coils.size {
+    steady_celsius(coils, index, amps, experiment) <= F64(experiment.hottest)
   }
 
-  coils.all(coil => steady_celsius(coil, amps, experiment.cooling) <= F64(experiment.hottest))
+  temperatures(coils, amps, experiment).all(celsius => celsius <= F64(experiment.hottest))
 }

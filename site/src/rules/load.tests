@@ -1,8 +1,8 @@
 import ./clearance { is_clear }
-import ./experiment { Millitesla, Sample }
+import ./experiment { Cooling, Millitesla, Sample }
 import ./fixtures { any_coil, bare, between, coil_at, with_background }
 import ./heat_flow { hottest_rise }
-import ./lengths { Mm }
+import ./lengths { Length, Mm }
 import ./model { field_as_built, inside_celsius }
 import ./wire { Wire }
 
@@ -59,11 +59,11 @@ test "each of the supply's three limits is enough to refuse a load" {
 // The coil has 1.125 ohms, and a surface of 2π × 85.55 × 44.4 mm, or 0.02387 m². It's square, so
 // its inside is 1 / (16 × 0.5 × 0.5375 m), or 0.2325 K, above its surface for each watt.
 test "a coil settles where it sheds what it makes, unless it runs away" {
-  celsius = steady_celsius(helmholtz[0], 3.0, :still_air)
+  celsius = steady_celsius(helmholtz, 0, 3.0, bare)
   made = 9.0 * 1.125 * (1.0 + 0.00393 * (celsius - 20.0))
   surface = celsius - 0.2325 * made
   expect made.is_near(10.0 * 0.02387 * (surface - 20.0), 0.02)
-  expect steady_celsius(helmholtz[0], 8.0, :still_air) == F64.infinity()
+  expect steady_celsius(helmholtz, 0, 8.0, bare) == F64.infinity()
   expect not stays_cool(helmholtz, 3.0, bare)
   expect stays_cool(helmholtz, 3.0, Experiment { ..bare, cooling: :fan })
 }
@@ -81,7 +81,7 @@ test "any coil stays cool just up to the current that takes its inside to the li
   experiment = Experiment { ..bare, cooling, hottest }
   expect not stays_cool([coil], 1.001 * amps, experiment)
   expect stays_cool([coil], 0.999 * amps, experiment)
-  expect steady_celsius(coil, amps, cooling).is_near(F64(hottest), 1e-6)
+  expect steady_celsius([coil], 0, amps, experiment).is_near(F64(hottest), 1e-6)
 }
 
 // A full channel, whose left side and floor are at these tenths of a millimeter.
@@ -151,4 +151,42 @@ test "however coils lie on each other, they're nearly as hot as the flow of thei
 
   rise = hottest_rise(coils, cooling, 60.0)
   expect are_as_hot_as(0.8 * rise, coils, Experiment { ..bare, cooling, former_wall: 0 })
+}
+
+test "the hot spot is allowed for where two coils overlap, or where thick wire buries thin" {
+  coils = each(
+    [block(:awg32, 0, 445, 45, 2), block(:awg32, 73, 450, 46, 2)],
+    [block(:awg28, 0, 50, 13, 2), block(:awg10, 0, 58, 4, 6)],
+  )
+
+  rise = hottest_rise(coils, :water, 60.0)
+  expect are_as_hot_as(rise, coils, Experiment { ..bare, cooling: :water, former_wall: 0 })
+}
+
+fn are_apart(coils: [Coil], experiment: Experiment) -> Bool {
+  together = temperatures(coils, 1.0, experiment)
+  alone = coils.flat_map(coil => temperatures([coil], 1.0, experiment))
+  expect together[0] >= alone[0] and together[1] >= alone[1]
+  together == alone
+}
+
+// Each former is 2 mm thick, and each coil may be 0.5 mm out of place.
+test "coils warm each other across a gap of under 5 mm, or under a tenth of its length" {
+  (first, near, far) = each(
+    (coil_at(0, 80), coil_at(21, 80), coil_at(21.1, 80)),
+    (coil_at(0, 80), coil_at(-21, 85), coil_at(-21.1, 85)),
+    (coil_at(0, 80), coil_at(3, 98), coil_at(3, 98.1)),
+    (coil_at(0, 80), coil_at(0, 62), coil_at(0, 61.9)),
+    (coil_at(0, 80, width: 195), coil_at(0, 113, width: 300), coil_at(0, 113.1, width: 300)),
+  )
+
+  experiment = Experiment { ..bare, spacing_error: 0.5 }
+  expect not are_apart([first, near], experiment) and are_apart([first, far], experiment)
+}
+
+test "a bore is closed once the channel is as wide as it is, however few turns that holds" {
+  celsius = [Length(39.9), 40].map(
+    width => temperatures([coil_at(0, 20, turns: 9, width: width)], 3.0, bare)[0]
+  )
+  expect celsius[1] - 20.0 > 1.7 * (celsius[0] - 20.0)
 }

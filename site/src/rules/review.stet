@@ -3,7 +3,7 @@ import ./clearance { Obstacle, is_clear, obstacle_for }
 import ./coil { Coil }
 import ./experiment { Experiment, Supply }
 import ./lengths { mm }
-import ./load { Load, amps_for, ohms_at, peak_load, stays_cool, steady_celsius, usual_load }
+import ./load { Load, amps_for, ohms_at, peak_load, stays_cool, temperatures, usual_load }
 import ./points { looks_under }
 import ./probe { Probe }
 import ./survey { Survey, is_even_everywhere }
@@ -73,7 +73,7 @@ fn run(coils: [Coil], probe: Probe, experiment: Experiment) -> Running {
   Running {
     survey: Survey(coils, probe, experiment),
     usual: usual_load(coils, probe, experiment),
-    celsius: coils.map(coil => steady_celsius(coil, peak.amps, experiment.cooling)).max() else 0.0,
+    celsius: temperatures(coils, peak.amps, experiment).max() else 0.0,
     is_within_supply: peak.is_within(experiment.supply),
     is_cool: stays_cool(coils, peak.amps, experiment),
     probe,

@@ -60,8 +60,8 @@ test "no coils is a failure" {
 test "the temperature is that of the hottest coil" {
   thin = coil_at(0, 60, turns: 100, wire: :awg26)
   running = Review([thin] + helmholtz, bare).running else panic("these have a field")
-  expect running.celsius == steady_celsius(thin, running.peak.amps, :still_air)
-  expect running.celsius > steady_celsius(helmholtz[0], running.peak.amps, :still_air)
+  expect running.celsius == temperatures([thin], running.peak.amps, bare)[0]
+  expect running.celsius > temperatures(helmholtz, running.peak.amps, bare)[0]
 }
 
 test "a large winding that's snug on the sample fails if a build partway through its error would" {

@@ -60,10 +60,11 @@ test "end coils even out a solenoid that would miss without them" {
   expect Suggestion.of(plan)?.passes == false
 }
 
-// The solenoid's one layer takes over 21 m, and the end coils' leads alone take 2 m.
+// The solenoid's one layer takes over 21 m, and the end coils' leads alone take 2 m. That layer
+// needs a fan.
 test "end coils come from a second spool if the solenoid uses up the first" {
   spools: List<Spool> = [Spool { wire: :awg20, length: 23 }, Spool { wire: :awg18, length: 4 }]
-  found = passing(:solenoid_with_ends, Experiment { ..mounted_cell(), spools })
+  found = passing(:solenoid_with_ends, Experiment { ..mounted_cell(), spools, cooling: :fan })
   expect found.plan.sets.map(set => set.coil.winding.wire) == [:awg20, :awg18]
 }
 

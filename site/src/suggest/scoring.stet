@@ -2,7 +2,7 @@
 import ../rules/coil { Coil }
 import ../rules/experiment { Experiment, float }
 import ../rules/lengths { mm }
-import ../rules/load { Load, heat_share, peak_load }
+import ../rules/load { Load, heat_shares, peak_load }
 import ../rules/points { steps_along }
 import ../rules/probe { Probe }
 import ../rules/review { probe_for }
@@ -48,7 +48,7 @@ fn shares_of_limits(coils: [Coil], peak: Load, experiment: Experiment) -> List<F
     peak.amps / float(experiment.supply.amps),
     peak.volts() / float(experiment.supply.volts),
     peak.watts() / float(experiment.supply.watts),
-    coils.map(coil => heat_share(coil, peak.amps, experiment)).max() else panic("there are coils"),
+    heat_shares(coils, peak.amps, experiment).max() else panic("there are coils"),
   ]
 }
 
