@@ -178,6 +178,21 @@ test "a twin gets a slice too, but not a coil that's on a slice or past the samp
   expect (outcome(tab) == "Passes") == (share == "100%")
 }
 
+test "a solenoid in three sections fails at its joints" {
+  sample = Sample { shape: :cylinder, diameter: 5, length: 1200 }
+  section = coil_at(0, 5, turns: 400, width: 444, depth: 1.2)
+  tab = open_with(Plan {
+    experiment: Experiment { ..empty, sample, tolerance: 2 },
+    sets: [single(section), CoilSet { coil: Coil { ..section, position: 449 }, is_pair: true }],
+  })
+
+  expect unmet(tab) == ["Evenness"] and tab.texts(css(".share b")) == ["99%"]
+  expect (finding(tab, "Evenness")[0].cut('%').0.to_float() else 0.0) >= 46.0
+  for joint in ["-224.", "224."] {
+    expect dots(tab, "missed").any(dot => dot.starts_with(joint))
+  }
+}
+
 test "a clash names what's in the way" {
   expect finding(open_with(spaced(16)), "Clearance")
     == ["2 coils blocked", "A1 could hit “Post”. A2 could hit “Post”."]

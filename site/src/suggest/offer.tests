@@ -1,8 +1,9 @@
 import ../examples
-import ../rules/experiment { Celsius, Cooling }
+import ../rules/experiment { Celsius, Cooling, Sample }
 import ../rules/fixtures { between }
-import ../rules/lengths { Meters }
+import ../rules/lengths { Meters, mm }
 import ../rules/model { demand_as_built, extreme_shifts, inside_celsius, tenths_needed }
+import ../rules/review { probe_for }
 import ../rules/spools { Spool, needs }
 import ../rules/wire { Wire }
 import ./designs { all_designs }
@@ -63,5 +64,39 @@ test "whatever the design, it keeps to the spools, the supply and the temperatur
     for coil in coils {
       expect inside_celsius(coil, demand.amps, cooling, F64(hottest)) <= F64(hottest)
     }
+  }
+}
+
+const empty = examples.Example.empty.plan().experiment
+
+test "a tube gets a solenoid, and every card that passes is even all along it" {
+  set_time_limit(120s)
+  experiment = each(
+    Experiment {
+      ..empty,
+      field: 10,
+      tolerance: 1,
+      sample: Sample { shape: :cylinder, diameter: 2, length: 1200 },
+      axis_height: 40,
+      spacing_error: 0,
+    },
+    Experiment {
+      ..empty,
+      field: 15,
+      tolerance: 1,
+      sample: Sample { shape: :cylinder, diameter: 3, length: 400 },
+      axis_height: 76,
+      spacing_error: 0.2,
+    },
+  )
+
+  design = each(all_designs())
+  found = find_design(design, experiment)
+  if design == :solenoid { expect found?.passes == true }
+  if found?.passes != true { return }
+  probe = probe_for(found?.plan.coils() else return, experiment) else panic("it has a field")
+  steps = experiment.sample.length.units / 10
+  for step in -steps..=steps {
+    expect probe.read(F64(step) / 2.0, mm(experiment.sample.diameter) / 2.0).at_worst <= 0.0105
   }
 }
