@@ -1,8 +1,8 @@
 import math { pi }
 import ./coil { Coil }
 import ./experiment { Percent, Sample, Shape }
-import ./fixtures { bare, coil_at }
-import ./lengths { Length, Position, mm }
+import ./fixtures { bare, between, coil_at }
+import ./lengths { Length, Mm, Position, mm }
 import ./model { extreme_shifts, unevenness_as_built }
 
 fn survey_of(coils: [Coil], experiment: Experiment) -> Survey {
@@ -94,4 +94,40 @@ test "the verdict on a sample of any size agrees with builds that are summed tur
   expect survey.worst_as_drawn().is_near(as_drawn, 1e-7 * (1.0 + as_drawn))
   expect worst <= survey.worst()
   if survey.is_even() { expect worst <= 0.001 }
+}
+
+type Flaws = List<[u8; 5]> where 1 <= it.size <= 2
+
+// Each flaw is a coil of any width, anywhere along the tube or just beyond it. Its channel may be
+// far wider than its wire, and its last layer may be a part one. The wire is fine enough for the
+// ripple of its turns to fade before it reaches the sample.
+test "no spot along a tube is much less even than the worst point that's checked" (
+  size: [u8; 2],
+  error: u8,
+  flaws: Flaws,
+) {
+  set_time_limit(120s)
+  (length, radius) = (between(12_000.0, 200.0, size[0]), between(5.0, 100.0, size[1]))
+  var coils: List<Coil> = [coil_at(0, 60, turns: 1800, width: 2000, depth: 1.2)]
+  for bytes in flaws {
+    width = between(5.0, 4000.0, bytes[2])
+    coil = coil_at(
+      Mm.units((Int(bytes[0]) - 120) * length / 230),
+      Mm.units(radius + between(8.0, 300.0, bytes[1])),
+      turns: between(1.0, 3.0 * F64(width * 100 / 462), bytes[3]),
+      width: Mm.units(width),
+      depth: 1.4,
+      wire: :awg26,
+    )
+
+    coils.push(Coil { ..coil, is_reversed: bytes[4] % 2 == 1 })
+  }
+
+  sample = Sample { shape: :cylinder, diameter: Mm.units(2 * radius), length: Mm.units(length) }
+  experiment = Experiment { ..bare, sample, spacing_error: Mm.units(Int(error) / 32) }
+  probe = Probe.of(coils, mm(experiment.spacing_error)) else return
+  worst = Survey(coils, probe, experiment).worst()
+  for tenths in -length / 2..=length / 2 by 7 {
+    expect probe.read(F64(tenths) / 10.0, F64(radius) / 10.0).at_worst <= 1.02 * worst
+  }
 }
