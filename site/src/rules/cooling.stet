@@ -34,11 +34,16 @@ fn in_stack(coil: Coil, stack: [Coil], experiment: Experiment) -> F64 {
     ohms += other.ohms() * min(own.width() / part.width(), 1.0)
     end = part.depth() * turn_length(other)
     if channel.left >= cut.left and not is_covered(other, :left, stack, experiment) { area += end }
-    if channel.right <= cut.right and not is_covered(other, :right, stack, experiment) { area += end }
+    if channel.right <= cut.right and not is_covered(other, :right, stack, experiment) {
+      area += end
+    }
   }
 
   is_open = has_open_bore(stack)
-  if is_open { area += own.width() * min(length - pi * own.depth(), tau * whole.inner) }
+  if is_open {
+    area += own.width() * min(length - pi * own.depth(), tau * whole.inner)
+  }
+
   to_room = 1.0 / (experiment.cooling.transfer * area)
 
   // Heat that's spread over a depth has a short way out by the ends, but formers and cooler wire

@@ -32,7 +32,9 @@ fn cells(spans: [Span]) -> List<Span> {
   for at in 1..edges.size {
     (from, step) = (edges[at - 1], (edges[at] - edges[at - 1]) / 7.0)
     if step == 0.0 { continue }
-    for it in 0..7 { found.push(Span { from: from + step * F64(it), to: from + step * F64(it + 1) }) }
+    for it in 0..7 {
+      found.push(Span { from: from + step * F64(it), to: from + step * F64(it + 1) })
+    }
   }
 
   found
@@ -44,7 +46,9 @@ pub fn hottest_rise(coils: [Coil], cooling: Cooling, celsius: F64) -> F64 {
   has_long_bore = zs[zs.size - 1].to - zs[0].from > 2.0 * rs[0].from - 1e-9
   count = zs.size * rs.size
   owners = List.filled_by(count, at => {
-    coils.find_where(it => along(it).holds(zs[at / rs.size]) and outward(it).holds(rs[at % rs.size]))
+    coils.find_where(
+      it => along(it).holds(zs[at / rs.size]) and outward(it).holds(rs[at % rs.size])
+    )
   })
 
   // A row has a ring's own watts per kelvin, and then those to each later ring within reach.
@@ -90,7 +94,10 @@ fn solve(take rows: List<List<F64>>, take values: List<F64>) -> List<F64> {
 
   for at, row in reverse rows {
     if row[0] == 0.0 { continue }
-    for offset in 1..min(row.size, rows.size - at) { values[at] -= row[offset] * values[at + offset] }
+    for offset in 1..min(row.size, rows.size - at) {
+      values[at] -= row[offset] * values[at + offset]
+    }
+
     values[at] /= row[0]
   }
 

@@ -38,7 +38,12 @@ pub fn is_covered(coil: Coil, end: End, stack: [Coil], experiment: Experiment) -
   own = swept_box(coil, experiment)
   stack.any(other => {
     box = swept_box(other, experiment)
-    is_beyond = if end == :left { other.position < coil.position } else { other.position > coil.position }
+    is_beyond = if end == :left {
+      other.position < coil.position
+    } else {
+      other.position > coil.position
+    }
+
     is_beyond and box.inner < own.outer and own.inner < box.outer and touch(own, box)
   })
 }
