@@ -24,7 +24,9 @@ The brief leaves these open.
 - **The background** is the steady field along the axis with the coils off, such as the Earth's, and it's the same everywhere. It's positive if it points the same way as the coils' field at the center, whichever way their current runs. The coils make only the difference. It's kept to 0.0001 mT, and has to be weaker than Field, whatever its sign. It belongs to the plan, and is 0 in the examples and in older plans. **Any part across the axis is left out.**
 - **Evenness counts the background,** since the sample feels the whole field. A background against the coils makes them work harder, so their unevenness is a larger share of the paper's field, and **a layout that only just passed can fail.** One along them does the opposite. The verdict, the outlines, the close-up and the search all follow, and so does the total in "The fields add up". The field lines show the coils alone.
 - **Spacing errors** let each coil be off along the axis, by itself and to either side. The worst case adds up the most that each coil could do, so it errs toward failing. It assumes that the current is trimmed after mounting, and the build sheet says by how much.
-- **The checked points** are 225 rings through the sample. A cylinder has 25 slices from end to end and a sphere has 25 spokes from pole to pole, each with 9 points in equal steps out to the surface. A cylinder gets one more slice under the middle of each coil, including a pair's twin, if that's between its ends, unless a slice is already exactly there. **A spot between checked points can still be missed.**
+- **The checked points** are 225 rings through the sample. A cylinder has 25 slices from end to end and a sphere has 25 spokes from pole to pole, each with 9 points in equal steps out to the surface. A cylinder gets one more slice under the middle of each coil, including a pair's twin, if that's between its ends, unless a slice is already exactly there.
+- **Near a coil's ends, a cylinder's side gets more points,** since a field is least even on the surface. The gap between two slices is halved until each part is at most 0.1 mm, or an eighth of its distance from the end of any winding. That distance is taken along the axis or across it, whichever is more, and a part layer has ends of its own.
+- **A spot between checked points can still be missed.** Along a cylinder's side, that was never over 1.02 times the worst point in the tests. More can be missed in the ripple of single turns, within about two wires' thickness of a winding. It can also be on a sphere, or on a cylinder's flat end, close to a small coil, since those get no more points.
 - **The share that's even** is an estimate from the volumes of the first 225 points. It's 100% only if every point passes, including the added ones.
 - **A layout passes** if it's also clear of everything, within the supply's limits and cool enough. The supply has to manage with every coil misplaced and as hot as is allowed.
 - **"Hottest allowed"** applies to a winding's inside. That's hotter than its surface by P · w · d / (8 · k · L · (w² + d²)), where P is the coil's heat, L is the mean length of its turns, and w and d are the width and depth that its wire takes up. k is assumed to be 0.5 W/m·K. The heat is worked out with the worst-case current, and with all the copper at the inside's temperature.
@@ -62,11 +64,12 @@ The brief leaves these open.
 - Splitting a pair changes no coil. Placing a coil puts it just where it was asked for, and changes only its own set.
 - The 225 points are where "What it decides" puts them, for a sample of any size. They include both rims of a cylinder.
 - If a coil's middle is between a cylinder's ends, there's a slice of 9 checked points under it. A sphere has just the 225.
+- Every spot along a cylinder's side has a checked point within 0.05 mm, or within a sixteenth of its distance from the nearest end of a winding. Working out where those ends are is only tested.
 - A layout passes exactly when every point's worst-case reading is within the tolerance, the added ones included, and Clearance, Supply and Heat are met. The checks are all ticked just when it passes.
 
 **Only tested.** The readings themselves (see The physics) and how a background changes them, whether the coils make a field at all, that no slice is added twice or without need, and the share of the volume when it's under 100%.
 
-**Not checked.** The field between those points, even when the page says 100%. In a long, thin sample it can be far out of tolerance near a coil's end, or at a joint between two coils. That happens in a suggested "Solenoid with end coils" too. REVIEWS.md has examples.
+**Not checked.** The field between those points, even when the page says 100%. "What it decides" says what can be missed there. The tests scan generated tubes every 0.7 mm, and the cards for two tubes every 0.5 mm.
 
 ### The coils and the background together give the paper's field
 

@@ -159,17 +159,19 @@ test "a small coil between two slices fails the points under it" {
   tab = open_with(solenoid_and_turn(112.5))
   expect outcome(tab) == "Doesn't pass" and unmet(tab) == ["Evenness"]
   expect finding(tab, "Evenness")
-    == ["2.80% at worst", "Over 0.5% at 9 of 234 points. It's 2.45% if placed exactly."]
+    == ["2.80% at worst", "Over 0.5% at 69 of 359 points. It's 2.45% if placed exactly."]
   expect tab.texts(css(".share b")) == ["99%"]
-  expect dots(tab, "missed").map(dot => dot.starts_with("112.50 ")) == List.filled(2 * 9, true)
-  expect dots(tab, "within").size == 2 * 225
+  missed = dots(tab, "missed")
+  expect missed.size == 2 * 69 and missed.count(dot => dot.starts_with("112.50 ")) == 2 * 9
+  expect missed.all(dot => dot.starts_with("112.50 ") or dot.ends_with("10.00h0"))
+  expect dots(tab, "within").size == 2 * (359 - 69)
 }
 
 test "a twin gets a slice too, but not a coil that's on a slice or past the sample's end" {
   (plan, points, share) = each(
-    (solenoid_and_turn(112.5, is_pair: true), "Over 0.5% at 18 of 243 points.", "99%"),
-    (solenoid_and_turn(100), "Over 0.5% at 9 of 225 points.", "95%"),
-    (solenoid_and_turn(400), "All 225 points are within 0.5%.", "100%"),
+    (solenoid_and_turn(112.5, is_pair: true), "Over 0.5% at 138 of 485 points.", "99%"),
+    (solenoid_and_turn(100), "Over 0.5% at 70 of 352 points.", "95%"),
+    (solenoid_and_turn(400), "All 231 points are within 0.5%.", "100%"),
   )
 
   tab = open_with(plan)

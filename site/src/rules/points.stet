@@ -2,6 +2,7 @@
 // each point stands for a ring. They include the sample's surface, where the field is least even.
 import math { pi }
 import ./coil { Coil }
+import ./ends { ends_of, places_between, stands_for }
 import ./experiment { Sample }
 import ./lengths { Position, mm }
 
@@ -13,8 +14,61 @@ pub const steps_out = 8
 // The lattice shares out all of that, so a point that's added to it has none.
 pub data Point { z: F64, r: F64, volume: F64 }
 
-// A small coil could fall between two of the lattice's slices, so it gets a slice of its own.
 pub fn checked_points(sample: Sample, coils: [Coil]) -> List<Point> {
+  claim result.size >= 225 and identical(result[..225], sample_points(sample)[..])
+  claim every coil in coils { looks_under(result, coil, sample) }
+  claim if sample.shape == :sphere { result.size == 225 }
+  claim if sample.shape == :cylinder {
+    every place in places_near_ends(sample, coils) {
+      is_under_a_coil(place, coils)
+        or any point in result { identical(point, point_on_side(sample, place)) }
+    }
+  }
+
+  var points = points_in_slices(sample, coils)
+  if sample.shape == :sphere { return points }
+  spec slices = points
+  places = places_near_ends(sample, coils).filter(place => not is_under_a_coil(place, coils))
+  points.extend(places.map(place => point_on_side(sample, place)))
+  prove every coil in coils { looks_under(points, coil, sample) } by {
+    still_looks_under(slices, points, coil, sample)
+  }
+
+  points
+}
+
+fn is_under_a_coil(place: Int, coils: [Coil]) -> Bool {
+  coils.any(coil => 24 * coil.position.units == place)
+}
+
+// Where a cylinder's slices are too far apart to follow a coil's ends, in 240ths of a millimeter.
+fn places_near_ends(sample: Sample, coils: [Coil]) -> List<Int> {
+  spec length = sample.length.units
+  claim every z in -12 * length..=12 * length {
+    (any slice in -12..=12 { stands_for(slice * length, z, ends_of(coils, sample)) })
+      or any place in result { stands_for(place, z, ends_of(coils, sample)) }
+  }
+
+  (ends, step) = (ends_of(coils, sample), sample.length.units)
+  var places = List<Int>()
+  for slice in -12..12 {
+    invariant slice == -12 or every z in -12 * length..=slice * length {
+      (any other in -12..=12 { stands_for(other * length, z, ends) })
+        or any place in places { stands_for(place, z, ends) }
+    }
+
+    places.extend(places_between(slice * step, (slice + 1) * step, ends, 8))
+  }
+
+  places
+}
+
+pub fn point_on_side(sample: Sample, place: Int) -> Point {
+  Point { z: F64(place) / 240.0, r: mm(sample.diameter) / 2.0, volume: 0.0 }
+}
+
+// A small coil could fall between two of the lattice's slices, so it gets a slice of its own.
+fn points_in_slices(sample: Sample, coils: [Coil]) -> List<Point> {
   claim result.size >= 225 and identical(result[..225], sample_points(sample)[..])
   claim every coil in coils { looks_under(result, coil, sample) }
   claim if sample.shape == :sphere { result.size == 225 }

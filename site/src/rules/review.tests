@@ -106,5 +106,13 @@ test "the field is checked under each coil round a cylinder, and once for each p
 
   // These are in 240ths of a millimeter, which makes each a whole number.
   slices = List.filled_by(25, slice => (slice - 12) * length) + within.map(at => 24 * at)
-  expect survey.checked.size == 9 * Set.of(slices).size
+  points = survey.checked.map(it => it.point)
+  if shape == :sphere {
+    expect points.size == 225
+  } else {
+    // Any others are on the side, and no two of those are in one place.
+    expect points.count(it => it.r < 5.0) == 8 * Set.of(slices).size
+    side = points.filter(it => it.r == 5.0).map(it => (240.0 * it.z).round().to_int_clamped())
+    expect Set.of(side).size == side.size and slices.all(it => side.has(it))
+  }
 }

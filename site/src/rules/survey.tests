@@ -84,7 +84,8 @@ test "the verdict on a sample of any size agrees with builds that are summed tur
   sample = Sample { shape, diameter: Length(diameter), length: Length(length) }
   experiment = Experiment { ..bare, sample, spacing_error: 2 }
   survey = survey_of(coils, experiment)
-  surface = surface_of(sample, coils)
+  added = survey.checked[225..].map(it => (it.point.z, mm(sample.diameter) / 2.0))
+  surface = surface_of(sample, coils) + added
   worst = extreme_shifts(2, experiment)
       .flat_map(shifts => surface.map(((z, r)) => unevenness_as_built(coils, shifts, z, r)))
       .max()

@@ -1,11 +1,14 @@
 // Small changes to a layout that make its field more even.
 import ../rules/clearance { is_clear, obstacle_for }
 import ../rules/coil { Coil, CoilSet }
+import ../rules/ends { ends_of, places_between }
 import ../rules/experiment { Experiment, Sample }
 import ../rules/lengths { mm, nearest_position }
 import ../rules/load { peak_load, stays_cool }
 import ../rules/plan { Plan }
-import ../rules/points { is_between_ends, point_at, point_under, steps_along, steps_out }
+import ../rules/points {
+  is_between_ends, point_at, point_on_side, point_under, steps_along, steps_out,
+}
 import ../rules/probe { Probe }
 import ../rules/review { probe_for }
 import ../rules/spools { has_wire_for }
@@ -161,6 +164,15 @@ pub fn worst_on_surface(coils: [Coil], probe: Probe, sample: Sample, first_slice
     if not is_between_ends(sample, coil.position) { continue }
     point = point_under(sample, coil.position, steps_out)
     worst = max(worst, probe.read(point.z, point.r).at_worst)
+  }
+
+  if sample.shape == :sphere { return worst }
+  (ends, step) = (ends_of(coils, sample), sample.length.units)
+  for slice in first_slice - steps_along / 2..steps_along / 2 by 2 {
+    for place in places_between(slice * step, (slice + 2) * step, ends, 4) {
+      point = point_on_side(sample, place)
+      worst = max(worst, probe.read(point.z, point.r).at_worst)
+    }
   }
 
   worst
