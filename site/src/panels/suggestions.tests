@@ -186,6 +186,18 @@ test "the vapor cell gets its four cards, and the designs that gave nothing are 
   expect not_found(tab) == "Nothing was found for: Three coils; Solenoid; Solenoid with end coils."
 }
 
+test "no solenoid is suggested under the post once the axis is raised" {
+  set_time_limit(120s)
+  tab = open_tab("/")
+  tab.click("Sample")
+  enter(tab, "Tolerance", "0.05")
+  tab.click("Supports")
+  enter(tab, "Axis height", "200")
+  suggest(tab)
+  expect not_found(tab).ends_with("Solenoid; Solenoid with end coils.")
+  expect card(tab, "Helmholtz pair", ".badge") == ["Passes"]
+}
+
 test "cards that pass come before those that don't" {
   set_time_limit(120s)
   var plan = examples.vapor_cell()
