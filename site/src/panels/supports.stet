@@ -29,7 +29,7 @@ pub view SupportsPanel() {
       label="Axis height"
       kind={inputs.length}
       number={bench.experiment.axis_height}
-      on.set={bench.change_experiment(it => it.axis_height = value)}
+      on.set={bench.change_experiment(it => it.move_axis(value))}
     />
   </div>
   <p class="note">

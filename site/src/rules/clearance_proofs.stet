@@ -47,6 +47,14 @@ pub proof fn a_clear_coil_goes_through_nothing(
   claim not is_in_sample(experiment.sample, z, r)
   claim r < experiment.axis_height.units * 100
   claim every support in experiment.supports { not is_in_support(support, z, r) }
+
+  // Nor does it pass under a post that stands on the bench, however long that post is.
+  claim every support in experiment.supports {
+    if support.stands_on_bench(experiment.axis_height) {
+      not is_in_support(Support { ..support, thickness: 2000 }, z, r)
+    }
+  }
+
   claim every other in 0..coils.size {
     every other_shift: Int {
       if other != index and could_be_off_by(other_shift, experiment) {

@@ -79,6 +79,35 @@ pub fn is_weaker(background: Fine, field: Millitesla) -> Bool {
   -field < background < field
 }
 
+pub fn Support.stands_on_bench(self, axis_height: Length) -> Bool {
+  claim result == (@side == :below and @offset.units + @thickness.units >= axis_height.units)
+
+  @side == :below and @offset + @thickness >= axis_height
+}
+
+pub fn Experiment.move_axis(edit self, height: Length) {
+  claim identical(self, Experiment { ..old self, axis_height: height, supports: @supports })
+  claim @supports.size == old @supports.size
+
+  // A post that stood on the bench still does.
+  claim every index, before in old @supports {
+    if before.stands_on_bench(old @axis_height) { @supports[index].stands_on_bench(height) }
+  }
+
+  // It ends exactly there unless it has no length to give, and nothing else changes.
+  claim every index, before in old @supports {
+    after = @supports[index]
+    if height != old @axis_height and before.stands_on_bench(old @axis_height) {
+      after == Support { ..before, thickness: after.thickness }
+        and after.thickness.units == max(height.units - before.offset.units, 1)
+    } else {
+      after == before
+    }
+  }
+
+  @axis_height = height
+}
+
 // What the coils have to make at the center.
 pub fn Experiment.coil_field(self) -> Fine {
   claim result + @background == @field
