@@ -45,6 +45,7 @@ The brief leaves these open.
 - **Lengths** are kept to 0.1 mm, and the supply's limits to 0.01. An entry with more decimal places is turned down, so that you can round it to the safe side. Only a coil's position and radius are rounded for you.
 - **Channels get no margin.** Turns fit if they do at the wire's listed outer diameter, and a suggested channel is cut to within 0.1 mm of that. Thicker wire could lose a turn from each layer.
 - **The coils** are in series, with their layers stacked squarely. There can be eight pairs or single coils. A coil has to clear the cylinder that would hold a spherical sample.
+- **A post stays on the bench.** When you change Axis height, each "Below" support that reached the bench, or went past it, is made to end exactly on it. Only its Reach outward changes, to 0.1 at least, in the same Undo step. Other supports stay as they are, and opening a plan changes none, so check the posts of a plan whose axis was raised before this rule.
 - **One previous plan** is kept in the browser, when an example or a file replaces a different plan. Choosing it opens it as an example would, so the plan that it replaces is kept in turn. An unchanged example is never kept. If the browser holds your plan but has no room to keep it as the previous one, nothing is opened, and a notice says so.
 - **A stored plan that can't be read** gives way to the first example, with a notice.
 - **It leaves out** tilted or off-axis coils, iron, any background across the axis, the leads, one coil warming another that's apart from it, and whether a coil can be slid into place. Temperatures are rough estimates, for a room at 20 °C.
@@ -96,9 +97,9 @@ The brief leaves these open.
 
 ### No suggestion puts a coil through another object
 
-**Proved.** A layout can only become a suggestion if no point inside a coil or its former is in the sample, a support, the bench or another coil, however they're misplaced within the spacing error.
+**Proved.** A layout can only become a suggestion if no point inside a coil or its former is in the sample, a support, the bench or another coil, however they're misplaced within the spacing error. Nor can a coil pass under a post that stands on the bench. Such a post still does after the axis has moved, and no other support changes.
 
-**Only tested.** Which obstacle is named when a coil is blocked.
+**Only tested.** Which obstacle is named when a coil is blocked, and that Axis height moves the axis in that way, as one Undo step.
 
 ### If you list spools, no new design needs wire that you don't have
 

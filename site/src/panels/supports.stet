@@ -34,6 +34,7 @@ pub view SupportsPanel() {
   </div>
   <p class="note">
     "That's from the top of the bench, and no coil can reach further from the axis."
+    " A support that stands on the bench stays on it."
   </p>
   if bench.experiment.supports.is_empty() {
     <p class="note">"Add any posts, mounts, tubes or beams that a coil mustn't go through."</p>

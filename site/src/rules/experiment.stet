@@ -105,6 +105,11 @@ pub fn Experiment.move_axis(edit self, height: Length) {
     }
   }
 
+  if height == @axis_height { return }
+  for edit support in @supports {
+    if support.stands_on_bench(@axis_height) { support.thickness = max(height - support.offset, 0.1) }
+  }
+
   @axis_height = height
 }
 
