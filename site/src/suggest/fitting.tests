@@ -119,3 +119,37 @@ test "a layout is found on benches that are cluttered and tight, but are known t
     return
   }
 }
+
+const empty = Example.empty.plan().experiment
+
+fn grams(found: Suggestion) -> F64 { found.plan.coils().sum(coil => coil.grams()) }
+
+test "a strong field gets a light solenoid, however hot that's allowed to be" {
+  experiment = Experiment { ..empty, field: 30, hottest: each(120, 180) }
+  expect grams(passing(:solenoid, experiment)) < 8000.0
+}
+
+// At 60 °C, no light solenoid passes once its bore sheds no heat.
+test "twice the tolerance doesn't lose a card, or double its copper" {
+  set_time_limit(120s)
+  design = each(Design.fitted_pair, Design.solenoid, Design.solenoid_with_ends)
+  tight = Experiment {
+    ..empty,
+    field: 40,
+    tolerance: 0.1,
+    sample: Sample { shape: :cylinder, diameter: 10, length: 50 },
+    supply: Supply { amps: 2, volts: 30, watts: 60 },
+    cooling: :fan,
+    hottest: each(60, 90),
+  }
+
+  found = fit(design, tight) else panic("there's at least a near miss")
+  expect found.passes == (tight.hottest == 90 and design != :fitted_pair)
+  if not found.passes { return }
+  expect grams(found) < 8000.0
+  expect grams(passing(design, Experiment { ..tight, tolerance: 0.2 })) <= 2.0 * grams(found)
+}
+
+test "a solenoid is found that's cool enough with no air through its bore" {
+  _ = passing(:solenoid, Experiment { ..empty, field: 20 })
+}
