@@ -2,7 +2,7 @@ import random { Rng }
 import ../examples { Example }
 import ../rules/clearance { is_clear }
 import ../rules/coil { overall_length }
-import ../rules/experiment { Fine, Rating, Sample, Supply }
+import ../rules/experiment { Cooling, Fine, Rating, Sample, Supply }
 import ../rules/lengths { Meters, nearest_length, nearest_position }
 import ../rules/model { extreme_shifts, unevenness_as_felt }
 import ../rules/review { Review }
@@ -152,4 +152,52 @@ test "twice the tolerance doesn't lose a card, or double its copper" {
 
 test "a solenoid is found that's cool enough with no air through its bore" {
   _ = passing(:solenoid, Experiment { ..empty, field: 20 })
+}
+
+fn whole(low: F64, high: F64, edit rng: Rng) -> Int {
+  between(low, high, edit rng).to_int_clamped()
+}
+
+// It's for a field of 10 to 60 mT, where the supply and the heat decide the size of the coils.
+fn strong_bench(edit rng: Rng) -> Experiment {
+  Experiment {
+    ..empty,
+    field: Fine.units(whole(100_000.0, 600_000.0, edit rng)),
+    tolerance: Fine.units(whole(500.0, 20_000.0, edit rng)),
+    sample: Sample {
+      shape: if rng.chance(0.2) { :sphere } else { :cylinder },
+      diameter: nearest_length(between(3.0, 40.0, edit rng)),
+      length: nearest_length(between(8.0, 200.0, edit rng)),
+    },
+    axis_height: nearest_length(between(70.0, 250.0, edit rng)),
+    supply: Supply {
+      amps: Rating.units(whole(150.0, 1500.0, edit rng)),
+      volts: Rating.units(whole(1500.0, 6000.0, edit rng)),
+      watts: Rating.units(whole(5000.0, 50_000.0, edit rng)),
+    },
+    cooling: Cooling.all[rng.below(5) / 2],
+    hottest: whole(50.0, 130.0, edit rng),
+  }
+}
+
+fn loosenings(tight: Experiment) -> List<Experiment> {
+  supply = tight.supply
+  [
+    Experiment { ..tight, tolerance: tight.tolerance * 2 },
+    Experiment { ..tight, hottest: tight.hottest * 3 / 2 },
+    Experiment { ..tight, supply: Supply { ..supply, amps: supply.amps * 2 } },
+    Experiment { ..tight, supply: Supply { ..supply, volts: supply.volts * 2 } },
+    Experiment { ..tight, supply: Supply { ..supply, watts: supply.watts * 2 } },
+  ]
+}
+
+// The seeds are fixed, since the search doesn't promise this for every bench.
+test "whichever limit is loosened, a card still passes, and with no more than twice the copper" {
+  set_time_limit(300s)
+  design = each(Design.fitted_pair, Design.solenoid, Design.solenoid_with_ends)
+  var rng = random.new(each(0..if design == :solenoid { 24 } else { 6 }))
+  tight = strong_bench(edit rng)
+  found = fit(design, tight) else return
+  if not found.passes { return }
+  for looser in loosenings(tight) { expect grams(passing(design, looser)) <= 2.0 * grams(found) }
 }
