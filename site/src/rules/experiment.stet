@@ -107,7 +107,9 @@ pub fn Experiment.move_axis(edit self, height: Length) {
 
   if height == @axis_height { return }
   for edit support in @supports {
-    if support.stands_on_bench(@axis_height) { support.thickness = max(height - support.offset, 0.1) }
+    if support.stands_on_bench(@axis_height) {
+      support.thickness = max(height - support.offset, 0.1)
+    }
   }
 
   @axis_height = height

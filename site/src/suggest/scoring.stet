@@ -20,6 +20,8 @@ const missed = 1000.0
 // Lower is better. The field is slow to work out, so it's skipped if the score can't beat
 // `to_beat`.
 pub fn score(coils: [Coil], experiment: Experiment, aim: Aim, to_beat: F64) -> F64 {
+  least = effort(coils).ln()
+  if least > to_beat { return least }
   probe = probe_for(coils, experiment) else return F64.infinity()
   peak = peak_load(coils, probe, experiment)
   loads = shares_of_limits(coils, peak, experiment)
@@ -30,7 +32,8 @@ pub fn score(coils: [Coil], experiment: Experiment, aim: Aim, to_beat: F64) -> F
   as_a_miss = missed + aim.strictness * excess + burden / 20.0
   at_best = if excess > 0.0 { as_a_miss } else { burden }
   if at_best > to_beat { return at_best }
-  over = rough_unevenness(coils, probe, experiment) / aim.unevenness
+  enough = aim.unevenness * max((to_beat - as_a_miss).exp(), 1.0)
+  over = rough_unevenness(coils, probe, experiment, enough: enough) / aim.unevenness
   if over <= 1.0 { at_best } else { as_a_miss + over.ln() }
 }
 
@@ -59,7 +62,12 @@ fn shares_of_spools(coils: [Coil], experiment: Experiment) -> List<F64> {
 
 // A sketch is symmetric, so half of the sample will do. Its turns are smoothed into sheets for
 // speed, so their ripple is added back, as it would be for a spacing error that spans several.
-pub fn rough_unevenness(coils: [Coil], probe: Probe, experiment: Experiment) -> F64 {
+pub fn rough_unevenness(
+  coils: [Coil],
+  probe: Probe,
+  experiment: Experiment,
+  enough: F64 = F64.infinity(),
+) -> F64 {
   sample = experiment.sample
   (end, radius) = (mm(sample.axial_length()) / 2.0, mm(sample.diameter) / 2.0)
   ripple = probe.sources.sum(source => {
@@ -67,6 +75,7 @@ pub fn rough_unevenness(coils: [Coil], probe: Probe, experiment: Experiment) -> 
     source.skipped_ripple(nearest, radius, 3.0 * source.coil.winding.wire.outer_mm())
   })
 
-  smooth = worst_on_surface(coils, probe.smoothed(), sample, first_slice: steps_along / 2)
+  smooth =
+    worst_on_surface(coils, probe.smoothed(), sample, first_slice: steps_along / 2, enough: enough)
   smooth + probe.coil_share * ripple / probe.weakest_center
 }

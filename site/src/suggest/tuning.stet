@@ -7,7 +7,7 @@ import ../rules/lengths { mm, nearest_position }
 import ../rules/load { peak_load, stays_cool }
 import ../rules/plan { Plan }
 import ../rules/points {
-  is_between_ends, point_at, point_on_side, point_under, steps_along, steps_out,
+  Point, is_between_ends, point_at, point_on_side, point_under, steps_along, steps_out,
 }
 import ../rules/probe { Probe }
 import ../rules/review { probe_for }
@@ -148,34 +148,48 @@ pub fn unevenness(plan: Plan) -> F64 {
   worst_on_surface(coils, probe, experiment.sample)
 }
 
-// It looks at every other slice, from the first to the sample's right end.
-pub fn worst_on_surface(coils: [Coil], probe: Probe, sample: Sample, first_slice: Int = 0) -> F64 {
+// It stops as soon as it has found a point that's worse than `enough`.
+pub fn worst_on_surface(
+  coils: [Coil],
+  probe: Probe,
+  sample: Sample,
+  first_slice: Int = 0,
+  enough: F64 = F64.infinity(),
+) -> F64 {
   var worst = 0.0
-  for along in first_slice..=steps_along by 2 {
-    first = if along == 0 or along == steps_along { 0 } else { steps_out }
-    for out in first..=steps_out by 2 {
-      point = point_at(sample, along, out)
-      worst = max(worst, probe.read(point.z, point.r).at_worst)
-    }
-  }
-
-  // A coil could hide between those slices, even if it's on one that the full survey has.
-  for coil in coils {
-    if not is_between_ends(sample, coil.position) { continue }
-    point = point_under(sample, coil.position, steps_out)
+  for point in surface_points(coils, sample, first_slice) {
     worst = max(worst, probe.read(point.z, point.r).at_worst)
-  }
-
-  if sample.shape == :sphere { return worst }
-  (ends, step) = (ends_of(coils, sample), sample.length.units)
-  for slice in first_slice - steps_along / 2..steps_along / 2 by 2 {
-    for place in places_between(slice * step, (slice + 2) * step, ends, 4) {
-      point = point_on_side(sample, place)
-      worst = max(worst, probe.read(point.z, point.r).at_worst)
-    }
+    if worst > enough { break }
   }
 
   worst
+}
+
+// These are on every other slice, from the sample's right end back to the first.
+fn surface_points(coils: [Coil], sample: Sample, first_slice: Int) -> List<Point> {
+  var points = List<Point>()
+  for along in first_slice..=steps_along by 2 {
+    first = if along == 0 or along == steps_along { 0 } else { steps_out }
+    for out in first..=steps_out by 2 { points.push(point_at(sample, along, out)) }
+  }
+
+  points.reverse()
+  if sample.shape == :sphere { return points }
+
+  // A coil could hide between those slices, even if it's on one that the full survey has.
+  for coil in coils {
+    if is_between_ends(sample, coil.position) {
+      points.push(point_under(sample, coil.position, steps_out))
+    }
+  }
+
+  (ends, step) = (ends_of(coils, sample), sample.length.units)
+  for slice in first_slice - steps_along / 2..steps_along / 2 by 2 {
+    places = places_between(slice * step, (slice + 2) * step, ends, 4)
+    points.extend(places.map(place => point_on_side(sample, place)))
+  }
+
+  points
 }
 
 pub fn can_run(coils: [Coil], probe: Probe, experiment: Experiment) -> Bool {
