@@ -183,9 +183,12 @@ fn surface_points(coils: [Coil], sample: Sample, first_slice: Int) -> List<Point
     }
   }
 
+  // Each coil brings more points, and makes each one slower, so a full bench gets a coarser look.
+  fineness = (16 / max(coils.size, 1)).clamp(1, 4)
+  is_symmetric = coils.all(coil => coils.has(Coil { ..coil, position: -coil.position }))
   (ends, step) = (ends_of(coils, sample), sample.length.units)
-  for slice in first_slice - steps_along / 2..steps_along / 2 by 2 {
-    places = places_between(slice * step, (slice + 2) * step, ends, 4)
+  for slice in (if is_symmetric { 0 } else { -steps_along / 2 })..steps_along / 2 by 2 {
+    places = places_between(slice * step, (slice + 2) * step, ends, fineness)
     points.extend(places.map(place => point_on_side(sample, place)))
   }
 
