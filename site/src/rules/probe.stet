@@ -78,7 +78,10 @@ pub fn Probe.of(coils: [Coil], spacing_error: F64, coil_share: F64 = 1.0) -> Pro
   claim if result is some(it) { identical(it.error, spacing_error) }
   claim if result is some(it) { identical(it.coil_share, coil_share) }
 
-  sources = coils.map(coil => Source(coil))
+  Probe.of_sources(coils.map(coil => Source(coil)), spacing_error, coil_share)
+}
+
+pub fn Probe.of_sources(take sources: List<Source>, spacing_error: F64, coil_share: F64) -> Probe? {
   at_center = sources.map(source => placed(source, spacing_error, 0.0, 0.0))
   center = at_center.sum(it => it.drawn.axial)
   var weakest_center = center.abs()

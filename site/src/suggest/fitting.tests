@@ -129,7 +129,7 @@ test "a strong field gets a light solenoid, however hot that's allowed to be" {
   expect grams(passing(:solenoid, experiment)) < 8000.0
 }
 
-// At 60 °C, no light solenoid passes once its bore sheds no heat.
+// At 60 °C, a plain solenoid misses 0.1% once its bore sheds no heat.
 test "twice the tolerance doesn't lose a card, or double its copper" {
   set_time_limit(120s)
   design = each(Design.fitted_pair, Design.solenoid, Design.solenoid_with_ends)
@@ -144,7 +144,8 @@ test "twice the tolerance doesn't lose a card, or double its copper" {
   }
 
   found = fit(design, tight) else panic("there's at least a near miss")
-  expect found.passes == (tight.hottest == 90 and design != :fitted_pair)
+  expect found.passes
+    == (design == :solenoid_with_ends or (design, tight.hottest) == (:solenoid, 90))
   if not found.passes { return }
   expect grams(found) < 8000.0
   expect grams(passing(design, Experiment { ..tight, tolerance: 0.2 })) <= 2.0 * grams(found)
@@ -191,13 +192,25 @@ fn loosenings(tight: Experiment) -> List<Experiment> {
   ]
 }
 
+// More copper is a fair price for fewer turns or less heat, at the README's rates.
+fn trouble(found: Suggestion) -> F64 {
+  grams(found)
+    + F64(found.plan.coils().sum(coil => coil.winding.turns))
+    + 100.0 * found.load.watts()
+}
+
 // The seeds are fixed, since the search doesn't promise this for every bench.
-test "whichever limit is loosened, a card still passes, and with no more than twice the copper" {
+test "whichever limit is loosened, a card still passes, and is about as light" {
   set_time_limit(300s)
   design = each(Design.fitted_pair, Design.solenoid, Design.solenoid_with_ends)
   var rng = random.new(each(0..if design == :solenoid { 24 } else { 6 }))
   tight = strong_bench(edit rng)
   found = fit(design, tight) else return
   if not found.passes { return }
-  for looser in loosenings(tight) { expect grams(passing(design, looser)) <= 2.0 * grams(found) }
+  for looser in loosenings(tight) {
+    // Hotter copper needs more volts and watts, which the supply may not have.
+    if Suggestion.of(Plan { ..found.plan, experiment: looser })?.passes != true { continue }
+    other = passing(design, looser)
+    expect trouble(other) <= 1.25 * trouble(found) and grams(other) <= 3.0 * grams(found)
+  }
 }

@@ -1,49 +1,72 @@
 // How good a sketch is. It only guides the search, and never decides whether a layout passes.
 import ../rules/coil { Coil }
 import ../rules/experiment { Experiment, float }
+import ../rules/field { Source }
 import ../rules/lengths { mm }
 import ../rules/load { Load, heat_shares, peak_load }
+import ../rules/plan { Plan }
 import ../rules/points { steps_along }
 import ../rules/probe { Probe }
-import ../rules/review { probe_for }
 import ../rules/spools { needs, stock_of }
 import ./drafting { effort }
 import ./tuning { worst_on_surface }
 
 // A sketch should be as even as `unevenness`. Going 1% over a limit counts as much as being
-// `strictness` percent too uneven.
-pub data Aim { unevenness: F64, strictness: F64 }
+// `strictness` percent too uneven, and the most burden that's wanted is one more limit.
+pub data Aim { unevenness: F64, strictness: F64, most_burden: F64 }
 
-// Any sketch that meets the aim scores under this.
+// A lower cost is better. There's a pass if the sketch was seen to meet the aim, burden aside.
+pub data Score { cost: F64, pass: Pass? = none }
+pub data Pass { burden: F64, unevenness: F64 }
+
+// Any sketch that meets the aim costs less than this.
 const missed = 1000.0
 
-// Lower is better. The field is slow to work out, so it's skipped if the score can't beat
-// `to_beat`.
-pub fn score(coils: [Coil], experiment: Experiment, aim: Aim, to_beat: F64) -> F64 {
-  least = effort(coils).ln()
-  if least > to_beat { return least }
-  probe = probe_for(coils, experiment) else return F64.infinity()
-  peak = peak_load(coils, probe, experiment)
+// The field is slow to work out, so it's skipped if the cost can't beat `to_beat`.
+pub fn score(coils: [Coil], experiment: Experiment, aim: Aim, to_beat: F64) -> Score {
+  at_least = aim.cost(effort(coils), 0.0, 1.0)
+  if at_least > to_beat { return Score { cost: at_least } }
+  probe = rough_probe(coils, experiment) else return Score { cost: F64.infinity() }
+  peak = rough_peak(coils, probe, experiment)
   loads = shares_of_limits(coils, peak, experiment)
   burden = burden_of(coils, peak, loads)
   excess = (loads + shares_of_spools(coils, experiment)).sum(share => max(share, 1.0).ln())
+  at_best = aim.cost(burden, excess, 1.0)
+  if at_best > to_beat { return Score { cost: at_best } }
 
-  // A miss is mostly judged by how near it is, but it shouldn't be huge for a tiny gain.
-  as_a_miss = missed + aim.strictness * excess + burden / 20.0
-  at_best = if excess > 0.0 { as_a_miss } else { burden }
-  if at_best > to_beat { return at_best }
-  enough = aim.unevenness * max((to_beat - as_a_miss).exp(), 1.0)
-  over = rough_unevenness(coils, probe, experiment, enough: enough) / aim.unevenness
-  if over <= 1.0 { at_best } else { as_a_miss + over.ln() }
+  enough = aim.unevenness * max((to_beat - aim.as_a_miss(burden, excess)).exp(), 1.0)
+  unevenness = rough_unevenness(coils, probe, experiment, enough: enough)
+  over = unevenness / aim.unevenness
+  Score {
+    cost: aim.cost(burden, excess, over),
+    pass: if excess == 0.0 and over <= 1.0 { Pass { burden, unevenness } } else { none },
+  }
+}
+
+fn Aim.cost(self, burden: F64, excess: F64, over: F64) -> F64 {
+  if excess == 0.0 and over <= 1.0 and burden <= @most_burden { return burden.ln() }
+  @as_a_miss(burden, excess) + max(over, 1.0).ln()
+}
+
+// A miss is mostly judged by how near it is, but it shouldn't be huge for a tiny gain.
+fn Aim.as_a_miss(self, burden: F64, excess: F64) -> F64 {
+  missed + @strictness * (excess + max(burden / @most_burden, 1.0).ln()) + burden.ln() / 20.0
 }
 
 // A watt of heat is reckoned to be as much trouble as this many grams of copper.
 const grams_per_watt = 100.0
 
-// As the classic designs do, it leaves a fifth of each limit to spare if that costs little.
+// In grams. As the classic designs do, it leaves a fifth of each limit to spare if that costs
+// little.
 fn burden_of(coils: [Coil], peak: Load, loads: [F64]) -> F64 {
-  (effort(coils) + grams_per_watt * peak.watts()).ln()
-    + loads.sum(share => share.clamp(0.8, 1.0) - 0.8)
+  (effort(coils) + grams_per_watt * peak.watts())
+    * loads.sum(share => share.clamp(0.8, 1.0) - 0.8).exp()
+}
+
+pub fn burden_of_plan(plan: Plan) -> F64 {
+  (coils, experiment) = (plan.coils(), plan.experiment)
+  peak = rough_peak(coils, rough_probe(coils, experiment) else return F64.infinity(), experiment)
+  burden_of(coils, peak, shares_of_limits(coils, peak, experiment))
 }
 
 fn shares_of_limits(coils: [Coil], peak: Load, experiment: Experiment) -> List<F64> {
@@ -60,8 +83,20 @@ fn shares_of_spools(coils: [Coil], experiment: Experiment) -> List<F64> {
   needs(coils).map(it => F64(it.length.units) / F64(stock_of(it.wire, experiment.spools).units))
 }
 
-// A sketch is symmetric, so half of the sample will do. Its turns are smoothed into sheets for
-// speed, so their ripple is added back, as it would be for a spacing error that spans several.
+// A sketch's turns are smoothed into sheets, for speed.
+pub fn rough_probe(coils: [Coil], experiment: Experiment) -> Probe? {
+  sources = coils.map(coil => Source(coil).smoothed())
+  Probe.of_sources(sources, mm(experiment.spacing_error), experiment.coil_share())
+}
+
+// The current has a little added, so that smoothing doesn't hide that it's just over a limit.
+fn rough_peak(coils: [Coil], probe: Probe, experiment: Experiment) -> Load {
+  peak = peak_load(coils, probe, experiment)
+  Load { ..peak, amps: 1.0005 * peak.amps }
+}
+
+// A sketch is symmetric, so half of the sample will do. The ripple of its turns is added back, as
+// it would be for a spacing error that spans several.
 pub fn rough_unevenness(
   coils: [Coil],
   probe: Probe,
@@ -70,12 +105,11 @@ pub fn rough_unevenness(
 ) -> F64 {
   sample = experiment.sample
   (end, radius) = (mm(sample.axial_length()) / 2.0, mm(sample.diameter) / 2.0)
-  ripple = probe.sources.sum(source => {
-    nearest = min(mm(source.coil.position).abs(), end)
-    source.skipped_ripple(nearest, radius, 3.0 * source.coil.winding.wire.outer_mm())
+  ripple = coils.sum(coil => {
+    nearest = min(mm(coil.position).abs(), end)
+    Source(coil).skipped_ripple(nearest, radius, 3.0 * coil.winding.wire.outer_mm())
   })
 
-  smooth =
-    worst_on_surface(coils, probe.smoothed(), sample, first_slice: steps_along / 2, enough: enough)
+  smooth = worst_on_surface(coils, probe, sample, first_slice: steps_along / 2, enough: enough)
   smooth + probe.coil_share * ripple / probe.weakest_center
 }

@@ -2,7 +2,8 @@
 // into the room that there is, so a search spends little time on layouts that are blocked.
 import ../rules/clearance { is_clear }
 import ../rules/coil { Coil, CoilSet, coils_of }
-import ../rules/experiment { Experiment }
+import ../rules/experiment { Experiment, float }
+import ../rules/field { Source, total_field }
 import ../rules/lengths { mm, nearest_length, nearest_position }
 import ../rules/spools { usable_wires }
 import ../rules/winding { Channel, Winding }
@@ -49,18 +50,35 @@ pub fn Sketcher.gene_count(self) -> Int {
 pub fn Sketcher.sketch(self, genes: [F64]) -> List<CoilSet>? {
   claim if result is some(sets) { @design.describes(sets, @experiment) }
 
-  sets: List<CoilSet> = match @design {
-    :classic(family) => try @classic(family, genes)
-    :fitted_pair => [try @pair(genes)]
-    :solenoid => [try @solenoid(genes)]
+  wire = @wire(genes[0])
+  var sets = try @wound_with(wire, genes)
+  if @design is not :classic(_) and @thinner_wire(wire, coils_of(sets)) is some(thinner) {
+    sets = try @wound_with(thinner, genes)
+  }
+
+  if @design.describes(sets, @experiment) { sets } else { none }
+}
+
+fn Sketcher.wound_with(self, wire: Wire, genes: [F64]) -> List<CoilSet>? {
+  match @design {
+    :classic(family) => @classic(family, genes)
+    :fitted_pair => [try @pair(wire, genes)]
+    :solenoid => [try @solenoid(wire, genes)]
     :solenoid_with_ends => {
-      middle = try @solenoid(genes)
+      middle = try @solenoid(wire, genes)
       ends = try @end_coils(middle.coil, genes[4..])
       [middle, ends]
     }
   }
+}
 
-  if @design.describes(sets, @experiment) { sets } else { none }
+// If the coils need too much current, it's the thickest wire that wouldn't in the same channels.
+// Otherwise a search that had settled on thick wire could never make its coils smaller.
+fn Sketcher.thinner_wire(self, wire: Wire, coils: [Coil]) -> Wire? {
+  center = total_field(coils.map(coil => Source(coil).smoothed()), 0.0, 0.0).axial
+  over = @experiment.coil_tesla() / center / float(@experiment.supply.amps)
+  if over <= 1.0 { return none }
+  @wires.first_where(it => it.outer_mm() * over.sqrt() <= wire.outer_mm())
 }
 
 // One gene gives the size and one the turns. Each ring then has a wire, and may stray a little from
@@ -94,22 +112,23 @@ fn Sketcher.classic(self, family: Family, genes: [F64]) -> List<CoilSet>? {
   if is_clear(coils_of(sets), @experiment) { sets } else { none }
 }
 
-fn Sketcher.pair(self, genes: [F64]) -> CoilSet? {
+fn Sketcher.pair(self, wire: Wire, genes: [F64]) -> CoilSet? {
   radius = @radius(genes[1])
+  width = radius * between(0.005, 20.0, genes[3])
   wanted = wound(
-    @wire(genes[0]),
-    position: radius * between(0.2, 20.0, genes[2]),
+    wire,
+    position: width / 2.0 + radius * between(0.02, 10.0, genes[2]),
     radius: radius,
-    width: radius * between(0.005, 20.0, genes[3]),
+    width: width,
     depth: radius * between(0.005, 3.0, genes[4]),
   )
 
   CoilSet { coil: try @for_pair.fit(wanted), is_pair: true }
 }
 
-fn Sketcher.solenoid(self, genes: [F64]) -> CoilSet? {
-  (wire, radius) = (@wire(genes[0]), @radius(genes[1]))
-  layers = between(1.0, 2.0 * max(radius, 10.0) / wire.outer_mm(), genes[3]).floor()
+fn Sketcher.solenoid(self, wire: Wire, genes: [F64]) -> CoilSet? {
+  radius = @radius(genes[1])
+  layers = (between(0.25, 2.0 * max(radius, 10.0), genes[3]) / wire.outer_mm()).ceil()
   wanted = wound(
     wire,
     position: 0.0,
@@ -124,13 +143,14 @@ fn Sketcher.solenoid(self, genes: [F64]) -> CoilSet? {
 // They may sit on the solenoid or beyond it. One gauge is simpler, unless her spools call for two.
 fn Sketcher.end_coils(self, solenoid: Coil, genes: [F64]) -> CoilSet? {
   (end, radius) = (mm(solenoid.winding.channel.width) / 2.0, mm(solenoid.radius))
-  width = radius * between(0.02, 3.0, genes[3])
+  size = radius + mm(solenoid.winding.channel.depth)
+  width = size * between(0.02, 3.0, genes[3])
   wanted = wound(
     if @experiment.spools.is_empty() { solenoid.winding.wire } else { @wire(genes[0]) },
-    position: end - width / 2.0 + radius * (3.0 * genes[2] - 1.5),
-    radius: radius * between(1.0, 5.0, genes[1]),
+    position: end - width / 2.0 + size * (3.0 * genes[2] - 1.5),
+    radius: between(radius, 4.0 * size, genes[1]),
     width: width,
-    depth: radius * between(0.005, 2.0, genes[4]),
+    depth: size * between(0.005, 2.0, genes[4]),
   )
 
   CoilSet { coil: try @for_pair.beside(solenoid, @experiment).fit(wanted), is_pair: true }
