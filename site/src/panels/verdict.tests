@@ -221,3 +221,34 @@ test "an empty bench says what to do" {
   expect outcome(tab) == "Doesn't pass" and tab.texts(css(".share b")) == ["0%"]
   expect finding(tab, "Evenness") == ["No field", "Add a coil, or ask for a suggestion."]
 }
+
+test "a voltage that just meets its limit doesn't read as over it" {
+  var plan = spaced(52)
+  plan.experiment.field = 3
+  plan.experiment.supply.volts = 10.71
+  tab = open_with(plan)
+  expect not unmet(tab).has("Supply") and finding(tab, "Supply")[1].contains(" 10.71 of 10.71 V")
+  tab.click("Power")
+  enter(tab, "Voltage limit", "10.7")
+  expect unmet(tab).has("Supply") and finding(tab, "Supply")[1] == "Could need 10.8 of 10.7 V."
+}
+
+test "nor does a field that's just within tolerance" {
+  sample = Sample { shape: :cylinder, diameter: 15.8, length: 6.1 }
+  coil = coil_at(10.9, 17.9, turns: 25, width: 11.8, depth: 12, wire: :awg12)
+  tab = open_with(Plan {
+    experiment: Experiment { ..empty, sample, field: 0.1, tolerance: 1.379, former_wall: 1 },
+    sets: [CoilSet { coil, is_pair: true }],
+  })
+
+  expect outcome(tab) == "Passes" and finding(tab, "Evenness")[0] == "1.377% at worst"
+}
+
+test "a small current and its voltage show whole" {
+  var plan = spaced(52)
+  plan.experiment.field = 0.01
+  tab = open_with(plan)
+  tab.resize(1280, 800)
+  expect finding(tab, "Supply")[0] == "0.006826 A at 0.0307 V"
+  expect not tab.overflows_horizontally(css(".verdict > div"))
+}
