@@ -43,6 +43,7 @@ The brief leaves these open.
 - **The need of a gauge** is the build sheet's length for each coil of that gauge, plus 1 m each for leads. If any spool is listed, the seven designs use only listed gauges, and need no more of each than there is. Exactly enough is enough. Your own coils are respaced whatever the spools, since they may be wound already.
 - **If the spools rule out a classic design's usual windings,** a finer search looks for others. A design with two sets of coils may then take each set from a different spool, and so may a solenoid and its end coils. The two coils of a pair always match.
 - **Lengths** are kept to 0.1 mm, and the supply's limits to 0.01. An entry with more decimal places is turned down, so that you can round it to the safe side. Only a coil's position and radius are rounded for you.
+- **A figure beside its limit** is rounded up, to three digits. If it meets the limit, it gets as many more as it needs not to read as over it. The verdict's boxes grow to show every figure whole, except during a drag.
 - **Channels get no margin.** Turns fit if they do at the wire's listed outer diameter, and a suggested channel is cut to within 0.1 mm of that. Thicker wire could lose a turn from each layer.
 - **The coils** are in series, with their layers stacked squarely. There can be eight pairs or single coils. A coil has to clear the cylinder that would hold a spherical sample.
 - **A post stays on the bench.** When you change Axis height, each "Below" support that reached the bench, or went past it, is made to end exactly on it. Only its Reach outward changes, to 0.1 at least, in the same Undo step. Other supports stay as they are, and opening a plan changes none, so check the posts of a plan whose axis was raised before this rule.

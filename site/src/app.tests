@@ -27,6 +27,7 @@ test "the verdict shows all of its figures, however long they are and whatever t
   for width in [320, 360, 641, 901, 1024, 1241, 1280, 1600] {
     tab.resize(width, 800)
     expect not tab.overflows_horizontally(css(".verdict > div"))
+    expect tab.bounding_box(css(".share b")).height <= 36.0
     texts = tab.bounding_boxes(css(".finding p"))
     for at, box in tab.bounding_boxes(css(".finding")) {
       expect texts[at].y + texts[at].height <= box.y + box.height

@@ -7,8 +7,7 @@
   background: var(--card);
   font-variant-numeric: tabular-nums;
 
-  /* The height is fixed so that the drawing doesn't move while a coil is being dragged. */
-  > div { height: 116px; padding: 11px 14px; overflow: auto }
+  > div { min-height: 116px; padding: 11px 14px; overflow: auto }
   p { margin: 0; color: var(--muted-foreground); font-size: 12px; line-height: 1.35 }
 }
 
@@ -39,20 +38,20 @@
 
   h2 { display: flex; align-items: center; gap: 5px; position: relative; margin: 0; font-size: 12.5px }
   svg { width: 15px; height: 15px; color: var(--good) }
-  b { display: block; margin: 2px 0; font-size: 17px; white-space: nowrap }
+  b { display: block; margin: 2px 0; font-size: 17px; line-height: 1.3; text-wrap: balance }
   &.unmet :is(svg, b) { color: var(--bad) }
 }
 
 @media (max-width: 900px) {
-  .verdict > div { height: 136px; padding-inline: 10px }
+  .verdict > div { min-height: 136px; padding-inline: 10px }
   .finding b { font-size: 14px }
   .share b { font-size: 26px }
 }
 
 @media screen and (max-width: 640px) {
   .verdict { grid-template-columns: 1fr 1fr }
-  .verdict > div { height: 112px }
-  .verdict > .share { grid-column: 1 / -1; height: 88px }
+  .verdict > div { min-height: 112px }
+  .verdict > .share { grid-column: 1 / -1; min-height: 88px }
   .finding { border-top: 1px solid var(--border) }
   .finding:nth-child(even) { border-left: 0 }
 }

@@ -43,6 +43,20 @@ test "dragging away from the axis enlarges a coil, on either side" {
   expect placing(tab) == "57 by 115"
 }
 
+test "the drawing stays put while a coil is held, however much the verdict has to say" {
+  tab = open_tab("/")
+  tab.click("Power")
+  enter(tab, "Current limit", "0.01")
+  tab.click("Sample")
+  enter(tab, "Field", "0.01")
+  tab.resize(1280, 900)
+  before = tab.bounding_box(css("#drawing")).y
+  drag(tab, (57.0, 40.0), (110.0, 40.0))
+  expect tab.bounding_box(css("#drawing")).y == before
+  tab.pointer_up()
+  expect tab.bounding_box(css("#drawing")).y != before
+}
+
 test "a click moves nothing, and a drag that's interrupted is dropped" {
   tab = open_tab("/")
   drag(tab, (57.0, 40.0), (57.6, 40.0))

@@ -1,5 +1,5 @@
 // The review's four checks, put into words.
-import ../figures { entered, percent_up, plain, rounded, rounded_up }
+import ../figures { entered, percent_up, plain, rounded, rounded_up, setting }
 import ../rules/clearance { Obstacle }
 import ../rules/experiment { Experiment, float }
 import ../rules/plan { Plan }
@@ -43,8 +43,8 @@ fn evenness(survey: Survey, experiment: Experiment) -> Finding {
   Finding {
     title: "Evenness",
     is_met: survey.is_even(),
-    figure: "{percent_up(survey.worst())} at worst",
-    detail: "{points} It's {percent_up(survey.worst_as_drawn())} if placed exactly.",
+    figure: "{percent_up(survey.worst(), survey.tolerance)} at worst",
+    detail: "{points} It's {percent_up(survey.worst_as_drawn(), survey.tolerance)} if placed exactly.",
   }
 }
 
@@ -88,12 +88,12 @@ fn supply(running: Running, experiment: Experiment) -> Finding {
 
   shown = demands
     .filter(((needed, limit, _)) => running.is_within_supply or needed > limit)
-    .map(((needed, limit, unit)) => "{rounded_up(needed)} of {plain(limit)} {unit}")
+    .map(((needed, limit, unit)) => "{rounded_up(needed, limit)} of {plain(limit)} {unit}")
 
   Finding {
     title: "Supply",
     is_met: running.is_within_supply,
-    figure: "{rounded(running.usual.amps, 4)} A at {rounded(running.usual.volts())} V",
+    figure: setting(running.usual, limits),
     detail: "{if running.is_within_supply { "Needs up to" } else { "Could need" }} {shown.join(", ")}.",
   }
 }

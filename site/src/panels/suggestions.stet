@@ -6,7 +6,7 @@ import ../bench
 import ../drawing/camera { Camera }
 import ../drawing/thumbnail { Thumbnail, shared_camera }
 import ../drawing/viewport
-import ../figures { entered, percent_up, rounded }
+import ../figures { entered, percent_up, rounded, setting }
 import ../rules/coil { overall_length }
 import ../rules/lengths { mm }
 import ../rules/spools { Spool, needs }
@@ -86,7 +86,7 @@ fn advice(offers: [Offer], spools: [Spool]) -> Text {
 
 view OfferCard(offer: Offer, camera: Camera, on.use) {
   suggestion = offer.suggestion
-  coils = suggestion.plan.coils()
+  (coils, experiment) = (suggestion.plan.coils(), suggestion.plan.experiment)
   radius = coils.map(coil => mm(coil.radius) + mm(coil.winding.channel.depth)).max() else 0.0
 
   <li>
@@ -102,9 +102,9 @@ view OfferCard(offer: Offer, camera: Camera, on.use) {
     <p class="note">{offer.summary}</p>
     <dl>
       <dt>"At worst"</dt>
-      <dd>{percent_up(suggestion.worst)}</dd>
+      <dd>{percent_up(suggestion.worst, experiment.allowed_deviation())}</dd>
       <dt>"Supply"</dt>
-      <dd>"{rounded(suggestion.load.amps, 4)} A at {rounded(suggestion.load.volts())} V"</dd>
+      <dd>{setting(suggestion.load, experiment.supply)}</dd>
       <dt>"Heat"</dt>
       <dd>"{rounded(suggestion.load.watts())} W"</dd>
       <dt>"Diameter"</dt>

@@ -1,13 +1,27 @@
 // Whether the layout passes, and why.
 import icons { Icon }
+import page
 import ../bench
 import ./findings { findings }
 
 pub view Verdict() {
+  // The boxes grow to fit their words, but that mustn't move the drawing under a coil that's held.
+  var held_height: F64? = none
+
+  task hold_height {
+    restart on bench.is_dragging
+
+    @held_height = if bench.is_dragging { page.rect(".verdict")?.height } else { none }
+  }
+
   passes = bench.review.passes()
   percent = bench.review.running?.survey.even_percent() else 0
 
-  <section class="verdict" aria-label="Verdict">
+  <section
+    class="verdict"
+    aria-label="Verdict"
+    style.height={if @held_height is some(it) { "{it}px" } else { "auto" }}
+  >
     <div class="share" class.passes={passes}>
       <strong class="outcome" role="status">
         if passes { "Passes" } else { "Doesn't pass" }
