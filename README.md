@@ -26,7 +26,7 @@ The brief leaves these open.
 - **Spacing errors** let each coil be off along the axis, by itself and to either side. The worst case adds up the most that each coil could do, so it errs toward failing. It assumes that the current is trimmed after mounting, and the build sheet says by how much.
 - **The checked points** are 225 rings through the sample. A cylinder has 25 slices from end to end and a sphere has 25 spokes from pole to pole, each with 9 points in equal steps out to the surface. A cylinder gets one more slice under the middle of each coil, including a pair's twin, if that's between its ends, unless a slice is already exactly there.
 - **Near a coil's ends, a cylinder's side gets more points,** since a field is least even on the surface. The gap between two slices is halved until each part is at most 0.1 mm, or an eighth of its distance from the end of any winding. That distance is taken along the axis or across it, whichever is more, and a part layer has ends of its own.
-- **A spot between checked points can still be missed.** Along a cylinder's side, that was never over 1.02 times the worst point in the tests. More can be missed in the ripple of single turns, within about two wires' thickness of a winding. It can also be on a sphere, or on a cylinder's flat end, close to a small coil, since those get no more points.
+- **A spot between checked points can still be missed.** Along a cylinder's side, no spot was over 1.02 times the worst point in the tests. More can be missed in the ripple of single turns, within about two wires' thickness of a winding. So can a spot that's close to a small coil on a sphere, or on a cylinder's flat end, since those get no more points.
 - **The share that's even** is an estimate from the volumes of the first 225 points. It's 100% only if every point passes, including the added ones.
 - **A layout passes** if it's also clear of everything, within the supply's limits and cool enough. The supply has to manage with every coil misplaced and as hot as is allowed.
 - **"Hottest allowed"** applies to a winding's inside. That's hotter than its surface by P · w · d / (8 · k · L · (w² + d²)), where P is the coil's heat, L is the mean length of its turns, and w and d are the width and depth that its wire takes up. k is assumed to be 0.5 W/m·K. The heat is worked out with the worst-case current, and with all the copper at the inside's temperature.
@@ -38,6 +38,8 @@ The brief leaves these open.
 - **A fitted pair** is two matching coils, with whatever spacing, radius and channel suit the room and the field. It's tried only if no Helmholtz pair passes.
 - **A solenoid** is one coil at 0, with every layer full, and a channel at least as wide as its inner diameter. Its former's bore is at least 2 mm wider than the sample. **End coils** are a pair that evens out its ends. They sit on its outer half or beyond it, and let the sample through too.
 - **No bigger or hotter than the job needs** means that those three designs look for the least copper, turns and heat that pass. A turn counts as a gram of copper, and a watt as 100 g. They leave a fifth of each limit to spare if that costs little.
+- **The search doesn't always find the lightest.** It was held against a far longer search on 300 generated benches, at 0.5 to 60 mT. Of 757 cards that passed, 723 were within 10% of the least cost that was found, at those rates. The worst cost 1.6 times that, and none had over 2.9 times the copper. One card missed where another layout passed.
+- **A looser limit nearly always gives a card that's about as light, or lighter.** On those benches, 4 of 374 cards more than doubled their copper when one limit was loosened, and one no longer passed. The heaviest of the four went from 2.4 kg to 6.3, and the rest stayed under 1 kg. A higher "Hottest allowed" isn't only looser, since the supply then has to drive hotter copper. A card can still be very heavy if nothing light stays cool enough.
 - **Cards that pass come first** once the search has ended, and the designs that were tried and gave nothing are named.
 - **Spools** belong to the plan. There's at most one for each gauge, with 0.1 to 100,000 m on it, in steps of 0.1. They never change the verdict or the CSV.
 - **The need of a gauge** is the build sheet's length for each coil of that gauge, plus 1 m each for leads. If any spool is listed, the seven designs use only listed gauges, and need no more of each than there is. Exactly enough is enough. Your own coils are respaced whatever the spools, since they may be wound already.
@@ -112,7 +114,7 @@ The brief leaves these open.
 
 **Proved.** A suggested solenoid, with or without end coils, is one coil at 0 with no part layer, in a channel at least as wide as its inner diameter. Its former's bore, and its end coils', is at least 2 mm wider than the sample. A fitted pair is one pair.
 
-**Only tested.** That end coils make the field more even, that a design is no bigger or hotter than it needs to be, and the order of the cards.
+**Only tested.** That end coils make the field more even, that a design is no bigger or hotter than it needs to be, that a looser limit keeps it about as light, and the order of the cards.
 
 ### Opening examples never loses the plan that you had before them
 
@@ -124,9 +126,9 @@ That holds only while you leave the examples unchanged. If you change one at all
 
 ### Where the proofs stop
 
-The search itself isn't proved. Each layout that it proposes is checked when it's made, and that check is what's proved. That the search finds anything is only tested, which includes cluttered benches that are built round a known layout. It's likeliest to miss when the room, the supply and the wire are all within a few percent of the least that would do. It takes a few seconds, and can take 20 if spools are listed and little passes. The proofs are about calls that return, so they don't rule out a panic or a long wait.
+The search itself isn't proved. Each layout that it proposes is checked when it's made, and that check is what's proved. That the search finds anything is only tested, which includes cluttered benches that are built round a known layout. It's likeliest to miss when the room, the supply and the wire are all within a few percent of the least that would do. It takes a few seconds, and can take 20 if little passes, or if you have eight pairs along a thin tube. The proofs are about calls that return, so they don't rule out a panic or a long wait.
 
-No proof covers a view or a handler. Page tests check that what's typed reaches the plan, that the verdict is for that plan, and that **Use this layout** leaves the experiment alone. They also read back the drawing, the charts and the build sheet.
+No proof covers a view or a handler. Page tests check that what's typed reaches the plan, that the verdict is for that plan, and that **Use this layout** leaves the experiment alone. They also read back the drawing, the charts and the build sheet. It's only tested that a figure reads on the right side of its limit, and shows whole.
 
 ### The physics
 
