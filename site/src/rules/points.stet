@@ -64,6 +64,10 @@ fn places_near_ends(sample: Sample, coils: [Coil]) -> List<Int> {
 }
 
 pub fn point_on_side(sample: Sample, place: Int) -> Point {
+  claim if place.abs() <= 12 * sample.length.units {
+    is_near(result, F64(place) / 240.0, F64(sample.diameter.units) / 20.0)
+  }
+
   Point { z: F64(place) / 240.0, r: mm(sample.diameter) / 2.0, volume: 0.0 }
 }
 

@@ -63,8 +63,7 @@ fn lightened(take best: Suggestion, sketcher: Sketcher, unevenness: F64) -> Sugg
       best = found
     }
 
-    // A pair may be best with its coils together or apart, and one try often sees only one of
-    // those.
+    // A pair may be best with its coils together or apart, and one try seldom sees both.
     if round == 0 and sketcher.design == :fitted_pair { continue }
     has_gained = burden_of_plan(best.plan) <= worthwhile * before
     if not has_gained and best.plan.coils().sum(coil => coil.grams()) < heavy { break }
