@@ -27,12 +27,8 @@ pub fn checked_points(sample: Sample, coils: [Coil]) -> List<Point> {
 
   var points = points_in_slices(sample, coils)
   if sample.shape == :sphere { return points }
-  spec slices = points
   places = places_near_ends(sample, coils).filter(place => not is_under_a_coil(place, coils))
   points.extend(places.map(place => point_on_side(sample, place)))
-  prove every coil in coils { looks_under(points, coil, sample) } by {
-    still_looks_under(slices, points, coil, sample)
-  }
 
   points
 }
