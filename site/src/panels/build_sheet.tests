@@ -1,7 +1,7 @@
 import csv
 import test_tabs { BrowserTab, css, open_tab }
 import ../examples { Example }
-import ../pages { add_spool, enter, open_with, outcome }
+import ../pages { add_spool, enter, finding, open_with, outcome }
 import ../rules/coil { CoilSet }
 import ../rules/experiment { Fine }
 import ../rules/fixtures { coil_at }
@@ -23,6 +23,18 @@ test "the sheet gives each coil from left to right, their total and the current"
       + "Spacing errors could change that current by 0.633%, so trim it once they're mounted. "
       + "This layout doesn't pass yet.",
   ]
+}
+
+test "the README's example goes from a first visit to a build sheet that passes" {
+  tab = open_tab("/")
+  expect outcome(tab) == "Doesn't pass" and tab.texts(css(".share b")) == ["61%"]
+  enter(tab, "Position", "52")
+  expect outcome(tab) == "Passes" and tab.texts(css(".share b")) == ["100%"]
+  expect ["Evenness", "Supply", "Heat"].map(title => finding(tab, title)[0])
+    == ["0.341% at worst", "1.365 A at 6.13 V", "8.37 W"]
+
+  each_coil = "95.0 | 16.0 × 14.0 | AWG 18 | 168 | 12 × 14 | 107.4 | 2.25 | 4.19 | 786"
+  expect row(tab, 0) == "A1 | -52.0 | {each_coil}" and row(tab, 1) == "A2 | 52.0 | {each_coil}"
 }
 
 test "a reversed coil and a part layer are spelled out, in the table and in the download" {

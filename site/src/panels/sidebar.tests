@@ -1,6 +1,6 @@
-import test_tabs { css, open_tab }
+import test_tabs { BrowserTab, css, open_tab }
 import ../examples
-import ../pages { enter, finding, notices, outcome, saved_plan, unmet }
+import ../pages { enter, finding, notices, open_with, outcome, saved_plan, unmet }
 import ../rules/experiment { Experiment, Sample, Supply }
 
 with test_tabs
@@ -162,4 +162,34 @@ test "every number that's given is kept exactly, or else turned down with a noti
     expect tab.value(label) == typed
       or (tab.value(label) == before and notices(tab).contains(label))
   }
+}
+
+fn open_cards(tab: BrowserTab) -> List<Text> {
+  titles = tab.texts(css(".cards > .open > button b"))
+  expect tab.texts(css(".cards > li > button[aria-expanded=true] b")) == titles
+  expect tab.count(css(".cards .fields")) == titles.size
+  titles
+}
+
+test "a coil's card stays open through a look at another tab, and another opens if it's removed" {
+  tab = open_with(examples.Example.cryostat.plan())
+  tab.click("Pair B")
+  tab.click("Sample")
+  tab.click("Coils")
+  expect open_cards(tab) == ["Pair B"]
+  tab.click("Remove")
+  expect open_cards(tab) == ["Pair A"]
+}
+
+test "removing the last support leaves no card open, and the first is open on coming back" {
+  tab = open_tab("/")
+  tab.click("Supports")
+  tab.click("Photodiode")
+  tab.click("Remove")
+  expect open_cards(tab) == []
+  tab.click("Polarizer")
+  expect open_cards(tab) == ["Polarizer"]
+  tab.click("Coils")
+  tab.click("Supports")
+  expect open_cards(tab) == ["Post"]
 }

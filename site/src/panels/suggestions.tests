@@ -299,3 +299,17 @@ test "a card gives the need of each gauge, thickest first, and the length over a
     saved_plan(tab).sets.map(set => mm(set.coil.position).abs()) else panic("two sets")
   expect figure(lines[4]).is_near(max(small + 3.0, pair + 8.0) + pair + 8.0, 0.5)
 }
+
+test "a split pair that's lopsided is respaced evenly about the sample" {
+  set_time_limit(120s)
+  tab = open_tab("/")
+  tab.click("Split pair")
+  enter(tab, "Position", "-40")
+  tab.click("Coil B")
+  enter(tab, "Position", "70")
+  suggest(tab)
+  expect card(tab, "Your coils, respaced", ".badge") == ["Passes"]
+  expect card(tab, "Your coils, respaced", "dd")[0] == "0.338%"
+  tab.click("Use Your coils, respaced")
+  expect saved_plan(tab).sets.map(set => set.coil.position) == [-52.2, 52.2]
+}

@@ -48,3 +48,23 @@ test "a post that goes past the bench is only changed when the axis is" {
   enter(tab, "Axis height", "130")
   expect heights(tab) == ["130", "117.5"]
 }
+
+test "of four supports, only those below that reach the bench follow the axis" {
+  set_time_limit(120s)
+  tab = open_with(Example.empty.plan())
+  tab.click("Supports")
+  for (side, gap, reach) in [
+    ("Below", "10", "140"),
+    ("Below", "30", "130"),
+    ("Below", "10", "139.9"),
+    ("All round", "10", "140"),
+  ] {
+    tab.click("Add a support")
+    tab.type("Side of the axis", side)
+    enter(tab, "Gap from axis", gap)
+    enter(tab, "Reach outward", reach)
+  }
+
+  enter(tab, "Axis height", "200")
+  expect saved_plan(tab).experiment.supports.map(it => it.thickness) == [190, 170, 139.9, 140]
+}

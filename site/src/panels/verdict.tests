@@ -143,6 +143,19 @@ test "a pair that's well apart keeps its temperature" {
   expect outcome(tab) == "Passes" and celsius(tab) == 33
 }
 
+test "a pair is hotter as soon as its coils are close enough to be a stack" {
+  (position, expected) = each((Position(10.6), 44), (10.5, 57))
+  pair = CoilSet { coil: coil_at(position, 80), is_pair: true }
+  tab = open_with(Plan { experiment: Experiment { ..empty, field: 3 }, sets: [pair] })
+  expect celsius(tab) == expected
+}
+
+test "three coils side by side are too hot as a stack" {
+  sets = [Position(-17), 0, 17].map(position => single(coil_at(position, 80)))
+  tab = open_with(Plan { experiment: Experiment { ..empty, field: 4 }, sets })
+  expect unmet(tab).has("Heat") and celsius(tab) == 64
+}
+
 test "a solenoid of thick wire fails a tolerance that its smoothed field would meet" {
   coil = coil_at(0, 13.6, turns: 56, width: 151.7, depth: 6, wire: :awg10)
   sample = Sample { shape: :cylinder, diameter: 20.2, length: 4.2 }
@@ -193,6 +206,33 @@ test "a solenoid in three sections fails at its joints" {
   for joint in ["-224.", "224."] {
     expect dots(tab, "missed").any(dot => dot.starts_with(joint))
   }
+}
+
+test "a tube gets more points near a winding's ends, and more again for a part layer" {
+  (turns, figure, points) = each(
+    (400, "12.0% at worst", "All 257 points are within 20%."),
+    (250, "54.2% at worst", "Over 20% at 256 of 365 points."),
+  )
+
+  sample = Sample { shape: :cylinder, diameter: 5, length: 200 }
+  tab = open_with(Plan {
+    experiment: Experiment { ..empty, sample, tolerance: 20 },
+    sets: [single(coil_at(0, 8, turns: turns, width: 222, depth: 2.3))],
+  })
+
+  expect finding(tab, "Evenness")[0] == figure and finding(tab, "Evenness")[1].starts_with(points)
+}
+
+test "a pair's coils can be in each other's way" {
+  tab = open_with(Plan { experiment: empty, sets: [CoilSet { coil: coil_at(8, 80), is_pair: true }] })
+  expect finding(tab, "Clearance") == ["2 coils blocked", "A1 could hit A2. A2 could hit A1."]
+}
+
+test "a coil is blocked by the sample until its former is wide enough" {
+  (narrow, wide) = (single(coil_at(0, 14.4)), single(coil_at(0, 14.5)))
+  expect finding(open_with(Plan { experiment: empty, sets: [narrow] }), "Clearance")
+    == ["1 coil blocked", "A could hit the sample."]
+  expect finding(open_with(Plan { experiment: empty, sets: [wide] }), "Clearance")[0] == "Clear"
 }
 
 test "a clash names what's in the way" {

@@ -1,6 +1,6 @@
 import ../examples
 import ../rules/experiment { Celsius, Cooling, Sample }
-import ../rules/fixtures { between }
+import ../rules/fixtures { between, coil_at }
 import ../rules/lengths { Meters, mm }
 import ../rules/model { demand_as_built, extreme_shifts, inside_celsius, tenths_needed }
 import ../rules/review { probe_for }
@@ -99,4 +99,20 @@ test "a tube gets a solenoid, and every card that passes is even all along it" {
   for step in -steps..=steps {
     expect probe.read(F64(step) / 2.0, mm(experiment.sample.diameter) / 2.0).at_worst <= 0.0105
   }
+}
+
+test "a strong field that may run hot gets a pair and two solenoids, down to the turn" {
+  plan = Plan { experiment: Experiment { ..empty, field: 30, hottest: 180 }, sets: [] }
+  passing = all_designs()
+    .filter_map(design => find_offer(design, plan))
+    .filter(offer => offer.suggestion.passes)
+  expect passing.map(offer => offer.title) == ["Fitted pair", "Solenoid", "Solenoid with end coils"]
+
+  coils = passing.map(offer => offer.suggestion.plan.sets.map(set => set.coil))
+  expect coils[0] == [coil_at(57.7, 38.5, turns: 1128, width: 110.4, depth: 49.8, wire: :awg12)]
+  expect coils[1] == [coil_at(0, 15.5, turns: 2142, width: 211.8, depth: 19.4, wire: :awg16)]
+  expect coils[2] == [
+    coil_at(0, 15.5, turns: 1708, width: 135.5, depth: 15.6),
+    coil_at(47.1, 38.1, turns: 81, width: 20, depth: 5.6),
+  ]
 }
