@@ -224,7 +224,11 @@ test "a tube gets more points near a winding's ends, and more again for a part l
 }
 
 test "a pair's coils can be in each other's way" {
-  tab = open_with(Plan { experiment: empty, sets: [CoilSet { coil: coil_at(8, 80), is_pair: true }] })
+  tab = open_with(Plan {
+    experiment: empty,
+    sets: [CoilSet { coil: coil_at(8, 80), is_pair: true }],
+  })
+
   expect finding(tab, "Clearance") == ["2 coils blocked", "A1 could hit A2. A2 could hit A1."]
 }
 

@@ -3,6 +3,8 @@
 // one.
 import ./coil { Coil }
 import ./experiment { Sample }
+import ./lattice { Point, is_near }
+import ./lengths { mm }
 
 // Points that are 0.1 mm apart are always close enough.
 const finest = 24
@@ -57,4 +59,38 @@ pub fn places_between(from: Int, to: Int, ends: [End], fineness: Int) -> List<In
 pub spec fn stands_for(place: Int, z: Int, ends: [End]) -> Bool {
   miss = (place - z).abs()
   miss <= 12 or every end in ends { 16 * miss <= max((end.z - z).abs(), end.out) }
+}
+
+pub fn is_under_a_coil(place: Int, coils: [Coil]) -> Bool {
+  coils.any(coil => 24 * coil.position.units == place)
+}
+
+// Where a cylinder's slices are too far apart to follow a coil's ends, in 240ths of a millimeter.
+pub fn places_near_ends(sample: Sample, coils: [Coil]) -> List<Int> {
+  spec length = sample.length.units
+  claim every z in -12 * length..=12 * length {
+    (any slice in -12..=12 { stands_for(slice * length, z, ends_of(coils, sample)) })
+      or any place in result { stands_for(place, z, ends_of(coils, sample)) }
+  }
+
+  (ends, step) = (ends_of(coils, sample), sample.length.units)
+  var places = List<Int>()
+  for slice in -12..12 {
+    invariant slice == -12 or every z in -12 * length..=slice * length {
+      (any other in -12..=12 { stands_for(other * length, z, ends) })
+        or any place in places { stands_for(place, z, ends) }
+    }
+
+    places.extend(places_between(slice * step, (slice + 1) * step, ends, 8))
+  }
+
+  places
+}
+
+pub fn point_on_side(sample: Sample, place: Int) -> Point {
+  claim if place.abs() <= 12 * sample.length.units {
+    is_near(result, F64(place) / 240.0, F64(sample.diameter.units) / 20.0)
+  }
+
+  Point { z: F64(place) / 240.0, r: mm(sample.diameter) / 2.0, volume: 0.0 }
 }

@@ -4,7 +4,7 @@ import ./coil { Coil }
 import ./experiment { Experiment, Supply }
 import ./lengths { mm }
 import ./load { Load, amps_for, ohms_at, peak_load, stays_cool, temperatures, usual_load }
-import ./points { looks_under }
+import ./slices { looks_under }
 import ./probe { Probe }
 import ./survey { Survey, is_even_everywhere }
 

@@ -1,7 +1,8 @@
 // The field's evenness over the whole sample.
 import ./coil { Coil }
 import ./experiment { Experiment }
-import ./points { Point, checked_points }
+import ./lattice { Point }
+import ./points { checked_points }
 import ./probe { Probe, Reading }
 
 pub data Checked { point: Point, reading: Reading }

@@ -5,7 +5,7 @@ import ../rules/field { Source }
 import ../rules/lengths { mm }
 import ../rules/load { Load, heat_shares, peak_load }
 import ../rules/plan { Plan }
-import ../rules/points { steps_along }
+import ../rules/lattice { steps_along }
 import ../rules/probe { Probe }
 import ../rules/spools { needs, stock_of }
 import ./drafting { effort }

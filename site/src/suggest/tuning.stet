@@ -1,14 +1,13 @@
 // Small changes to a layout that make its field more even.
 import ../rules/clearance { is_clear, obstacle_for }
 import ../rules/coil { Coil, CoilSet }
-import ../rules/ends { ends_of, places_between }
+import ../rules/ends { ends_of, places_between, point_on_side }
 import ../rules/experiment { Experiment, Sample }
 import ../rules/lengths { mm, nearest_position }
 import ../rules/load { peak_load, stays_cool }
 import ../rules/plan { Plan }
-import ../rules/points {
-  Point, is_between_ends, point_at, point_on_side, point_under, steps_along, steps_out,
-}
+import ../rules/lattice { Point, point_at, steps_along, steps_out }
+import ../rules/slices { is_between_ends, point_under }
 import ../rules/probe { Probe }
 import ../rules/review { probe_for }
 import ../rules/spools { has_wire_for }
