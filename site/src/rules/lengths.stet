@@ -15,6 +15,13 @@ pub type Meters = Decimal(1)
 // Wire is measured in microns, and half of any length is a whole number of them.
 pub fn microns(length: Mm) -> Int { length.units * 100 }
 
+// Places along a cylinder are measured in ticks. They're fine enough that each of its 25 slices is
+// at a whole one, whatever its length, and so is half of any length.
+pub const ticks_per_mm = 240
+const ticks_per_tenth = ticks_per_mm / 10
+
+pub fn ticks(length: Mm) -> Int { length.units * ticks_per_tenth }
+
 pub fn mm(length: Mm) -> F64 { F64(length.units) / 10.0 }
 
 pub fn nearest_position(millimeters: F64) -> Position {

@@ -1,9 +1,9 @@
 // The points at which the sample is checked. They're the lattice, a slice under each coil, and more
 // along a cylinder's side near the ends of the windings.
 import ./coil { Coil }
-import ./ends { is_under_a_coil, places_near_ends, point_on_side }
 import ./experiment { Sample }
 import ./lattice { Point, sample_points }
+import ./side { is_under_a_coil, places_near_ends, point_on_side }
 import ./slices { added_slices, is_on_a_slice, lattice_looks_under, looks_under }
 
 pub fn checked_points(sample: Sample, coils: [Coil]) -> List<Point> {

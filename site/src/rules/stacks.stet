@@ -31,14 +31,15 @@ pub fn stack_of(coils: [Coil], index: Int, experiment: Experiment) -> List<Coil>
   found.map(at => coils[at])
 }
 
-pub type End = left | right
+// The flat ring at one end of a coil.
+pub type Face = left | right
 
-// An end counts as covered if another coil lies against any part of it.
-pub fn is_covered(coil: Coil, end: End, stack: [Coil], experiment: Experiment) -> Bool {
+// A face counts as covered if another coil lies against any part of it.
+pub fn is_covered(coil: Coil, face: Face, stack: [Coil], experiment: Experiment) -> Bool {
   own = swept_box(coil, experiment)
   stack.any(other => {
     box = swept_box(other, experiment)
-    is_beyond = if end == :left {
+    is_beyond = if face == :left {
       other.position < coil.position
     } else {
       other.position > coil.position

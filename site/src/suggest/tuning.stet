@@ -1,15 +1,16 @@
 // Small changes to a layout that make its field more even.
 import ../rules/clearance { is_clear, obstacle_for }
 import ../rules/coil { Coil, CoilSet }
-import ../rules/ends { ends_of, places_between, point_on_side }
+import ../rules/ends { ends_of }
 import ../rules/experiment { Experiment, Sample }
+import ../rules/lattice { Point, point_at, steps_along, steps_out }
 import ../rules/lengths { mm, nearest_position }
 import ../rules/load { peak_load, stays_cool }
 import ../rules/plan { Plan }
-import ../rules/lattice { Point, point_at, steps_along, steps_out }
-import ../rules/slices { is_between_ends, point_under }
 import ../rules/probe { Probe }
 import ../rules/review { probe_for }
+import ../rules/side { places_between, point_on_side, slice_place }
+import ../rules/slices { is_between_ends, point_under }
 import ../rules/spools { has_wire_for }
 import ../rules/winding { Winding }
 import ./simplex { minimize }
@@ -185,9 +186,10 @@ fn surface_points(coils: [Coil], sample: Sample, first_slice: Int) -> List<Point
   // Each coil brings more points, and makes each one slower, so a full bench gets a coarser look.
   fineness = (16 / max(coils.size, 1)).clamp(1, 4)
   is_symmetric = coils.all(coil => coils.has(Coil { ..coil, position: -coil.position }))
-  (ends, step) = (ends_of(coils, sample), sample.length.units)
-  for slice in (if is_symmetric { 0 } else { -steps_along / 2 })..steps_along / 2 by 2 {
-    places = places_between(slice * step, (slice + 2) * step, ends, fineness)
+  ends = ends_of(coils, sample)
+  for along in (if is_symmetric { steps_along / 2 } else { 0 })..steps_along by 2 {
+    places =
+      places_between(slice_place(sample, along), slice_place(sample, along + 2), ends, fineness)
     points.extend(places.map(place => point_on_side(sample, place)))
   }
 
