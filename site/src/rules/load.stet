@@ -79,3 +79,9 @@ pub fn stays_cool(coils: [Coil], amps: F64, experiment: Experiment) -> Bool {
 
   temperatures(coils, amps, experiment).all(celsius => celsius <= F64(experiment.hottest))
 }
+
+// Whether the supply manages, and every coil stays cool, in the worst case.
+pub fn can_run(coils: [Coil], probe: Probe, experiment: Experiment) -> Bool {
+  peak = peak_load(coils, probe, experiment)
+  peak.is_within(experiment.supply) and stays_cool(coils, peak.amps, experiment)
+}

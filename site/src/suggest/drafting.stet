@@ -2,12 +2,12 @@
 import ../rules/coil { Coil, CoilSet, coils_of }
 import ../rules/experiment { Experiment, Limit, Rating, Supply }
 import ../rules/lengths { Length, Mm, mm, nearest_length, nearest_position }
+import ../rules/load { can_run }
 import ../rules/review { probe_for }
 import ../rules/spools { has_wire_for, usable_wires }
 import ../rules/winding { Channel, Winding }
 import ../rules/wire { Wire }
 import ./families { Family, Ring }
-import ./tuning { can_run }
 
 // The coils reach `size` millimeters from the axis. They leave something to spare if they can.
 pub fn draft(family: Family, size: F64, experiment: Experiment) -> List<CoilSet>? {

@@ -4,7 +4,8 @@ import ../rules/experiment { Experiment }
 import ../rules/plan { Plan }
 import ./designs { Design }
 import ./evolution { evolve }
-import ./scoring { Aim, Pass, burden_of_plan, rough_probe, rough_unevenness, score }
+import ./quick_look { rough_probe, rough_unevenness }
+import ./scoring { Aim, Pass, burden_of_plan, score }
 import ./sketching { Sketcher }
 import ./suggestion { Suggestion, keeps_to_spools }
 

@@ -1,15 +1,12 @@
 // How good a sketch is. It only guides the search, and never decides whether a layout passes.
 import ../rules/coil { Coil }
 import ../rules/experiment { Experiment, float }
-import ../rules/field { Source }
-import ../rules/lengths { mm }
 import ../rules/load { Load, heat_shares, peak_load }
 import ../rules/plan { Plan }
-import ../rules/lattice { steps_along }
 import ../rules/probe { Probe }
 import ../rules/spools { needs, stock_of }
 import ./drafting { effort }
-import ./tuning { worst_on_surface }
+import ./quick_look { rough_probe, rough_unevenness }
 
 // A sketch should be as even as `unevenness`. Going 1% over a limit counts as much as being
 // `strictness` percent too uneven, and the most burden that's wanted is one more limit.
@@ -83,33 +80,8 @@ fn shares_of_spools(coils: [Coil], experiment: Experiment) -> List<F64> {
   needs(coils).map(it => F64(it.length.units) / F64(stock_of(it.wire, experiment.spools).units))
 }
 
-// A sketch's turns are smoothed into sheets, for speed.
-pub fn rough_probe(coils: [Coil], experiment: Experiment) -> Probe? {
-  sources = coils.map(coil => Source(coil).smoothed())
-  Probe.of_sources(sources, mm(experiment.spacing_error), experiment.coil_share())
-}
-
 // The current has a little added, so that smoothing doesn't hide that it's just over a limit.
 fn rough_peak(coils: [Coil], probe: Probe, experiment: Experiment) -> Load {
   peak = peak_load(coils, probe, experiment)
   Load { ..peak, amps: 1.0005 * peak.amps }
-}
-
-// A sketch is symmetric, so half of the sample will do. The ripple of its turns is added back, as
-// it would be for a spacing error that spans several.
-pub fn rough_unevenness(
-  coils: [Coil],
-  probe: Probe,
-  experiment: Experiment,
-  enough: F64 = F64.infinity(),
-) -> F64 {
-  sample = experiment.sample
-  (end, radius) = (mm(sample.axial_length()) / 2.0, mm(sample.diameter) / 2.0)
-  ripple = coils.sum(coil => {
-    nearest = min(mm(coil.position).abs(), end)
-    Source(coil).skipped_ripple(nearest, radius, 3.0 * coil.winding.wire.outer_mm())
-  })
-
-  smooth = worst_on_surface(coils, probe, sample, first_slice: steps_along / 2, enough: enough)
-  smooth + probe.coil_share * ripple / probe.weakest_center
 }

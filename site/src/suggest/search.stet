@@ -4,8 +4,9 @@ import ../rules/lengths { mm }
 import ../rules/plan { Plan }
 import ./drafting { draft, trimmed }
 import ./families { Family }
+import ./quick_look { unevenness }
 import ./suggestion { Suggestion, keeps_to_spools }
-import ./tuning { position_knobs, tuned, unevenness }
+import ./tuning { position_knobs, tuned }
 
 // Tuning seldom helps by more than this factor, so a draft that's further off is passed over.
 const within_reach = 3.0

@@ -1,18 +1,13 @@
 // Small changes to a layout that make its field more even.
-import ../rules/clearance { is_clear, obstacle_for }
+import ../rules/clearance { obstacle_for }
 import ../rules/coil { Coil, CoilSet }
-import ../rules/ends { ends_of }
-import ../rules/experiment { Experiment, Sample }
-import ../rules/lattice { Point, point_at, steps_along, steps_out }
 import ../rules/lengths { mm, nearest_position }
-import ../rules/load { peak_load, stays_cool }
+import ../rules/load { can_run, peak_load }
 import ../rules/plan { Plan }
-import ../rules/probe { Probe }
 import ../rules/review { probe_for }
-import ../rules/side { places_between, point_on_side, slice_place }
-import ../rules/slices { is_between_ends, point_under }
 import ../rules/spools { has_wire_for }
 import ../rules/winding { Winding }
+import ./quick_look { unevenness }
 import ./simplex { minimize }
 
 // Something that may be changed, with the place of its set in the plan.
@@ -136,67 +131,4 @@ fn turned(take plan: Plan, knobs: [Knob], values: [F64]) -> Plan {
   }
 
   plan
-}
-
-// A quick stand-in for the full survey. A field is least even on the sample's surface, so this
-// looks only there. It's infinite if the layout can't be built.
-pub fn unevenness(plan: Plan) -> F64 {
-  (coils, experiment) = (plan.coils(), plan.experiment)
-  if not is_clear(coils, experiment) { return F64.infinity() }
-  probe = probe_for(coils, experiment) else return F64.infinity()
-  if not can_run(coils, probe, experiment) { return F64.infinity() }
-  worst_on_surface(coils, probe, experiment.sample)
-}
-
-// It stops as soon as it has found a point that's worse than `enough`.
-pub fn worst_on_surface(
-  coils: [Coil],
-  probe: Probe,
-  sample: Sample,
-  first_slice: Int = 0,
-  enough: F64 = F64.infinity(),
-) -> F64 {
-  var worst = 0.0
-  for point in surface_points(coils, sample, first_slice) {
-    worst = max(worst, probe.read(point.z, point.r).at_worst)
-    if worst > enough { break }
-  }
-
-  worst
-}
-
-// These are on every other slice, from the sample's right end back to the first.
-fn surface_points(coils: [Coil], sample: Sample, first_slice: Int) -> List<Point> {
-  var points = List<Point>()
-  for along in first_slice..=steps_along by 2 {
-    first = if along == 0 or along == steps_along { 0 } else { steps_out }
-    for out in first..=steps_out by 2 { points.push(point_at(sample, along, out)) }
-  }
-
-  points.reverse()
-  if sample.shape == :sphere { return points }
-
-  // A coil could hide between those slices, even if it's on one that the full survey has.
-  for coil in coils {
-    if is_between_ends(sample, coil.position) {
-      points.push(point_under(sample, coil.position, steps_out))
-    }
-  }
-
-  // Each coil brings more points, and makes each one slower, so a full bench gets a coarser look.
-  fineness = (16 / max(coils.size, 1)).clamp(1, 4)
-  is_symmetric = coils.all(coil => coils.has(Coil { ..coil, position: -coil.position }))
-  ends = ends_of(coils, sample)
-  for along in (if is_symmetric { steps_along / 2 } else { 0 })..steps_along by 2 {
-    places =
-      places_between(slice_place(sample, along), slice_place(sample, along + 2), ends, fineness)
-    points.extend(places.map(place => point_on_side(sample, place)))
-  }
-
-  points
-}
-
-pub fn can_run(coils: [Coil], probe: Probe, experiment: Experiment) -> Bool {
-  peak = peak_load(coils, probe, experiment)
-  peak.is_within(experiment.supply) and stays_cool(coils, peak.amps, experiment)
 }
