@@ -1,7 +1,7 @@
 // How wire fills the channel of a coil's former. Turns lie side by side, and each layer sits
 // squarely on the last. Real layers may nest a little, so this never promises too much room.
 import json { Json }
-import ./lengths { Length, microns }
+import ./lengths { Length, Mm, microns }
 import ./wire { Wire }
 
 // The width runs along the axis, and the depth away from it.
@@ -11,6 +11,9 @@ pub Channel is Json
 pub fn Channel.turns_per_layer(self, wire: Wire) -> Int { microns(@width) / wire.outer }
 
 pub fn Channel.max_layers(self, wire: Wire) -> Int { microns(@depth) / wire.outer }
+
+// The least width or depth that holds this many wires.
+pub fn room_for(wires: Int, wire: Wire) -> Length { Mm.units((wires * wire.outer).ceil_div(100)) }
 
 pub fn Channel.capacity(self, wire: Wire) -> Int {
   // No square stack of turns that fits is turned down.

@@ -1,12 +1,13 @@
 // Turns a family's thin rings into real coils, with wire and turns that suit the supply.
 import ../rules/coil { Coil, CoilSet, coils_of }
 import ../rules/experiment { Experiment, Limit, Rating, Supply }
-import ../rules/lengths { Length, Mm, mm, nearest_length, nearest_position }
+import ../rules/lengths { mm, nearest_length, nearest_position }
 import ../rules/load { can_run }
 import ../rules/review { probe_for }
 import ../rules/spools { has_wire_for, usable_wires }
-import ../rules/winding { Channel, Winding }
+import ../rules/winding { Channel, Winding, room_for }
 import ../rules/wire { Wire }
+import ./burden { effort }
 import ./families { Family, Ring }
 
 // The coils reach `size` millimeters from the axis. They leave something to spare if they can.
@@ -31,9 +32,6 @@ fn cheapest(family: Family, size: F64, experiment: Experiment) -> List<CoilSet>?
     .filter_map(wire => fewest_turns(family, size, wire, experiment))
     .min_by(sets => effort(coils_of(sets)))
 }
-
-// Winding a turn is reckoned to be as much trouble as a gram of copper.
-pub fn effort(coils: [Coil]) -> F64 { coils.sum(coil => coil.grams() + F64(coil.winding.turns)) }
 
 // Fewer turns than this across a channel couldn't be shared out in a family's ratios.
 const fewest_across = 5
@@ -73,5 +71,3 @@ pub fn trimmed(coil: Coil) -> Coil {
   channel = Channel { ..winding.channel, depth: room_for(winding.layers().count(), winding.wire) }
   Coil { ..coil, winding: winding.rewound(winding.wire, channel) else panic("a layer fits") }
 }
-
-pub fn room_for(wires: Int, wire: Wire) -> Length { Mm.units((wires * wire.outer).ceil_div(100)) }

@@ -4,9 +4,8 @@ import ../rules/clearance { Box, channel_box, sample_box, support_box, swept_box
 import ../rules/coil { Coil }
 import ../rules/experiment { Experiment }
 import ../rules/lengths { Mm, microns }
-import ../rules/winding { Channel, Winding }
+import ../rules/winding { Channel, Winding, room_for }
 import ./designs { least_radius }
-import ./drafting { room_for }
 
 // The largest boxes that a channel could fill. They overlap, and any channel that's clear on both
 // sides of the center is wholly in one of them.

@@ -5,7 +5,7 @@ import ../rules/load { Load, heat_shares, peak_load }
 import ../rules/plan { Plan }
 import ../rules/probe { Probe }
 import ../rules/spools { needs, stock_of }
-import ./drafting { effort }
+import ./burden { burden_of, effort }
 import ./quick_look { rough_probe, rough_unevenness }
 
 // A sketch should be as even as `unevenness`. Going 1% over a limit counts as much as being
@@ -48,16 +48,6 @@ fn Aim.cost(self, burden: F64, excess: F64, over: F64) -> F64 {
 // A miss is mostly judged by how near it is, but it shouldn't be huge for a tiny gain.
 fn Aim.as_a_miss(self, burden: F64, excess: F64) -> F64 {
   missed + @strictness * (excess + max(burden / @most_burden, 1.0).ln()) + burden.ln() / 20.0
-}
-
-// A watt of heat is reckoned to be as much trouble as this many grams of copper.
-const grams_per_watt = 100.0
-
-// In grams. As the classic designs do, it leaves a fifth of each limit to spare if that costs
-// little.
-fn burden_of(coils: [Coil], peak: Load, loads: [F64]) -> F64 {
-  (effort(coils) + grams_per_watt * peak.watts())
-    * loads.sum(share => share.clamp(0.8, 1.0) - 0.8).exp()
 }
 
 pub fn burden_of_plan(plan: Plan) -> F64 {

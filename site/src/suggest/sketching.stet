@@ -6,10 +6,9 @@ import ../rules/experiment { Experiment, float }
 import ../rules/field { Source, total_field }
 import ../rules/lengths { mm, nearest_length, nearest_position }
 import ../rules/spools { usable_wires }
-import ../rules/winding { Channel, Winding }
+import ../rules/winding { Channel, Winding, room_for }
 import ../rules/wire { Wire }
 import ./designs { Design, least_radius }
-import ./drafting { room_for }
 import ./families { Family }
 import ./rooms { Rooms, furthest }
 
