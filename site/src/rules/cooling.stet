@@ -15,49 +15,104 @@ const stack_allowance = 2.0
 // How far a coil's inside is above the room, for each watt that the coil itself makes. They're all
 // in series, so its neighbors' heat is in proportion.
 pub fn kelvin_per_watt(coils: [Coil], index: Int, experiment: Experiment) -> F64 {
-  alone = in_stack(coils[index], [coils[index]], experiment)
+  alone = on_its_own(coils[index], experiment)
   stack = stack_of(coils, index, experiment)
   if stack.size == 1 { alone } else { max(alone, in_stack(coils[index], stack, experiment)) }
 }
 
-// The stack is cut through at the coil's two ends, and no heat crosses those cuts.
-fn in_stack(coil: Coil, stack: [Coil], experiment: Experiment) -> F64 {
-  (own, whole) = (outline_of([coil]), outline_of(stack))
-  (cut, length) = (channel_box(coil, 0, 0), turn_length(coil))
-  var ohms = 0.0, area = own.width() * (length + pi * own.depth())
-  for other in stack {
-    channel = channel_box(other, 0, 0)
-    if channel.right <= cut.left or cut.right <= channel.left { continue }
+// It sheds its heat from its outside, both of its faces, and its bore if that's open.
+fn on_its_own(coil: Coil, experiment: Experiment) -> F64 {
+  (own, is_open) = (outline_of([coil]), has_open_bore([coil]))
+  (width, depth, length) = (own.width(), own.depth(), turn_length(coil))
+  face = depth * length
+  var area = outside_area(own, length) + face + face
+  if is_open { area += bore_area(own, length, own.inner) }
+  to_surface(width, depth, length, depth / width, is_open) + to_room(area, experiment)
+}
 
-    // However little of it is in the cut, it counts for as much as could be.
-    part = outline_of([other])
-    ohms += other.ohms() * min(own.width() / part.width(), 1.0)
-    end = part.depth() * turn_length(other)
-    if channel.left >= cut.left and not is_covered(other, :left, stack, experiment) { area += end }
+// The stack is cut through at the coil's two ends, and no heat crosses those cuts. All the heat
+// between them has to cross the stack's whole depth.
+fn in_stack(coil: Coil, stack: [Coil], experiment: Experiment) -> F64 {
+  (own, whole, is_open) = (outline_of([coil]), outline_of(stack), has_open_bore(stack))
+  (in_cut, length) = (coils_in_cut(coil, stack), turn_length(coil))
+
+  // The cut has this many watts for each one of the coil's own.
+  heat_ratio = ohms_within(own.width(), in_cut) / coil.ohms()
+
+  var area = outside_area(own, length)
+  for face in open_faces(coil, in_cut, stack, experiment) { area += face }
+
+  if is_open { area += bore_area(own, length, whole.inner) }
+
+  // Heat that's spread over a depth has a short way out by the ends, but formers and cooler wire
+  // don't spread it. So this is only the depth that it would fill, packed as the coil's own is.
+  heated_depth = min(heat_ratio * own.depth(), whole.depth())
+  through = to_surface(own.width(), whole.depth(), length, heated_depth / whole.width(), is_open)
+  heat_ratio * (stack_allowance * through + to_room(area, experiment))
+}
+
+// The coils that are at least partly between this one's ends, including itself.
+fn coils_in_cut(coil: Coil, stack: [Coil]) -> List<Coil> {
+  cut = channel_box(coil, 0, 0)
+  stack.filter(other => {
+    channel = channel_box(other, 0, 0)
+    cut.left < channel.right and channel.left < cut.right
+  })
+}
+
+// However little of a coil is in a cut of this width, it counts for as much as could be.
+fn ohms_within(width: F64, in_cut: [Coil]) -> F64 {
+  in_cut.sum(it => it.ohms() * min(width / outline_of([it]).width(), 1.0))
+}
+
+// The area of each face that's between this coil's ends, and isn't covered.
+fn open_faces(coil: Coil, in_cut: [Coil], stack: [Coil], experiment: Experiment) -> List<F64> {
+  cut = channel_box(coil, 0, 0)
+  var areas = List<F64>()
+  for other in in_cut {
+    channel = channel_box(other, 0, 0)
+    area = outline_of([other]).depth() * turn_length(other)
+    if channel.left >= cut.left and not is_covered(other, :left, stack, experiment) {
+      areas.push(area)
+    }
+
     if channel.right <= cut.right and not is_covered(other, :right, stack, experiment) {
-      area += end
+      areas.push(area)
     }
   }
 
-  is_open = has_open_bore(stack)
-  if is_open {
-    area += own.width() * min(length - pi * own.depth(), tau * whole.inner)
-  }
-
-  to_room = 1.0 / (experiment.cooling.transfer * area)
-
-  // Heat that's spread over a depth has a short way out by the ends, but formers and cooler wire
-  // don't spread it.
-  heat = ohms / coil.ohms()
-  spread = min(heat * own.depth(), whole.depth())
-
-  // With no cooling in its bore, it's like one half of a winding that's twice as deep.
-  halves = if is_open { 1.0 } else { 2.0 }
-  across = halves * halves * whole.depth() / (8.0 * conductivity * length * own.width())
-  to_surface = across / (1.0 + (halves * spread / whole.width()).powi(2))
-  allowance = if stack.size > 1 { stack_allowance } else { 1.0 }
-  heat * (allowance * to_surface + to_room)
+  areas
 }
+
+// `length` is the mean length of a turn.
+fn outside_area(own: Outline, length: F64) -> F64 { own.width() * (length + pi * own.depth()) }
+
+// The part of a bore of this radius that's within the coil's width, but never more than its own.
+fn bore_area(own: Outline, length: F64, radius: F64) -> F64 {
+  own.width() * min(length - pi * own.depth(), tau * radius)
+}
+
+// This is README.md's P·w·d / (8·k·L·(w² + d²)) for one watt, written as
+//
+//     P·d / (8·k·L·w) / (1 + (d/w)²)
+//
+// The first part is the rise if all the heat crossed the depth, and the second allows for what
+// leaves by the ends. A stack has its own d/w for that, so it's given separately.
+fn to_surface(
+  width: F64,
+  depth: F64,
+  length: F64,
+  depth_per_width: F64,
+  is_bore_open: Bool,
+) -> F64 {
+  // With no cooling in its bore, it's like one half of a winding that's twice as deep, so P and d
+  // count double.
+  times = if is_bore_open { 1.0 } else { 2.0 }
+  (p, d, d_per_w) = (times, times * depth, times * depth_per_width)
+  p * d / (8.0 * conductivity * length * width) / (1.0 + d_per_w.powi(2))
+}
+
+fn to_room(area: F64, experiment: Experiment) -> F64 { 1.0 / (experiment.cooling.transfer * area) }
 
 // Air can't get through a bore that's as long as it's wide.
 fn has_open_bore(stack: [Coil]) -> Bool {
