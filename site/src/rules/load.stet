@@ -24,12 +24,18 @@ pub fn peak_load(coils: [Coil], probe: Probe, experiment: Experiment) -> Load {
   claim identical(result.amps, amps_for(experiment, probe.weakest_center))
   claim identical(result.ohms, ohms_at(coils, experiment.hottest))
 
-  warming = 1.0 + resistance_rise * (F64(experiment.hottest) - room_celsius)
   Load {
     amps: experiment.coil_tesla() / probe.weakest_center,
-    ohms: coils.sum(coil => coil.ohms()) * warming,
+    ohms: hot_ohms(coils.sum(coil => coil.ohms()), experiment),
   }
 }
+
+// What a resistance at room temperature comes to when the copper is as hot as it's allowed to get.
+fn hot_ohms(ohms: F64, experiment: Experiment) -> F64 {
+  ohms * (1.0 + resistance_rise * allowed_rise(experiment))
+}
+
+fn allowed_rise(experiment: Experiment) -> F64 { F64(experiment.hottest) - room_celsius }
 
 // The current that makes up the difference between the background and the experiment's field, from
 // coils that give `tesla_per_amp`.
@@ -65,9 +71,9 @@ pub fn temperatures(coils: [Coil], amps: F64, experiment: Experiment) -> List<F6
 // How much of the allowed rise in temperature each winding takes up. It's over 1 if it's too hot,
 // but never infinite, so a search can tell which of two such windings is nearer to staying cool.
 pub fn heat_shares(coils: [Coil], amps: F64, experiment: Experiment) -> List<F64> {
-  rise = F64(experiment.hottest) - room_celsius
+  rise = allowed_rise(experiment)
   List.filled_by(coils.size, index => {
-    watts = Load { amps, ohms: coils[index].ohms() * (1.0 + resistance_rise * rise) }.watts()
+    watts = Load { amps, ohms: hot_ohms(coils[index].ohms(), experiment) }.watts()
     watts * kelvin_per_watt(coils, index, experiment) / rise
   })
 }
@@ -77,7 +83,12 @@ pub fn stays_cool(coils: [Coil], amps: F64, experiment: Experiment) -> Bool {
     steady_celsius(coils, index, amps, experiment) <= F64(experiment.hottest)
   }
 
-  temperatures(coils, amps, experiment).all(celsius => celsius <= F64(experiment.hottest))
+  are_allowed(temperatures(coils, amps, experiment), experiment)
+}
+
+// A temperature that isn't a number is never allowed.
+pub fn are_allowed(celsius: [F64], experiment: Experiment) -> Bool {
+  celsius.all(it => it <= F64(experiment.hottest))
 }
 
 // Whether the supply manages, and every coil stays cool, in the worst case.

@@ -3,9 +3,11 @@ import ./clearance { Obstacle, is_clear, obstacle_for }
 import ./coil { Coil }
 import ./experiment { Experiment, Supply }
 import ./lengths { mm }
-import ./load { Load, amps_for, ohms_at, peak_load, stays_cool, temperatures, usual_load }
-import ./slices { looks_under }
+import ./load {
+  Load, amps_for, are_allowed, ohms_at, peak_load, stays_cool, temperatures, usual_load,
+}
 import ./probe { Probe }
+import ./slices { looks_under }
 import ./survey { Survey, is_even_everywhere }
 
 // How the coils behave once they're switched on.
@@ -70,12 +72,13 @@ pub fn probe_for(coils: [Coil], experiment: Experiment) -> Probe? {
 
 fn run(coils: [Coil], probe: Probe, experiment: Experiment) -> Running {
   peak = peak_load(coils, probe, experiment)
+  celsius = temperatures(coils, peak.amps, experiment)
   Running {
     survey: Survey(coils, probe, experiment),
     usual: usual_load(coils, probe, experiment),
-    celsius: temperatures(coils, peak.amps, experiment).max() else 0.0,
+    celsius: celsius.max() else 0.0,
     is_within_supply: peak.is_within(experiment.supply),
-    is_cool: stays_cool(coils, peak.amps, experiment),
+    is_cool: are_allowed(celsius, experiment),
     probe,
     peak,
   }
