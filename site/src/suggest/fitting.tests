@@ -1,7 +1,7 @@
 import random { Rng }
 import ../examples { Example }
 import ../rules/clearance { is_clear }
-import ../rules/coil { overall_length }
+import ../rules/coil { coils_of, overall_length }
 import ../rules/experiment { Cooling, Fine, Rating, Sample, Supply }
 import ../rules/lengths { Meters, nearest_length, nearest_position }
 import ../rules/model { extreme_shifts, unevenness_as_felt }

@@ -2,7 +2,8 @@
 import ../rules/experiment { Experiment }
 import ../rules/plan { Plan }
 import ./designs { Design }
-import ./fitting { fit, is_answer }
+import ./fitting { fit }
+import ./one_try { is_answer }
 import ./search { search }
 import ./suggestion { Suggestion, respaced }
 
