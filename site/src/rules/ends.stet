@@ -3,32 +3,22 @@
 import ./coil { Coil }
 import ./experiment { Sample }
 import ./lengths { ticks, ticks_per_mm }
+import ./winding { Tier }
 
 // Its place along the axis, and how far its nearest wire is from the sample's radius.
 pub data LayerEnd { z: Int, out: Int }
 
 // A part layer stops short of the full ones, so it has ends of its own.
 pub fn ends_of(coils: [Coil], sample: Sample) -> List<LayerEnd> {
-  coils.flat_map(coil => {
-    layers = coil.winding.layers()
-    ends_of_layers(coil, 0, layers.full, layers.turns_each, sample)
-      + ends_of_layers(coil, layers.full, 1, layers.left_over, sample)
-  })
+  coils.flat_map(coil => coil.winding.tiers().flat_map(tier => ends_of_tier(coil, tier, sample)))
 }
 
-fn ends_of_layers(
-  coil: Coil,
-  first: Int,
-  count: Int,
-  across: Int,
-  sample: Sample,
-) -> List<LayerEnd> {
-  if count == 0 or across == 0 { return [] }
+fn ends_of_tier(coil: Coil, tier: Tier, sample: Sample) -> List<LayerEnd> {
   floor = ticks(coil.radius) - ticks(sample.diameter) / 2
-  lowest = floor + half_turns(2 * first + 1, coil)
-  highest = floor + half_turns(2 * (first + count) - 1, coil)
+  lowest = floor + half_turns(2 * tier.first + 1, coil)
+  highest = floor + half_turns(2 * (tier.first + tier.layers) - 1, coil)
   out = max(max(lowest, -highest), 0)
-  (middle, reach) = (ticks(coil.position), half_turns(across, coil))
+  (middle, reach) = (ticks(coil.position), half_turns(tier.turns_each, coil))
   [LayerEnd { z: middle - reach, out }, LayerEnd { z: middle + reach, out }]
 }
 

@@ -3,6 +3,7 @@ import ./coil { Coil }
 import ./lengths { mm }
 import ./sheet { Field, Sheet }
 import ./turns { Block, three_rings }
+import ./winding { Tier }
 
 // A coil as the physics sees it.
 pub type Source { pub readonly coil: Coil, position: F64, body: Body }
@@ -10,25 +11,25 @@ pub type Source { pub readonly coil: Coil, position: F64, body: Body }
 type Body = turns(List<Block>) | sheets(List<Sheet>)
 
 pub fn Source.new(coil: Coil) -> Source {
-  layers = coil.winding.layers()
-  var blocks = List<Block>()
-  if layers.full > 0 { blocks.push(block(coil, 0, layers.full, layers.turns_each)) }
-  if layers.left_over > 0 { blocks.push(block(coil, layers.full, 1, layers.left_over)) }
+  blocks = coil.winding.tiers().map(tier => block(coil, tier))
   Source { coil, position: mm(coil.position), body: :turns(blocks) }
 }
 
 // The same coil with its turns smoothed into sheets. That's quick at any distance, but it misses
-// what thick wire does close by, so it's only for drawing.
+// what thick wire does close by. It's for drawing and for guiding a search, and never decides
+// whether a layout passes.
 pub fn Source.smoothed(self) -> Source {
-  layers = @coil.winding.layers()
-  var sheets = List<Sheet>(), first = 0
-  while first < layers.full {
-    count = min(layers.full - first, layers_per_band(@coil, first))
-    sheets.extend(band(@coil, first, count, layers.turns_each))
-    first += count
+  var sheets = List<Sheet>()
+  for tier in @coil.winding.tiers() {
+    end = tier.first + tier.layers
+    var first = tier.first
+    while first < end {
+      count = min(end - first, layers_per_band(@coil, first))
+      sheets.extend(band(@coil, first, count, tier.turns_each))
+      first += count
+    }
   }
 
-  if layers.left_over > 0 { sheets.extend(band(@coil, layers.full, 1, layers.left_over)) }
   Source { ..self, body: :sheets(sheets) }
 }
 
@@ -43,7 +44,7 @@ pub fn Source.field_at(self, z: F64, r: F64) -> Field {
 }
 
 // Whether the field at a point follows a plain curve as the coil slides this far to each side. A
-// smoothed coil is only drawn, and a point in the wire fails anyway, so neither is looked into.
+// smoothed coil decides nothing, and a point in the wire fails anyway, so neither is looked into.
 pub fn Source.slides_smoothly(self, z: F64, r: F64, slide: F64, error: F64) -> Bool {
   :turns(blocks) = @body else return true
   blocks.all(it => {
@@ -64,9 +65,14 @@ pub fn total_field(sources: [Source], z: F64, r: F64) -> Field {
   total
 }
 
-fn block(coil: Coil, first: Int, layers: Int, across: Int) -> Block {
-  radius = coil.layer_radius(F64(first) + F64(layers - 1) / 2.0)
-  Block { middle: 0.0, radius, across, layers, pitch: coil.winding.wire.outer_mm() }
+fn block(coil: Coil, tier: Tier) -> Block {
+  Block {
+    middle: 0.0,
+    radius: coil.layer_radius(F64(tier.first) + F64(tier.layers - 1) / 2.0),
+    across: tier.turns_each,
+    layers: tier.layers,
+    pitch: coil.winding.wire.outer_mm(),
+  }
 }
 
 // Three sheets can stand for many layers, as long as those are shallow beside their radius.

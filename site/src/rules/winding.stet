@@ -73,3 +73,21 @@ pub fn Winding.layers(self) -> Layers {
   turns_each = @channel.turns_per_layer(@wire)
   Layers { full: @turns / turns_each, turns_each, left_over: @turns % turns_each }
 }
+
+// Neighboring layers that have the same number of turns. The innermost layer is number 0.
+pub data Tier { first: Int, layers: Int, turns_each: Int }
+
+// The full layers and then the part layer, if it has them.
+pub fn Winding.tiers(self) -> List<Tier> {
+  claim result.sum(tier => tier.layers * tier.turns_each) == @turns
+  claim every tier in result { tier.layers > 0 and tier.turns_each > 0 }
+
+  Layers { full, turns_each, left_over } = @layers()
+  var tiers = List<Tier>()
+  if full > 0 { tiers.push(Tier { first: 0, layers: full, turns_each }) }
+  if left_over > 0 {
+    tiers.push(Tier { first: full, layers: 1, turns_each: left_over })
+  }
+
+  tiers
+}
