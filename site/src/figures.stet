@@ -17,29 +17,29 @@ pub fn setting(load: Load, supply: Supply) -> Text {
 }
 
 fn rounded_within(number: F64, digits: Int, limit: F64) -> Text {
-  var count = places(number, digits)
-  while number <= limit < number.round_to(count) { count += 1 }
-
-  number.to_fixed(count)
+  least = places(number, digits)
+  number.to_fixed(places_within(number, least, limit, (it, count) => it.round_to(count)))
 }
 
 // For a figure that's shown beside its limit. One that's just over never looks equal, and one that
 // meets it gets as many digits as it needs not to look over.
 pub fn rounded_up(number: F64, limit: F64) -> Text {
-  count = places_within(number, places(number, 3), limit)
+  count = places_within(number, places(number, 3), limit, ceiling)
   ceiling(number, count).to_fixed(count)
 }
 
-// The limit is a fraction too, so that they're compared just as the verdict compares them.
-pub fn percent_up(fraction: F64, limit: F64) -> Text {
-  count = places_within(fraction, places(100.0 * fraction, 3) + 2, limit)
+// Any limit is a fraction too, so that they're compared just as the verdict compares them.
+pub fn percent_up(fraction: F64, limit: F64? = none) -> Text {
+  var count = places(100.0 * fraction, 3) + 2
+  if limit is some(it) { count = places_within(fraction, count, it, ceiling) }
   "{(100.0 * ceiling(fraction, count)).to_fixed(count - 2)}%"
 }
 
-// It never takes more places than the limit has.
-fn places_within(number: F64, least: Int, limit: F64) -> Int {
+// The fewest places, from `least` up, at which rounding doesn't take a number over a limit that it
+// meets. It never takes more places than the limit has.
+fn places_within(number: F64, least: Int, limit: F64, round: fn(F64, Int) -> F64) -> Int {
   var count = least
-  while number <= limit < ceiling(number, count) { count += 1 }
+  while number <= limit < round(number, count) { count += 1 }
 
   count
 }
@@ -59,6 +59,7 @@ fn places(number: F64, digits: Int) -> Int {
 expect [plain(40.0), plain(0.30000000004), plain(-0.0), plain(-2.5)] == ["40", "0.3", "0", "-2.5"]
 expect [0.0, 0.012345, 1.5, 12345.6].map(it => rounded(it)) == ["0", "0.0123", "1.50", "12346"]
 expect [3.0, 3.0001].map(it => rounded_up(it, 3.0)) == ["3.00", "3.01"]
+expect percent_up(0.013761) == "1.38%" and percent_up(0.013761, limit: 0.01379) == "1.377%"
 
 expect [10.69, 10.701, 10.71, 10.711].map(it => rounded_up(it, 10.71))
   == ["10.7", "10.71", "10.71", "10.8"]
@@ -76,6 +77,6 @@ test "a figure that's exactly its limit reads as that, and the next one up reads
   expect (rounded_up(exact * just_over, exact).to_float() else 0.0) > exact
 
   shown = entered(tolerance).to_float() else panic("it's a number")
-  expect percent_up(fraction, fraction).cut('%').0.to_float() == shown
-  expect (percent_up(fraction * just_over, fraction).cut('%').0.to_float() else 0.0) > shown
+  expect percent_up(fraction, limit: fraction).cut('%').0.to_float() == shown
+  expect (percent_up(fraction * just_over, limit: fraction).cut('%').0.to_float() else 0.0) > shown
 }

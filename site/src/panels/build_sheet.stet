@@ -53,7 +53,7 @@ view Setting(running: Running) {
       " That allows for a background of {entered(background.abs())} mT {direction} the coils' field."
     }
     if bench.experiment.spacing_error > 0 {
-      " Spacing errors could change that current by {percent_up(trim, F64.infinity())}, so trim it once they're mounted."
+      " Spacing errors could change that current by {percent_up(trim)}, so trim it once they're mounted."
     }
     if not bench.review.passes() { <b class="danger">" This layout doesn't pass yet."</b> }
   </p>

@@ -43,8 +43,8 @@ fn evenness(survey: Survey, experiment: Experiment) -> Finding {
   Finding {
     title: "Evenness",
     is_met: survey.is_even(),
-    figure: "{percent_up(survey.worst(), survey.tolerance)} at worst",
-    detail: "{points} It's {percent_up(survey.worst_as_drawn(), survey.tolerance)} if placed exactly.",
+    figure: "{percent_up(survey.worst(), limit: survey.tolerance)} at worst",
+    detail: "{points} It's {percent_up(survey.worst_as_drawn(), limit: survey.tolerance)} if placed exactly.",
   }
 }
 

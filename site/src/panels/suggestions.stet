@@ -3,10 +3,10 @@ import icons { Icon }
 import worker
 import widgets/dialog
 import ../bench
+import ../figures { entered, percent_up, rounded, setting }
 import ../drawing/camera { Camera }
 import ../drawing/thumbnail { Thumbnail, shared_camera }
 import ../drawing/viewport
-import ../figures { entered, percent_up, rounded, setting }
 import ../rules/coil { overall_length }
 import ../rules/lengths { mm }
 import ../rules/spools { Spool, needs }
@@ -102,7 +102,7 @@ view OfferCard(offer: Offer, camera: Camera, on.use) {
     <p class="note">{offer.summary}</p>
     <dl>
       <dt>"At worst"</dt>
-      <dd>{percent_up(suggestion.worst, experiment.allowed_deviation())}</dd>
+      <dd>{percent_up(suggestion.worst, limit: experiment.allowed_deviation())}</dd>
       <dt>"Supply"</dt>
       <dd>{setting(suggestion.load, experiment.supply)}</dd>
       <dt>"Heat"</dt>
