@@ -6,13 +6,19 @@ import ../rules/coil { CoilSet }
 import ../rules/plan { letter, max_sets }
 import ../rules/winding { Channel, Winding }
 import ../rules/wire { Wire }
+import ./cards { Cards, Heading }
 import ./inputs { NumberField, RemoveButton }
 
 pub view CoilsPanel() {
   if bench.plan.sets.is_empty() { <p class="note">"There are no coils on the bench yet."</p> }
-  <ul class="cards" tabindex="-1">
-    for index, set in bench.plan.sets key index { <SetCard index={index} set={set}/> }
-  </ul>
+  <Cards
+    items={bench.plan.sets}
+    heading_of={heading_of}
+    open={bench.selected}
+    on.open={bench.select(value)}
+  >
+    view editor(index, set) { <SetEditor index={index} set={set}/> }
+  </Cards>
   <div class="row">
     for is_pair in [true, false] {
       <button disabled={not bench.plan.has_room_for_a_set()} on.click={add_set(is_pair)}>
@@ -52,18 +58,14 @@ fn add_set(is_pair: Bool) {
   bench.select(bench.plan.sets.size - 1)
 }
 
-view SetCard(index: Int, set: CoilSet) {
-  is_open = index == bench.selected
+fn heading_of(index: Int, set: CoilSet) -> Heading {
   title = "{if set.is_pair { "Pair" } else { "Coil" }} {letter(index)}"
   place = if set.is_pair { "±{set.coil.position.abs()}" } else { "{set.coil.position}" }
-
-  <li class.open={is_open}>
-    <button class="plain" aria-label={title} aria-expanded={is_open} on.click={bench.select(index)}>
-      <b>{title}</b>
-      <small>"{set.coil.winding.turns.with_noun("turn")} at {place} mm"</small>
-    </button>
-    if is_open { <SetEditor index={index} set={set}/> }
-  </li>
+  Heading {
+    title,
+    summary: "{set.coil.winding.turns.with_noun("turn")} at {place} mm",
+    label: title,
+  }
 }
 
 view SetEditor(index: Int, set: CoilSet) {

@@ -4,6 +4,7 @@ import widgets/toasts
 import ../bench
 import ../rules/spools { Spool, Spools }
 import ../rules/wire { Wire }
+import ./cards { Cards, Heading }
 import ./inputs { NumberField, RemoveButton }
 
 pub view SpoolsPanel() {
@@ -27,28 +28,25 @@ pub view SpoolsPanel() {
       "New designs use only these spools, with 1 m over for each coil's leads."
     }
   </p>
-  <ul class="cards" tabindex="-1">
-    for index, spool in bench.experiment.spools key index {
-      <li class.open={index == @open}>
-        <button
-          class="plain"
-          aria-label="Spool of {spool.wire.label()}"
-          aria-expanded={index == @open}
-          on.click={@open = index}
-        >
-          <b>{spool.wire.label()}</b>
-          <small>"{spool.length} m left"</small>
-        </button>
-        if index == @open { <SpoolEditor index={index} spool={spool}/> }
-      </li>
-    }
-  </ul>
+  <Cards
+    items={bench.experiment.spools}
+    heading_of={(_, it) => heading_of(it)}
+    open={@open}
+    on.open={@open = value}
+  >
+    view editor(index, spool) { <SpoolEditor index={index} spool={spool}/> }
+  </Cards>
   <div class="row">
     <button disabled={@unlisted is none} on.click={add()}>
       <Icon name={icons.plus}/>
       "Add a spool"
     </button>
   </div>
+}
+
+fn heading_of(spool: Spool) -> Heading {
+  gauge = spool.wire.label()
+  Heading { title: gauge, summary: "{spool.length} m left", label: "Spool of {gauge}" }
 }
 
 view SpoolEditor(index: Int, spool: Spool) {

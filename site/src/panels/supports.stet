@@ -4,6 +4,7 @@ import widgets/toasts
 import ../bench
 import ../rules/experiment { Name, Side, Support }
 import ../rules/lengths { mm, nearest_distance }
+import ./cards { Cards, Heading }
 import ./inputs { NumberField, RemoveButton }
 
 pub view SupportsPanel() {
@@ -39,23 +40,19 @@ pub view SupportsPanel() {
   if bench.experiment.supports.is_empty() {
     <p class="note">"Add any posts, mounts, tubes or beams that a coil mustn't go through."</p>
   }
-  <ul class="cards" tabindex="-1">
-    for index, support in bench.experiment.supports key index {
-      <li class.open={index == @open}>
-        <button
-          class="plain"
-          aria-label={support.name}
-          aria-expanded={index == @open}
-          on.click={@open = index}
-        >
-          <b>{support.name}</b>
-          <small>"at {support.position} mm"</small>
-        </button>
-        if index == @open { <SupportEditor index={index} support={support}/> }
-      </li>
-    }
-  </ul>
+  <Cards
+    items={bench.experiment.supports}
+    heading_of={(_, it) => heading_of(it)}
+    open={@open}
+    on.open={@open = value}
+  >
+    view editor(index, support) { <SupportEditor index={index} support={support}/> }
+  </Cards>
   <div class="row"><button on.click={add()}><Icon name={icons.plus}/>"Add a support"</button></div>
+}
+
+fn heading_of(support: Support) -> Heading {
+  Heading { title: support.name, summary: "at {support.position} mm", label: support.name }
 }
 
 view SupportEditor(index: Int, support: Support) {
