@@ -1,18 +1,13 @@
 import test_tabs { BrowserTab, open_tab, role }
-import ./pages { enter, finding, notices, open_text, open_with, outcome, saved_plan }
+import ./pages { choose, enter, finding, notices, open_text, open_with, outcome, saved_plan }
 import ./rules/experiment { Millitesla }
 
 with test_tabs
 
-fn choose(tab: BrowserTab, example: Example) {
-  tab.click("Examples")
-  tab.click(example.title)
-}
-
 test "the later examples pass, and opening one can be undone" {
   tab = open_tab("/")
   enter(tab, "Position", "60")
-  choose(tab, each(Example.cryostat, Example.flow_tube))
+  choose(tab, each(Example.cryostat, Example.flow_tube).title)
   expect outcome(tab) == "Passes"
   tab.click("Undo")
   expect tab.value("Position") == "60"
@@ -22,7 +17,7 @@ test "a saved file opens again as it was" {
   tab = open_tab("/")
   enter(tab, "Position", "51")
   tab.click("Save")
-  choose(tab, :empty)
+  choose(tab, Example.empty.title)
   expect finding(tab, "Evenness")[0] == "No field"
   open_text(tab, tab.downloads()[0].body.utf8_lossy())
   expect tab.value("Position") == "51" and outcome(tab) == "Passes"
@@ -62,11 +57,6 @@ fn menu(tab: BrowserTab) -> List<Text> {
   items
 }
 
-fn choose_previous(tab: BrowserTab) {
-  tab.click("Examples")
-  tab.click(previous)
-}
-
 fn at_field(example: Example, field: Millitesla) -> Plan {
   var plan = example.plan()
   plan.experiment.field = field
@@ -79,18 +69,18 @@ test "the plan that an example or a file replaces can be brought back after a re
   expect menu(tab) == Example.all.map(it => Text(it.title))
   tab.click("Sample")
   enter(tab, "Field", "3")
-  choose(tab, :cryostat)
-  choose(tab, :flow_tube)
+  choose(tab, Example.cryostat.title)
+  choose(tab, Example.flow_tube.title)
   tab.reload()
   expect menu(tab).has(previous)
-  choose_previous(tab)
+  choose(tab, previous)
   expect saved_plan(tab) == at_field(:vapor_cell, 3)
 
   open_text(tab, json.encode(at_field(:cryostat, 4)))
   tab.reload()
-  choose_previous(tab)
+  choose(tab, previous)
   expect saved_plan(tab) == at_field(:vapor_cell, 3)
-  choose_previous(tab)
+  choose(tab, previous)
   expect saved_plan(tab) == at_field(:cryostat, 4)
   tab.click("Undo")
   expect saved_plan(tab) == at_field(:vapor_cell, 3)
@@ -102,15 +92,15 @@ test "her plan isn't replaced while there's no room to keep it" {
   open_text(tab, json.encode(hers))
   tab.set_storage_full(true)
   for _ in 0..2 {
-    choose(tab, :empty)
+    choose(tab, Example.empty.title)
     expect saved_plan(tab) == hers and notices(tab).contains("has no room to keep your plan")
   }
 
   tab.set_storage_full(false)
-  choose_previous(tab)
+  choose(tab, previous)
   expect saved_plan(tab) == older
   tab.reload()
-  choose_previous(tab)
+  choose(tab, previous)
   expect saved_plan(tab) == hers
 }
 
@@ -118,9 +108,9 @@ test "examples still open in a browser that stores nothing" {
   tab = open_tab("/")
   tab.set_storage_full(true)
   enter(tab, "Position", "51")
-  choose(tab, :empty)
+  choose(tab, Example.empty.title)
   expect saved_plan(tab) == Example.empty.plan()
-  choose_previous(tab)
+  choose(tab, previous)
   expect tab.value("Position") == "51"
 }
 
@@ -151,7 +141,7 @@ test "whatever she does in either of two tabs, the last plan of hers to be repla
         on_bench.experiment.field = Millitesla(10 + index)
       }
       :example(example) => {
-        choose(tab, example)
+        choose(tab, example.title)
         on_bench = example.plan()
       }
       :file(example, is_changed) => {
@@ -159,7 +149,7 @@ test "whatever she does in either of two tabs, the last plan of hers to be repla
         open_text(tab, json.encode(on_bench))
       }
       :go_back => if kept is some(plan) {
-        choose_previous(tab)
+        choose(tab, previous)
         on_bench = copy plan
       }
       :undo => if tab.is_enabled("Undo") {
@@ -180,7 +170,7 @@ test "whatever she does in either of two tabs, the last plan of hers to be repla
 
   tab.reload()
   if kept is some(plan) {
-    choose_previous(tab)
+    choose(tab, previous)
     expect saved_plan(tab) == plan
   }
 }

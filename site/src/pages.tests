@@ -15,6 +15,12 @@ pub fn open_text(tab: BrowserTab, text: Str) {
   tab.type(css("input[type=file]"), "plan.json")
 }
 
+// Opens an item of the Examples menu.
+pub fn choose(tab: BrowserTab, title: Str) {
+  tab.click("Examples")
+  tab.click(title)
+}
+
 // The plan on the bench, as Save writes it.
 pub fn saved_plan(tab: BrowserTab) -> Plan {
   tab.click("Save")

@@ -2,6 +2,7 @@ import test_tabs { BrowserTab, css, open_tab }
 import ../examples
 import ../pages { number, open_with, points_of }
 import ../rules/experiment { Fine }
+import ../rules/fixtures { vapor_cell_at }
 
 with test_tabs
 
@@ -29,8 +30,7 @@ test "each coil gives half of the 2 mT at the center, and more at its own middle
 
 test "the total includes the background, whichever way the current runs" {
   (background, each_coil) = each((Fine(0.5), 0.75), (-0.5, 1.25))
-  var plan = examples.vapor_cell()
-  plan.sets[0].coil.position = 52
+  var plan = vapor_cell_at(52)
   plan.sets[0].coil.is_reversed = each(false, true)
   plan.experiment.background = background
   tab = open_with(plan)

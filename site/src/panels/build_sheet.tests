@@ -3,8 +3,7 @@ import test_tabs { BrowserTab, css, open_tab }
 import ../examples { Example }
 import ../pages { add_spool, enter, finding, open_with, outcome }
 import ../rules/coil { CoilSet }
-import ../rules/experiment { Fine }
-import ../rules/fixtures { coil_at }
+import ../rules/fixtures { coil_at, vapor_cell_at }
 
 with test_tabs
 
@@ -106,17 +105,10 @@ test "spools change neither the verdict nor the download" {
   expect tab.downloads()[1].body == tab.downloads()[0].body
 }
 
-fn open_at_52(background: Fine) -> BrowserTab {
-  var plan = Example.vapor_cell.plan()
-  plan.sets[0].coil.position = 52
-  plan.experiment.background = background
-  open_with(plan)
-}
-
 fn setting(tab: BrowserTab) -> Text { tab.texts(css(".setting")).join("") }
 
 test "the sheet and the download allow for a background, and the wire stays the same" {
-  tab = open_at_52(-0.05)
+  tab = open_with(vapor_cell_at(52, background: -0.05))
   expect setting(tab).starts_with(
     "Wire the coils in series, and set the supply to 1.399 A for 2 mT at the center. "
       + "That allows for a background of 0.05 mT against the coils' field. Spacing errors"
@@ -131,19 +123,20 @@ test "the sheet and the download allow for a background, and the wire stays the 
 }
 
 test "the sheet names the faintest background, and says nothing of one that's 0" {
-  expect setting(open_at_52(0.0001)).contains("a background of 0.0001 mT along")
-  expect not setting(open_at_52(0)).contains("background")
+  expect setting(open_with(vapor_cell_at(52, background: 0.0001)))
+    .contains("a background of 0.0001 mT along")
+  expect not setting(open_with(vapor_cell_at(52))).contains("background")
 }
 
 test "the background is in the printed sheet too" {
-  tab = open_at_52(-0.05)
+  tab = open_with(vapor_cell_at(52, background: -0.05))
   tab.set_printing(true)
   expect not tab.is_visible("Download CSV")
   expect tab.screen().contains("That allows for a background of 0.05 mT against the coils' field.")
 }
 
 test "a background goes by the coils' field, whichever way their current runs" {
-  tab = open_at_52(0.05)
+  tab = open_with(vapor_cell_at(52, background: 0.05))
   tab.click("Reverse the current")
   expect row(tab, 0).starts_with("A1 (reversed)")
   expect setting(tab).contains(

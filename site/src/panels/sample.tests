@@ -1,16 +1,18 @@
 import json
 import test_tabs { BrowserTab, css, open_blank_tab, open_tab }
 import ../examples { Example }
-import ../pages { enter, finding, notices, open_text, open_with, outcome, saved_plan, unmet }
+import ../pages {
+  choose, enter, finding, notices, open_text, open_with, outcome, saved_plan, unmet,
+}
+import ../rules/fixtures { vapor_cell_at }
 
 with test_tabs
 
 const too_strong = "The background has to be weaker than the field."
 
-// The vapor cell, with its pair moved to where it passes.
-fn open_sample(background: Str) -> BrowserTab {
-  tab = open_tab("/")
-  enter(tab, "Position", "52")
+// It's typed into a layout that passes without one.
+fn open_and_enter(background: Str) -> BrowserTab {
+  tab = open_with(vapor_cell_at(52))
   tab.click("Sample")
   enter(tab, "Background", background)
   tab
@@ -23,19 +25,19 @@ test "the current, voltage and heat are for the difference that the coils make" 
     ("-0.05", "1.399 A at 6.29 V", "8.80 W"),
   )
 
-  tab = open_sample(background)
+  tab = open_and_enter(background)
   expect finding(tab, "Supply")[0] == supply and finding(tab, "Heat")[0] == heat
   expect outcome(tab) == "Passes"
 }
 
 test "a background of a quarter of the field leaves three quarters of the current" {
-  tab = open_sample("0.5")
+  tab = open_and_enter(background: "0.5")
   expect finding(tab, "Supply")[0].starts_with("1.024 A") and tab.is_visible("That's 5 gauss")
 }
 
 // The coils' own field is 0.341% out at worst, and they have to make 1.5 times the paper's.
 test "a background against the coils can leave them too uneven" {
-  tab = open_sample("0")
+  tab = open_and_enter(background: "0")
   tab.click("Power")
   tab.type("Cooling", "Fan")
   tab.click("Sample")
@@ -55,7 +57,7 @@ test "a background that isn't weaker than the field is turned down, and so is a 
     ("-1e30", "Background has to be a number that's weaker than the field."),
   )
 
-  tab = open_sample("0.05")
+  tab = open_and_enter(background: "0.05")
   enter(tab, "Background", entry)
   expect notices(tab).starts_with(notice) and tab.value("Background") == "0.05"
   tab.click("Undo")
@@ -64,12 +66,12 @@ test "a background that isn't weaker than the field is turned down, and so is a 
 
 test "a background that's only just weaker is taken" {
   entry = each("1.9999", "-1.9999")
-  tab = open_sample(entry)
+  tab = open_and_enter(background: entry)
   expect notices(tab) == "" and "{saved_plan(tab).experiment.background}" == entry
 }
 
 test "a field that isn't stronger than the background is turned down" {
-  tab = open_sample(each("-0.05", "0.05"))
+  tab = open_and_enter(background: each("-0.05", "0.05"))
   enter(tab, "Field", "0.05")
   expect notices(tab).starts_with(too_strong) and tab.value("Field") == "2"
   enter(tab, "Field", "0.0501")
@@ -78,7 +80,7 @@ test "a field that isn't stronger than the background is turned down" {
 }
 
 test "an entry is held against what another tab has just entered" {
-  (first, second) = (open_sample("0"), open_tab("/"))
+  (first, second) = (open_and_enter(background: "0"), open_tab("/"))
   second.click("Sample")
   first.type("Background", "1")
   enter(second, "Field", "0.5")
@@ -89,7 +91,7 @@ test "an entry is held against what another tab has just entered" {
 }
 
 test "a file whose background isn't weaker than its field is refused, and her plan stays" {
-  tab = open_sample("0.05")
+  tab = open_and_enter(background: "0.05")
   hers = saved_plan(tab)
   bad = each("2.0000", "-2.0000", "0.00005", "-922337203685477.5808")
   open_text(tab, json.encode(hers).replace(`"background":0.0500`, `"background":` + bad))
@@ -99,11 +101,6 @@ test "a file whose background isn't weaker than its field is refused, and her pl
 fn background_and_amps(tab: BrowserTab) -> (Text, Text) {
   tab.click("Sample")
   (tab.value("Background"), tab.texts(css(".setting b"))[0])
-}
-
-fn choose(tab: BrowserTab, title: Str) {
-  tab.click("Examples")
-  tab.click(title)
 }
 
 test "the background is undone, kept, saved and opened with the plan" {

@@ -1,7 +1,7 @@
 import json
 import test_tabs { BrowserTab, css, open_blank_tab, open_tab }
 import ../examples
-import ../pages { add_spool, enter, notices, open_text, saved_plan }
+import ../pages { add_spool, choose, enter, notices, open_text, saved_plan }
 
 with test_tabs
 
@@ -28,15 +28,12 @@ test "spools last through a reload, a saved file and a look at an example" {
   expect saved_plan(tab).experiment.spools
     == [Spool { wire: :awg18, length: 100 }, Spool { wire: :awg22, length: 50.5 }]
 
-  tab.click("Examples")
-  tab.click("Empty bench")
+  choose(tab, "Empty bench")
   expect listed(tab) == []
-  tab.click("Examples")
-  tab.click("Your previous plan")
+  choose(tab, "Your previous plan")
   expect listed(tab) == both
 
-  tab.click("Examples")
-  tab.click("Empty bench")
+  choose(tab, "Empty bench")
   open_text(tab, tab.downloads()[0].body.utf8_lossy())
   expect listed(tab) == both
 }

@@ -2,7 +2,7 @@ import test_tabs { BrowserTab, css, open_tab, wait }
 import ../examples
 import ../pages { add_spool, enter, finding, notices, open_with, outcome, saved_plan, unmet }
 import ../rules/coil { CoilSet }
-import ../rules/fixtures { coil_at, water_cooled_pair }
+import ../rules/fixtures { coil_at, vapor_cell_at, water_cooled_pair }
 import ../rules/lengths { mm }
 import ../rules/model { demand_as_built }
 import ../rules/plan { Plan }
@@ -59,8 +59,7 @@ test "with a background, each card gives what the bench then does, and the backg
 
 test "using a suggestion leaves the person's limits as they were, and meets them" {
   set_time_limit(120s)
-  var plan = examples.vapor_cell()
-  plan.sets[0].coil.position = 42
+  var plan = vapor_cell_at(42)
   plan.experiment.supply.watts = 9
   plan.experiment.hottest = 65
   tab = open_with(plan)

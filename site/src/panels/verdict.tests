@@ -4,17 +4,13 @@ import ../examples { Example }
 import ../pages { enter, finding, open_with, outcome, unmet }
 import ../rules/coil { Coil, CoilSet }
 import ../rules/experiment { Experiment, Sample, Supply }
-import ../rules/fixtures { bare, coil_at, solenoid_and_turn, water_cooled_pair }
+import ../rules/fixtures {
+  bare, coil_at, empty, solenoid_and_turn, vapor_cell_at, water_cooled_pair,
+}
 import ../rules/lengths { Length, Position }
 import ../rules/plan { Plan }
 
 with test_tabs
-
-fn spaced(position: Position) -> Plan {
-  var plan = examples.vapor_cell()
-  plan.sets[0].coil.position = position
-  plan
-}
 
 test "the first screen says how much of the sample is even, and what the coils need" {
   tab = open_tab("/")
@@ -32,7 +28,7 @@ test "the first screen says how much of the sample is even, and what the coils n
 }
 
 test "at the right spacing it passes" {
-  tab = open_with(spaced(51))
+  tab = open_with(vapor_cell_at(51))
   expect outcome(tab) == "Passes" and unmet(tab).is_empty()
   expect tab.texts(css(".share b")) == ["100%"]
   expect finding(tab, "Evenness")
@@ -60,7 +56,7 @@ test "and so does the flow tube" {
 }
 
 test "an even field doesn't pass if the supply is too weak" {
-  var plan = spaced(51)
+  var plan = vapor_cell_at(51)
   plan.experiment.supply.volts = 7
   tab = open_with(plan)
   expect outcome(tab) == "Doesn't pass" and unmet(tab) == ["Supply"]
@@ -68,7 +64,7 @@ test "an even field doesn't pass if the supply is too weak" {
 }
 
 test "nor if a coil overheats" {
-  var plan = spaced(51)
+  var plan = vapor_cell_at(51)
   plan.experiment.hottest = 31
   tab = open_with(plan)
   expect outcome(tab) == "Doesn't pass" and unmet(tab) == ["Heat"]
@@ -96,8 +92,6 @@ test "the same winding passes in a weaker field, and burns in a stronger one" {
   enter(tab, "Field", "100")
   expect finding(tab, "Heat")[1] == "A coil would keep heating until it burned."
 }
-
-const empty = Example.empty.plan().experiment
 
 fn single(coil: Coil) -> CoilSet { CoilSet { coil, is_pair: false } }
 
@@ -139,7 +133,7 @@ test "a solenoid isn't cooled through its bore" {
 }
 
 test "a pair that's well apart keeps its temperature" {
-  tab = open_with(spaced(52))
+  tab = open_with(vapor_cell_at(52))
   expect outcome(tab) == "Passes" and celsius(tab) == 33
 }
 
@@ -240,13 +234,13 @@ test "a coil is blocked by the sample until its former is wide enough" {
 }
 
 test "a clash names what's in the way" {
-  expect finding(open_with(spaced(16)), "Clearance")
+  expect finding(open_with(vapor_cell_at(16)), "Clearance")
     == ["2 coils blocked", "A1 could hit “Post”. A2 could hit “Post”."]
 }
 
 // The small pairs stand far off, where they do little to the field.
 test "an even field doesn't pass if only the last pair of a full bench is blocked" {
-  var plan = spaced(51)
+  var plan = vapor_cell_at(51)
   plan.experiment.tolerance = 1
   for index in 0..7 {
     coil = coil_at(Position(400 + 30 * index), 10, turns: 1)
@@ -267,7 +261,7 @@ test "an empty bench says what to do" {
 }
 
 test "a voltage that just meets its limit doesn't read as over it" {
-  var plan = spaced(52)
+  var plan = vapor_cell_at(52)
   plan.experiment.field = 3
   plan.experiment.supply.volts = 10.71
   tab = open_with(plan)
@@ -289,7 +283,7 @@ test "nor does a field that's just within tolerance" {
 }
 
 test "a small current and its voltage show whole" {
-  var plan = spaced(52)
+  var plan = vapor_cell_at(52)
   plan.experiment.field = 0.01
   tab = open_with(plan)
   tab.resize(1280, 800)

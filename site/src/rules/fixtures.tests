@@ -1,8 +1,10 @@
-// Coils and an experiment for the tests of the rules.
+// Coils, experiments and plans that several files of tests use.
+import ../examples { Example }
 import ./coil { Coil, CoilSet }
 import ./experiment { Experiment, Fine, Sample, Supply }
 import ./lengths { Length, Mm, Position }
 import ./plan { Plan }
+import ./probe { Probe }
 import ./winding { Channel, Winding }
 import ./wire { Wire }
 
@@ -16,6 +18,12 @@ pub fn coil_at(
 ) -> Coil {
   winding = Winding.of(wire, Channel { width, depth }, turns) else panic("the turns don't fit")
   Coil { position, radius, winding }
+}
+
+pub const helmholtz = [coil_at(-42.8, 80), coil_at(42.8, 80)]
+
+pub fn probe_of(coils: [Coil], error: F64) -> Probe {
+  Probe.of(coils, error) else panic("these have a field")
 }
 
 // A byte scaled to run from `low` to `high` in equal ratios.
@@ -59,6 +67,17 @@ pub const bare = Experiment {
   supply: Supply { amps: 5, volts: 30, watts: 150 },
   cooling: :still_air,
   hottest: 60,
+}
+
+// The experiment of "Empty bench".
+pub const empty = Example.empty.plan().experiment
+
+// The first example, with its pair moved. It passes at 51 and at 52.
+pub fn vapor_cell_at(position: Position, background: Fine = 0) -> Plan {
+  var plan = Example.vapor_cell.plan()
+  plan.sets[0].coil.position = position
+  plan.experiment.background = background
+  plan
 }
 
 // From the strongest background that's allowed against the coils, through 0, to the strongest along

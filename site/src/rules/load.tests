@@ -1,12 +1,10 @@
 import ./clearance { is_clear }
 import ./experiment { Cooling, Millitesla, Sample }
-import ./fixtures { any_coil, bare, between, coil_at, with_background }
+import ./fixtures { any_coil, bare, between, coil_at, helmholtz, probe_of, with_background }
 import ./heat_flow { hottest_rise }
 import ./lengths { Length, Mm }
 import ./model { field_as_built, inside_celsius }
 import ./wire { Wire }
-
-const helmholtz = [coil_at(-42.8, 80), coil_at(42.8, 80)]
 
 const roomy = Experiment {
   ..bare,
@@ -14,12 +12,10 @@ const roomy = Experiment {
   axis_height: 2000,
 }
 
-fn probe_of(error: F64) -> Probe { Probe.of(helmholtz, error) else panic("these have a field") }
-
 // For thin coils, 1 mT takes 1e-3 × 0.08555 / (0.8992e-6 × 100) = 0.9514 A. These are thick
 // and a little far apart, and each of those costs another 0.03%.
 test "the usual load follows from the field that's asked for" {
-  load = usual_load(helmholtz, probe_of(0.0), bare)
+  load = usual_load(helmholtz, probe_of(helmholtz, 0.0), bare)
   expect load.amps.is_near(0.952, 0.0001)
   expect load.volts().is_near(0.952 * 2.250, 0.004)
   expect load.watts().is_near(0.952 * 0.952 * 2.250, 0.006)
@@ -33,7 +29,7 @@ test "at the usual current, any coil and the background together give the paper'
 ) {
   coils = [any_coil(wire, shape)]
   experiment = with_background(Experiment { ..bare, field }, strength)
-  amps = usual_load(coils, Probe.of(coils, 0.0) else panic("it has a field"), experiment).amps
+  amps = usual_load(coils, probe_of(coils, 0.0), experiment).amps
 
   // These are in the ten-thousandths of a millitesla that the plan keeps.
   made = 1e7 * amps * field_as_built(coils, [0.0], 0.0, 0.0).axial.abs()
@@ -42,7 +38,7 @@ test "at the usual current, any coil and the background together give the paper'
 
 // Moving each coil out by 1 mm weakens the field by 1.2 × 1 / 85.55, which is 1.4%.
 test "the peak load allows for misplaced coils and hot copper" {
-  load = peak_load(helmholtz, probe_of(1.0), bare)
+  load = peak_load(helmholtz, probe_of(helmholtz, 1.0), bare)
   expect load.amps.is_near(0.952 * 1.014, 0.002)
   expect load.ohms.is_near(2.250 * 1.1572, 0.002)
 }

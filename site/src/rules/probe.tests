@@ -1,15 +1,11 @@
 import ./field { total_field }
-import ./fixtures { any_coil, any_large_coil, between, coil_at }
+import ./fixtures { any_coil, any_large_coil, between, coil_at, probe_of }
 import ./lengths { Length, Mm, Position, mm, nearest_position }
 import ./model { biot_savart, field_as_built, unevenness_as_built }
 import ./wire { Wire }
 
 // One turn of AWG 16 on this floor is a thin loop of radius 99.992 mm.
 fn thin_loop(position: Mm) -> Coil { coil_at(position, 99.3, turns: 1, wire: :awg16) }
-
-fn probe_of(coils: [Coil], error: F64) -> Probe {
-  Probe.of(coils, error) else panic("these have a field")
-}
 
 // Moves each coil by some tenths of a millimeter, and measures that one build.
 fn deviation_as_built(coils: [Coil], shifts: [Int], z: F64, r: F64) -> F64 {

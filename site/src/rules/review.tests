@@ -1,9 +1,7 @@
 import ./experiment { Sample, Shape, Supply }
-import ./fixtures { bare, coil_at, with_background }
+import ./fixtures { bare, coil_at, helmholtz, with_background }
 import ./lengths { Mm }
 import ./model { extreme_shifts, unevenness_as_built, unevenness_as_felt }
-
-const helmholtz = [coil_at(-42.8, 80), coil_at(42.8, 80)]
 
 test "a sound layout passes, and any one fault fails it" {
   expect Review(helmholtz, bare).passes()

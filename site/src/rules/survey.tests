@@ -1,15 +1,13 @@
 import math { pi }
 import ./coil { Coil }
 import ./experiment { Percent, Sample, Shape }
-import ./fixtures { bare, between, coil_at }
+import ./fixtures { bare, between, coil_at, helmholtz, probe_of }
 import ./lengths { Length, Mm, Position, mm }
 import ./model { extreme_shifts, unevenness_as_built }
 
 fn survey_of(coils: [Coil], experiment: Experiment) -> Survey {
-  Survey(coils, Probe.of(coils, mm(experiment.spacing_error)) else panic("no field"), experiment)
+  Survey(coils, probe_of(coils, mm(experiment.spacing_error)), experiment)
 }
-
-const helmholtz = [coil_at(-42.8, 80), coil_at(42.8, 80)]
 
 test "a small sample between Helmholtz coils is even, and a long one isn't" {
   expect survey_of(helmholtz, bare).is_even()

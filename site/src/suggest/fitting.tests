@@ -3,6 +3,7 @@ import ../examples { Example }
 import ../rules/clearance { is_clear }
 import ../rules/coil { coils_of, overall_length }
 import ../rules/experiment { Cooling, Fine, Rating, Sample, Supply }
+import ../rules/fixtures { empty }
 import ../rules/lengths { Meters, nearest_length, nearest_position }
 import ../rules/model { extreme_shifts, unevenness_as_felt }
 import ../rules/review { Review }
@@ -73,7 +74,8 @@ test "thick wire is kept far enough from the sample for its ripple to fade" {
   _ = passing(:solenoid, Experiment { ..usual, tolerance: 0.05, former_wall: 0, spools })
 }
 
-fn between(low: F64, high: F64, edit rng: Rng) -> F64 { low * (high / low).pow(rng.float()) }
+// Each ratio from `low` to `high` is as likely as any other.
+fn random_size(low: F64, high: F64, edit rng: Rng) -> F64 { low * (high / low).pow(rng.float()) }
 
 // A bench that's built round a random layout, with 5% to spare in evenness, current, voltage and
 // wire.
@@ -82,15 +84,15 @@ fn bench_round(design: Design, edit rng: Rng) -> Experiment? {
     ..usual,
     sample: Sample {
       shape: if rng.chance(0.3) { :sphere } else { :cylinder },
-      diameter: nearest_length(between(2.0, 60.0, edit rng)),
-      length: nearest_length(between(5.0, 200.0, edit rng)),
+      diameter: nearest_length(random_size(2.0, 60.0, edit rng)),
+      length: nearest_length(random_size(5.0, 200.0, edit rng)),
     },
   }
 
   sketcher = Sketcher(design, experiment)
   coils = coils_of(try sketcher.sketch(List.filled_by(sketcher.gene_count(), _ => rng.float())))
   for _ in 0..10 {
-    sizes = List.filled_by(3, _ => nearest_length(between(5.0, 200.0, edit rng)))
+    sizes = List.filled_by(3, _ => nearest_length(random_size(5.0, 200.0, edit rng)))
     position = nearest_position(400.0 * rng.float() - 200.0)
     experiment.supports.push(around(position, sizes[0], sizes[1], sizes[2]))
     if not is_clear(coils, experiment) { _ = experiment.supports.pop() }
@@ -119,8 +121,6 @@ test "a layout is found on benches that are cluttered and tight, but are known t
     return
   }
 }
-
-const empty = Example.empty.plan().experiment
 
 fn grams(found: Suggestion) -> F64 { found.plan.coils().sum(coil => coil.grams()) }
 
@@ -155,29 +155,29 @@ test "a solenoid is found that's cool enough with no air through its bore" {
   _ = passing(:solenoid, Experiment { ..empty, field: 20 })
 }
 
-fn whole(low: F64, high: F64, edit rng: Rng) -> Int {
-  between(low, high, edit rng).to_int_clamped()
+fn random_count(low: F64, high: F64, edit rng: Rng) -> Int {
+  random_size(low, high, edit rng).to_int_clamped()
 }
 
 // It's for a field of 10 to 60 mT, where the supply and the heat decide the size of the coils.
 fn strong_bench(edit rng: Rng) -> Experiment {
   Experiment {
     ..empty,
-    field: Fine.units(whole(100_000.0, 600_000.0, edit rng)),
-    tolerance: Fine.units(whole(500.0, 20_000.0, edit rng)),
+    field: Fine.units(random_count(100_000.0, 600_000.0, edit rng)),
+    tolerance: Fine.units(random_count(500.0, 20_000.0, edit rng)),
     sample: Sample {
       shape: if rng.chance(0.2) { :sphere } else { :cylinder },
-      diameter: nearest_length(between(3.0, 40.0, edit rng)),
-      length: nearest_length(between(8.0, 200.0, edit rng)),
+      diameter: nearest_length(random_size(3.0, 40.0, edit rng)),
+      length: nearest_length(random_size(8.0, 200.0, edit rng)),
     },
-    axis_height: nearest_length(between(70.0, 250.0, edit rng)),
+    axis_height: nearest_length(random_size(70.0, 250.0, edit rng)),
     supply: Supply {
-      amps: Rating.units(whole(150.0, 1500.0, edit rng)),
-      volts: Rating.units(whole(1500.0, 6000.0, edit rng)),
-      watts: Rating.units(whole(5000.0, 50_000.0, edit rng)),
+      amps: Rating.units(random_count(150.0, 1500.0, edit rng)),
+      volts: Rating.units(random_count(1500.0, 6000.0, edit rng)),
+      watts: Rating.units(random_count(5000.0, 50_000.0, edit rng)),
     },
     cooling: Cooling.all[rng.below(5) / 2],
-    hottest: whole(50.0, 130.0, edit rng),
+    hottest: random_count(50.0, 130.0, edit rng),
   }
 }
 

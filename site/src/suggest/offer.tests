@@ -1,6 +1,6 @@
 import ../examples
 import ../rules/experiment { Celsius, Cooling, Sample }
-import ../rules/fixtures { between, coil_at }
+import ../rules/fixtures { between, coil_at, empty }
 import ../rules/lengths { Meters, mm }
 import ../rules/model { demand_as_built, extreme_shifts, inside_celsius, tenths_needed }
 import ../rules/review { probe_for }
@@ -66,8 +66,6 @@ test "whatever the design, it keeps to the spools, the supply and the temperatur
     }
   }
 }
-
-const empty = examples.Example.empty.plan().experiment
 
 test "a tube gets a solenoid, and every card that passes is even all along it" {
   set_time_limit(120s)

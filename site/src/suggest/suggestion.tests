@@ -1,6 +1,6 @@
 import ../examples
 import ../rules/experiment { Celsius, Experiment, Limit, Rating, Supply, Support }
-import ../rules/fixtures { between, solenoid_and_turn }
+import ../rules/fixtures { between, solenoid_and_turn, vapor_cell_at }
 import ../rules/lengths { Allowance, Length, Position, mm }
 import ../rules/model { demand_as_built, extreme_shifts }
 import ../rules/spools { Spool }
@@ -9,8 +9,7 @@ test "respacing finds the best spacing, and then has nothing more to offer" {
   found = respaced(examples.vapor_cell()) else panic("the example can be bettered")
   expect found.passes
   for tenths in 400..700 by 5 {
-    var other = examples.vapor_cell()
-    other.sets[0].coil.position = Position.units(tenths)
+    other = vapor_cell_at(Position.units(tenths))
     expect found.worst <= (Suggestion.of(other)?.worst else 1.0)
   }
 
@@ -32,8 +31,7 @@ test "no spacing is offered if the supply can't drive any" {
 
 // The best spacing needs over 9 W, and closer coils need less.
 test "respacing keeps to the person's own power limit, even where that spoils the field" {
-  var plan = examples.vapor_cell()
-  plan.sets[0].coil.position = 42
+  var plan = vapor_cell_at(42)
   plan.experiment.supply.watts = 9
   found = respaced(plan) else panic("they can move a little further apart")
   expect found.plan.experiment == plan.experiment and not found.passes
@@ -42,8 +40,7 @@ test "respacing keeps to the person's own power limit, even where that spoils th
 // At 10 mm the coils are through the post, at 57 they need 11 W, and at 100 they overheat.
 test "respacing rescues coils that can't be built where they are" {
   (position, watts) = each((Position(10), Limit(90)), (57, 9), (100, 90))
-  var plan = examples.vapor_cell()
-  plan.sets[0].coil.position = position
+  var plan = vapor_cell_at(position)
   plan.experiment.supply.watts = watts
   expect Suggestion.of(plan) is none
   expect respaced(plan)?.passes == (watts == 90)
