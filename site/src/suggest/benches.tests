@@ -1,7 +1,7 @@
-// Experiments that the classic designs do badly on.
-import ../rules/experiment { Experiment, Sample, Supply, Support }
-import ../rules/fixtures { bare }
-import ../rules/lengths { Distance, Length, Position }
+// Experiments for the tests of the searches.
+import ../rules/experiment { Experiment, Fine, Rating, Sample, Supply, Support }
+import ../rules/fixtures { bare, between }
+import ../rules/lengths { Distance, Length, Mm, Position }
 
 pub const usual = Experiment { ..bare, axis_height: 150, spacing_error: 0.5 }
 
@@ -9,6 +9,33 @@ pub fn around(position: Position, length: Length, offset: Distance, thickness: L
   Support { name: "Part", side: :around, position, length, offset, thickness }
 }
 
+// Any field, tolerance, spacing error and supply, with a mount in the way.
+pub fn experiment_from(bytes: [u8; 9]) -> Experiment {
+  support = Support {
+    name: "Mount",
+    side: :below,
+    position: Mm.units(Int(bytes[0]) * 5),
+    length: Mm.units(between(10.0, 400.0, bytes[1])),
+    offset: 0,
+    thickness: Mm.units(between(100.0, 2000.0, bytes[2])),
+  }
+
+  Experiment {
+    ..bare,
+    field: Fine.units(between(10.0, 100_000.0, bytes[3])),
+    tolerance: Fine.units(between(1000.0, 50_000.0, bytes[4])),
+    spacing_error: Mm.units(Int(bytes[5]) / 16),
+    supports: [support],
+    axis_height: 120,
+    supply: Supply {
+      amps: Rating.units(between(20.0, 1000.0, bytes[6])),
+      volts: Rating.units(between(200.0, 6000.0, bytes[7])),
+      watts: Rating.units(between(100.0, 20_000.0, bytes[8])),
+    },
+  }
+}
+
+// The classic designs do badly on the rest.
 pub fn long_cell() -> Experiment {
   Experiment {
     ..usual,

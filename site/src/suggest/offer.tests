@@ -2,13 +2,14 @@ import ../examples
 import ../rules/experiment { Celsius, Cooling, Sample }
 import ../rules/fixtures { between, coil_at, empty }
 import ../rules/lengths { Meters, mm }
-import ../rules/model { demand_as_built, extreme_shifts, inside_celsius, tenths_needed }
+import ../rules/model { tenths_needed }
 import ../rules/review { probe_for }
 import ../rules/spools { Spool, needs }
 import ../rules/wire { Wire }
+import ./benches { experiment_from }
 import ./designs { all_designs }
 import ./families { Family }
-import ./search { experiment_from }
+import ./limits { expect_within_limits }
 
 fn vapor_cell_with(spools: [Spool]) -> Experiment {
   Experiment { ..examples.vapor_cell().experiment, spools }
@@ -56,15 +57,7 @@ test "whatever the design, it keeps to the spools, the supply and the temperatur
       <= spools.filter(it => it.wire == wire).sum(it => it.length.units)
   }
 
-  for shifts in extreme_shifts(coils.size, experiment) {
-    demand = demand_as_built(coils, experiment, shifts, hottest)
-    expect 100.0 * demand.amps <= F64(experiment.supply.amps.units)
-    expect 100.0 * demand.volts <= F64(experiment.supply.volts.units)
-    expect 100.0 * demand.watts <= F64(experiment.supply.watts.units)
-    for coil in coils {
-      expect inside_celsius(coil, demand.amps, cooling, F64(hottest)) <= F64(hottest)
-    }
-  }
+  expect_within_limits(coils, experiment)
 }
 
 test "a tube gets a solenoid, and every card that passes is even all along it" {
