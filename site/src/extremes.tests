@@ -15,7 +15,7 @@ fn expect_a_clean_failure(coil: Coil, experiment: Experiment) {
   expect not screen.contains("nan") and not screen.contains("inf")
 }
 
-test "the smallest and the largest coils" with test_tabs {
+test "the smallest and the largest coils are drawn, and fail cleanly" with test_tabs {
   set_time_limit(120s)
   coil = each(
     coil_at(0, 0.1, turns: 1, width: 0.3, depth: 0.3, wire: :awg32),
@@ -28,7 +28,7 @@ test "the smallest and the largest coils" with test_tabs {
   expect_a_clean_failure(coil, Experiment { ..bare, spacing_error: 20 })
 }
 
-test "the smallest and the largest experiments" with test_tabs {
+test "the smallest and the largest experiments are drawn, and fail cleanly" with test_tabs {
   set_time_limit(120s)
   experiment = each(
     Experiment { ..bare, field: 2000 },
@@ -48,7 +48,8 @@ test "the smallest and the largest experiments" with test_tabs {
 }
 
 // Each of these is close enough to the sample to be tried all along its spacing error.
-test "a long winding of fine wire that touches the sample" with test_tabs {
+test "a long winding of fine wire that touches the sample is drawn, and fails cleanly"
+    with test_tabs {
   set_time_limit(120s)
   coil = each(
     coil_at(0, 10, turns: 3200, width: 200, depth: 1, wire: :awg32),

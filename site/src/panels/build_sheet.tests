@@ -128,7 +128,7 @@ test "the sheet names the faintest background, and says nothing of one that's 0"
   expect not setting(open_with(vapor_cell_at(52))).contains("background")
 }
 
-test "the background is in the printed sheet too" {
+test "the printed sheet names the background" {
   tab = open_with(vapor_cell_at(52, background: -0.05))
   tab.set_printing(true)
   expect not tab.is_visible("Download CSV")

@@ -5,7 +5,7 @@ with test_tabs
 
 fn summaries(tab: BrowserTab) -> List<Text> { tab.texts(css(".cards > li > button small")) }
 
-test "typing a better position makes it pass, and that's still so after a reload" {
+test "typing a better position makes the vapor cell pass, and that's still so after a reload" {
   tab = open_tab("/")
   enter(tab, "Position", "51")
   expect outcome(tab) == "Passes"

@@ -21,7 +21,7 @@ test "a post stays on the bench when the axis moves, and one Undo brings both ba
   expect saved_plan(tab) == examples.vapor_cell()
 }
 
-test "a post that stops short of the bench is left as it is" {
+test "a post that stops short of the bench is left as it is when the axis moves" {
   tab = open_tab("/")
   tab.click("Supports")
   enter(tab, "Reach outward", "100")
@@ -29,7 +29,7 @@ test "a post that stops short of the bench is left as it is" {
   expect heights(tab) == ["200", "100"]
 }
 
-test "and so is a support above the axis" {
+test "a support above the axis is left as it is when the axis moves" {
   tab = open_with(Example.cryostat.plan())
   tab.click("Supports")
   for axis in ["300", "100"] {

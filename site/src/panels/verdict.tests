@@ -27,7 +27,7 @@ test "the first screen says how much of the sample is even, and what the coils n
   expect (tab.attribute(css(".points.missed"), "d") else "").split('M').list().size == 1 + 2 * 92
 }
 
-test "at the right spacing it passes" {
+test "the vapor cell passes with its pair at the right spacing" {
   tab = open_with(vapor_cell_at(51))
   expect outcome(tab) == "Passes" and unmet(tab).is_empty()
   expect tab.texts(css(".share b")) == ["100%"]
@@ -45,7 +45,7 @@ test "the cryostat passes, with the temperature inside its windings" {
   expect finding(tab, "Heat") == ["43.1 W", "Warms to about 28 °C inside, and the limit is 60 °C."]
 }
 
-test "and so does the flow tube" {
+test "the flow tube passes, with the temperature inside its solenoid" {
   tab = open_with(Example.flow_tube.plan())
   expect outcome(tab) == "Passes"
   expect finding(tab, "Evenness")
@@ -63,7 +63,7 @@ test "an even field doesn't pass if the supply is too weak" {
   expect finding(tab, "Supply")[1] == "Could need 7.06 of 7 V."
 }
 
-test "nor if a coil overheats" {
+test "an even field doesn't pass if a coil overheats" {
   var plan = vapor_cell_at(51)
   plan.experiment.hottest = 31
   tab = open_with(plan)
@@ -83,7 +83,7 @@ test "a winding that's too hot inside fails, however cool its surface is" {
   expect outcome(tab) == "Passes"
 }
 
-test "the same winding passes in a weaker field, and burns in a stronger one" {
+test "a water-cooled pair that's too hot passes in a weaker field, and burns in a stronger one" {
   tab = open_with(water_cooled_pair())
   tab.click("Sample")
   enter(tab, "Field", "30")
@@ -174,7 +174,7 @@ test "a small coil between two slices fails the points under it" {
   expect dots(tab, "within").size == 2 * (359 - 69)
 }
 
-test "a twin gets a slice too, but not a coil that's on a slice or past the sample's end" {
+test "both coils of a pair get a slice, but not a coil that's on one or past the sample's end" {
   (plan, points, share) = each(
     (solenoid_and_turn(112.5, is_pair: true), "Over 0.5% at 138 of 485 points.", "99%"),
     (solenoid_and_turn(100), "Over 0.5% at 70 of 352 points.", "95%"),
@@ -271,7 +271,7 @@ test "a voltage that just meets its limit doesn't read as over it" {
   expect unmet(tab).has("Supply") and finding(tab, "Supply")[1] == "Could need 10.8 of 10.7 V."
 }
 
-test "nor does a field that's just within tolerance" {
+test "a field that's just within tolerance doesn't read as over it" {
   sample = Sample { shape: :cylinder, diameter: 15.8, length: 6.1 }
   coil = coil_at(10.9, 17.9, turns: 25, width: 11.8, depth: 12, wire: :awg12)
   tab = open_with(Plan {

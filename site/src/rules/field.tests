@@ -52,7 +52,7 @@ test "any coil agrees with the sum of its turns, from its own surface outward" (
 }
 
 // A ring's field far away goes as its radius squared, which is the hardest case for stand-ins.
-test "a deep coil with a tiny bore agrees from far away" {
+test "a deep coil with a tiny bore agrees with the sum of its turns from far away" {
   coil = each(
     coil_at(0, 1, turns: 10, width: 1.8, depth: 4.5, wire: :awg20),
     coil_at(0, 1.8, turns: 646, width: 5.2, depth: 11.5, wire: :awg30),
@@ -61,7 +61,7 @@ test "a deep coil with a tiny bore agrees from far away" {
   expect agrees_at(Source(coil), each(-67.8, -144.3), each(1.0, 2.2), 2e-8)
 }
 
-test "a winding of a hundred thousand turns agrees too" {
+test "a winding of a hundred thousand turns agrees with the sum of its turns" {
   coil = coil_at(0, each(1, 40), turns: 100_000, width: 100, depth: 100, wire: :awg32)
   expect agrees_at(Source(coil), each(0.0, 49.9), each(0.0, 0.9), 2e-8)
 }

@@ -102,7 +102,7 @@ test "a coil may do its worst partway through its spacing error" {
 }
 
 // A whole pitch to either side, the turns look just as they do in the drawing.
-test "so may a solenoid whose ripple is as long as its spacing error" {
+test "a solenoid whose ripple is as long as its spacing error may do its worst partway" {
   coils = [coil_at(0, 11.5, turns: 56, width: 151.7, depth: 6, wire: :awg10)]
   built = unevenness_as_built(coils, [0.3 * F64(each(-9..=9))], 0.0, 9.4)
   expect built <= probe_of(coils, 2.7).read(0.0, 9.4).at_worst
@@ -142,7 +142,7 @@ test "nowhere in its spacing error does a coil of any size do more than is allow
   expect_every_shift_is_allowed_for(coil, error, z, r)
 }
 
-test "a faint ripple on the axis of a narrow bore is allowed for too" {
+test "the worst case allows for a faint ripple on the axis of a narrow bore" {
   coil = coil_at(68.9, 1.6, turns: 254, width: 195.4, depth: 1.8, wire: :awg20)
   expect_every_shift_is_allowed_for(coil, 0.7, 9.125, 0.03)
 }

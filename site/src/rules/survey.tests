@@ -49,7 +49,7 @@ test "a solenoid of thick wire is judged by its separate turns" {
   expect survey.worst().is_near(0.00055387 + 1.2e-7, 1e-8) and not survey.is_even()
 }
 
-test "and so is a short pair close to the sample" {
+test "a short pair close to the sample is judged by its separate turns" {
   coils = [Position(-10.9), 10.9].map(
     at => coil_at(at, 17.9, turns: 25, width: 11.8, depth: 12, wire: :awg12)
   )

@@ -35,7 +35,7 @@ test "four coils are wound from two spools if neither is enough alone" {
   expect found.passes and needs(found.plan.coils()).size == 2
 }
 
-test "whatever the design, it keeps to the spools, the supply and the temperature" (
+test "every design keeps to the spools, the supply and the temperature" (
   choice: u8,
   shelf: List<(Wire, u8)>,
   cooling: Cooling,

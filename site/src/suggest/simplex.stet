@@ -53,7 +53,7 @@ fn blend(from: [F64], to: [F64], share: F64) -> List<F64> {
   List.filled_by(from.size, axis => from[axis] + share * (to[axis] - from[axis]))
 }
 
-test "it follows a narrow, slanting valley to its lowest point" {
+test "the simplex follows a narrow, slanting valley to its lowest point" {
   found = minimize([0.0, 0.0], [1.0, 1.0], 200, at => {
     max(20.0 * (at[0] - 2.0 * at[1]).abs(), (at[0] + at[1] - 9.0).abs())
   })
@@ -61,7 +61,7 @@ test "it follows a narrow, slanting valley to its lowest point" {
   expect found[0].is_near(6.0, 0.01) and found[1].is_near(3.0, 0.01)
 }
 
-test "it stops at a wall" {
+test "the simplex stops at a wall" {
   found = minimize([5.0], [1.0], 40, at => if at[0] < 2.0 { F64.infinity() } else { at[0] })
   expect 2.0 <= found[0] < 2.01
 }
