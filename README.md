@@ -46,7 +46,7 @@ SPEC.md is a short brief, and leaves these rules open. **A layout passes** if it
 
 ### Coils and supports
 
-- **The bench holds eight pairs or single coils.** The two coils of a pair always match.
+- **The bench holds up to eight pairs or single coils.** The two coils of a pair always match.
 - **Channels get no margin.** Layers are stacked squarely, and turns fit if they do at the wire's listed outer diameter. A suggested channel is cut to within 0.1 mm of that, so thicker wire could lose a turn from each layer.
 - **A spherical sample** takes up the room of the cylinder that would hold it.
 - **A post stays on the bench.** When you change Axis height, each "Below" support that reached the bench, or went past it, is made to end exactly on it. Only its Reach outward changes, to 0.1 at least, in the same Undo step. Other supports stay as they are. Opening a plan changes none, so check the posts of an older plan whose axis was raised.
